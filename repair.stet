@@ -1,0 +1,112 @@
+// Brings the routes up to date after a batch of edits, in one sweep outward from the goals.
+//
+// The queue holds a task for each thing that may be wrong, in order of the distance that it's
+// about. Costs are positive, so by the time a task comes up, every smaller distance is final. A
+// node therefore only loses its route if it really is farther away, and the first offer that it
+// accepts is its best. So a node's distance is written at most twice, and never if it ends up the
+// same, however the edits in the batch cancel out.
+import ./network { Edit, Network }
+import ./routes { Route, distance_after, distance_by, first_step_within, is_backed }
+
+// Tasks aren't withdrawn when they go out of date, so each is checked again when it comes up.
+data Task { distance: Int, node: Int, kind: TaskKind }
+
+type TaskKind =
+  | offer(step: Int?)  // This step would bring the node closer, to the task's distance.
+  | doubt  // The node has the task's distance, but its next step no longer gives it that.
+
+fn is_sooner(a: Task, b: Task) -> Bool { a.distance < b.distance }
+
+pub type Repair { queue: Heap<Task> }
+
+pub fn Repair.new() -> Repair { Repair { queue: Heap() } }
+
+// Takes account of an edit that has just been made to the network.
+pub fn Repair.notice(edit self, network: Network, routes: [Route?], change: Edit) {
+  match change {
+    :set_edge(from, to, _) | :remove_edge(from, to) => {
+      @review(from, routes[from], to, distance_by(network, routes, from, to))
+    }
+    :add_goal(node) | :remove_goal(node) => {
+      @review(node, routes[node], none, distance_by(network, routes, node, none))
+    }
+  }
+}
+
+// Follows up all the edits that were noticed.
+pub fn Repair.finish(edit self, network: Network, edit routes: [Route?]) {
+  while @queue.pop(is_sooner) is some(task) { @perform(network, edit routes, task) }
+}
+
+fn Repair.perform(edit self, network: Network, edit routes: [Route?], task: Task) {
+  match task.kind {
+    :offer(step) => {
+      offered = Route { distance: task.distance, next_step: step }
+      @consider_offer(network, edit routes, task.node, offered)
+    }
+    :doubt => @settle_doubt(network, edit routes, task.node, task.distance)
+  }
+}
+
+fn Repair.consider_offer(
+  edit self,
+  network: Network,
+  edit routes: [Route?],
+  node: Int,
+  offered: Route,
+) {
+  if not is_closer(offered.distance, routes[node]) { return }
+  if distance_by(network, routes, node, offered.next_step) != offered.distance { return }
+  routes[node] = offered
+  @review_incoming(network, routes, node)
+}
+
+// Finds a node another step that's just as good, or else takes its route away.
+fn Repair.settle_doubt(
+  edit self,
+  network: Network,
+  edit routes: [Route?],
+  node: Int,
+  distance: Int,
+) {
+  route = routes[node] else return
+  if route.distance != distance or is_backed(network, routes, node, route) { return }
+
+  if first_step_within(network, routes, node, distance) is some(next) {
+    routes[node] = Route { distance, next_step: next }
+    return
+  }
+
+  routes[node] = none
+  @review_outgoing(network, routes, node)
+  @review_incoming(network, routes, node)
+}
+
+// Offers a node that has lost its route every step that it has left. Offering only the best would
+// mean another scan each time that one was lost too, which is quadratic for a node with many edges.
+fn Repair.review_outgoing(edit self, network: Network, routes: [Route?], node: Int) {
+  for next, cost in network.outgoing[node] {
+    @review(node, routes[node], next, distance_after(cost, routes[next]))
+  }
+}
+
+// Passes a change in a node's distance on to the nodes that have an edge to it.
+fn Repair.review_incoming(edit self, network: Network, routes: [Route?], node: Int) {
+  for previous, cost in network.incoming[node] {
+    @review(previous, routes[previous], node, distance_after(cost, routes[node]))
+  }
+}
+
+// Queues whatever follows from a node's step now giving it this distance, or none at all.
+fn Repair.review(edit self, node: Int, route: Route?, step: Int?, by_step: Int?) {
+  if by_step is some(distance) and is_closer(distance, route) {
+    @queue.push(Task { distance, node, kind: :offer(step) }, is_sooner)
+  } else if route is some(held) and held.next_step == step and by_step != held.distance {
+    @queue.push(Task { distance: held.distance, node, kind: :doubt }, is_sooner)
+  }
+}
+
+fn is_closer(distance: Int, route: Route?) -> Bool {
+  held = route else return true
+  distance < held.distance
+}

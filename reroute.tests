@@ -1,0 +1,62 @@
+fn distances(planner: Planner) -> List<Int?> {
+  List.filled_by(planner.node_count(), node => planner.distance(node))
+}
+
+// 3 -> 2 -> 1 -> 0, where 0 is the goal and each edge costs 10.
+fn corridor() -> Planner {
+  var planner = Planner(4)
+  planner.apply([:add_goal(0), :set_edge(1, 0, 10), :set_edge(2, 1, 10), :set_edge(3, 2, 10)])
+  planner
+}
+
+test "a shortcut brings the nodes behind it closer" {
+  var planner = corridor()
+  expect distances(planner) == [0, 10, 20, 30]
+  planner.apply([:set_edge(2, 0, 5)])
+  expect distances(planner) == [0, 10, 5, 15]
+  expect planner.next_step(2) == 0 and planner.next_step(0) is none
+}
+
+test "each node heads for its nearest goal" {
+  var planner = corridor()
+  planner.apply([:add_goal(2)])
+  expect distances(planner) == [0, 10, 0, 10]
+  planner.apply([:remove_goal(0)])
+  expect distances(planner) == [none, none, 0, 10]
+}
+
+test "a ring that's cut off doesn't keep itself alive" {
+  var planner = corridor()
+  planner.apply([:set_edge(1, 3, 1), :set_edge(1, 1, 1)])
+  planner.apply([:remove_edge(1, 0)])
+  expect distances(planner) == [0, none, none, none]
+}
+
+test "the dearest edges add up exactly" {
+  var planner = corridor()
+  planner.apply([:set_edge(1, 0, max_cost), :set_edge(2, 1, max_cost), :set_edge(3, 2, max_cost)])
+  expect planner.distance(3) == 12_884_901_885
+}
+
+test "a batch with a bad edit changes nothing" {
+  var planner = corridor()
+  expect planner.apply([:remove_edge(1, 0), :set_edge(2, 0, 0), :add_goal(9)]) fails BadEdit {
+    index: 1,
+    problem: :cost_out_of_range(0),
+  }
+
+  expect planner == corridor()
+}
+
+test "a refusal says which edit was bad, and why" {
+  expect "{BadEdit { index: 2, problem: :unknown_node(9) }}"
+    == "edit 2 of the batch was refused: there's no node 9"
+  expect "{BadEdit { index: 0, problem: :cost_out_of_range(-1) }}"
+    == "edit 0 of the batch was refused: the cost -1 isn't from 1 to 4294967295"
+}
+
+test "a map may have no nodes, and a batch no edits" {
+  var planner = Planner(0)
+  planner.apply([])
+  expect planner.node_count() == 0
+}

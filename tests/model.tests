@@ -1,0 +1,113 @@
+// Compares the package with a model that works everything out afresh after each batch. The model is
+// written from the spec, and shares no code with the package.
+import random
+import reroute { Edit, Planner }
+
+type Model { node_count: Int, costs: Map<(Int, Int), Int> = Map(), goals: Set<Int> = Set() }
+
+fn Model.apply(edit self, batch: [Edit]) {
+  for change in batch {
+    match change {
+      :set_edge(from, to, cost) => @costs[(from, to)] = cost
+      :remove_edge(from, to) => _ = @costs.swap_remove((from, to))
+      :add_goal(node) => _ = @goals.add(node)
+      :remove_goal(node) => _ = @goals.swap_remove(node)
+    }
+  }
+}
+
+// This is the Bellman-Ford algorithm.
+fn Model.distances(self) -> List<Int?> {
+  var distances: List<Int?> = List.filled(@node_count, none)
+  for goal in @goals { distances[goal] = 0 }
+  loop {
+    var is_settled = true
+    for (from, to), cost in @costs {
+      onward = distances[to] else continue
+      if distances[from] is some(known) and known <= cost + onward { continue }
+      distances[from] = cost + onward
+      is_settled = false
+    }
+
+    if is_settled { return distances }
+  }
+}
+
+// Follows next steps over the model's edges. Returns their total cost if they end at a goal.
+fn Model.walk(self, planner: Planner, start: Int) -> Int? {
+  var node = start, total = 0, visited = Set<Int>()
+  while planner.next_step(node) is some(next) {
+    expect not visited.has(node)
+    visited.add(node)
+    total += @costs[(node, next)]
+    node = next
+  }
+
+  if @goals.has(node) { total } else { none }
+}
+
+fn apply_to_both(edit planner: Planner, edit model: Model, batch: [Edit]) {
+  planner.apply(batch)
+  model.apply(batch)
+
+  for node, distance in model.distances() {
+    expect planner.distance(node) == distance
+    expect model.walk(planner, node) == distance
+    expect planner.is_goal(node) == model.goals.has(node)
+  }
+
+  for change in batch {
+    if change is :set_edge(from, to, _) | :remove_edge(from, to) {
+      expect planner.cost(from, to) == model.costs.get((from, to))
+    }
+  }
+}
+
+// With few nodes and few costs, edits often meet each other, and routes often tie.
+type SmallNode = Int where 0 <= it < 5
+type SmallCost = Int where 1 <= it <= 3
+
+type SmallEdit =
+  | set_edge(SmallNode, SmallNode, SmallCost)
+  | remove_edge(SmallNode, SmallNode)
+  | add_goal(SmallNode)
+  | remove_goal(SmallNode)
+
+fn widened(change: SmallEdit) -> Edit {
+  match change {
+    :set_edge(from, to, cost) => :set_edge(from, to, cost)
+    :remove_edge(from, to) => :remove_edge(from, to)
+    :add_goal(node) => :add_goal(node)
+    :remove_goal(node) => :remove_goal(node)
+  }
+}
+
+test "a small map agrees with the model" (batches: List<List<SmallEdit>>) {
+  var planner = Planner(5), model = Model { node_count: 5 }
+  for batch in batches { apply_to_both(edit planner, edit model, batch.map(widened)) }
+}
+
+// Edges join nodes with nearby numbers and goals are rare, which makes for long routes.
+fn random_edit(edit rng: random.Rng, node_count: Int, highest_cost: Int) -> Edit {
+  from = rng.below(node_count)
+  to = (from + rng.below(7) - 3).floor_mod(node_count)
+  match rng.below(20) {
+    0 => :add_goal(from - from % 10)
+    1..=2 => :remove_goal(from - from % 10)
+    3..=11 => :remove_edge(from, to)
+    else => :set_edge(from, to, 1 + rng.below(highest_cost))
+  }
+}
+
+test "a larger map agrees with the model over a long run" (seed: u64) {
+  var rng = random.new(seed), planner = Planner(30), model = Model { node_count: 30 }
+  highest_cost = [1, 3, 20, reroute.max_cost][rng.below(4)]
+  for round in 0..40 {
+    var batch = List<Edit>()
+    for _ in 0..if round == 0 { 200 } else { rng.below(12) } {
+      batch.push(random_edit(edit rng, 30, highest_cost))
+    }
+
+    apply_to_both(edit planner, edit model, batch)
+  }
+}
