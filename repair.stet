@@ -6,7 +6,7 @@
 // accepts is its best. So a node's distance is written at most twice, and never if it ends up the
 // same, however the edits in the batch cancel out.
 import ./network { Edit, Network }
-import ./routes { Route, distance_after, distance_by, first_step_within, is_backed }
+import ./routes { Route, distance_after, distance_by, first_step_within, is_backed, steadied }
 
 // Tasks aren't withdrawn when they go out of date, so each is checked again when it comes up.
 data Task { distance: Int, node: Int, kind: TaskKind }
@@ -17,9 +17,13 @@ type TaskKind =
 
 fn is_sooner(a: Task, b: Task) -> Bool { a.distance < b.distance }
 
-pub type Repair { queue: Heap<Task> }
+pub type Repair {
+  queue: Heap<Task>,
+  // The route from before the batch, for each node that has been given another since.
+  pub readonly old_routes: Map<Int, Route?>,
+}
 
-pub fn Repair.new() -> Repair { Repair { queue: Heap() } }
+pub fn Repair.new() -> Repair { Repair { queue: Heap(), old_routes: Map() } }
 
 // Takes account of an edit that has just been made to the network.
 pub fn Repair.notice(edit self, network: Network, routes: [Route?], change: Edit) {
@@ -36,6 +40,12 @@ pub fn Repair.notice(edit self, network: Network, routes: [Route?], change: Edit
 // Follows up all the edits that were noticed.
 pub fn Repair.finish(edit self, network: Network, edit routes: [Route?]) {
   while @queue.pop(is_sooner) is some(task) { @perform(network, edit routes, task) }
+
+  // The sweep took the first of any steps that tied, so now each node chooses among them.
+  for node, old_route in @old_routes {
+    route = routes[node] else continue
+    routes[node] = steadied(network, routes, node, route, old_route)
+  }
 }
 
 fn Repair.perform(edit self, network: Network, edit routes: [Route?], task: Task) {
@@ -57,7 +67,7 @@ fn Repair.consider_offer(
 ) {
   if not is_closer(offered.distance, routes[node]) { return }
   if distance_by(network, routes, node, offered.next_step) != offered.distance { return }
-  routes[node] = offered
+  @set_route(edit routes, node, offered)
   @review_incoming(network, routes, node)
 }
 
@@ -73,13 +83,18 @@ fn Repair.settle_doubt(
   if route.distance != distance or is_backed(network, routes, node, route) { return }
 
   if first_step_within(network, routes, node, distance) is some(next) {
-    routes[node] = Route { distance, next_step: next }
+    @set_route(edit routes, node, Route { distance, next_step: next })
     return
   }
 
-  routes[node] = none
+  @set_route(edit routes, node, none)
   @review_outgoing(network, routes, node)
   @review_incoming(network, routes, node)
+}
+
+fn Repair.set_route(edit self, edit routes: [Route?], node: Int, route: Route?) {
+  if not @old_routes.has(node) { @old_routes[node] = routes[node] }
+  routes[node] = route
 }
 
 // Offers a node that has lost its route every step that it has left. Offering only the best would

@@ -32,6 +32,38 @@ test "a ring that's cut off doesn't keep itself alive" {
   expect distances(planner) == [0, none, none, none]
 }
 
+// 3 can go by 1 or by 2, which both lead to the goal 0. It starts out by 2, and then 1 draws level.
+fn diamond() -> Planner {
+  var planner = Planner(4)
+  planner.apply([:add_goal(0), :set_edge(1, 0, 5), :set_edge(2, 0, 5), :set_edge(3, 2, 5)])
+  planner.apply([:set_edge(3, 1, 5)])
+  planner
+}
+
+test "a node keeps its step when another draws level" {
+  expect diamond().route(3) == Route { distance: 10, next_step: 2 }
+}
+
+test "a node keeps its step when both of its ways get cheaper or dearer" {
+  var planner = diamond()
+  cost = each(1, 9)
+  planner.apply([:set_edge(1, 0, cost), :set_edge(2, 0, cost)])
+  expect planner.route(3) == Route { distance: cost + 5, next_step: 2 }
+}
+
+test "a node keeps a step that's removed and put back in one batch" {
+  var planner = diamond()
+  planner.apply([:remove_edge(3, 2), :set_edge(3, 2, 5)])
+  expect planner.next_step(3) == 2
+}
+
+test "a node that has no step to keep takes the lowest-numbered of the best" {
+  var planner = diamond()
+  planner.apply([:remove_goal(0)])
+  planner.apply([:add_goal(0)])
+  expect planner.next_step(3) == 1
+}
+
 test "the dearest edges add up exactly" {
   var planner = corridor()
   planner.apply([:set_edge(1, 0, max_cost), :set_edge(2, 1, max_cost), :set_edge(3, 2, max_cost)])

@@ -31,3 +31,21 @@ pub fn first_step_within(network: Network, routes: [Route?], node: Int, limit: I
 
   first
 }
+
+// Breaks a tie between best steps. The old step wins, so that routes don't flicker. Otherwise the
+// lowest-numbered one does, so that the choice doesn't depend on the order of the edits.
+pub fn steadied(
+  network: Network,
+  routes: [Route?],
+  node: Int,
+  route: Route,
+  old_route: Route?,
+) -> Route {
+  if old_route is some(before) {
+    kept = Route { ..route, next_step: before.next_step }
+    if is_backed(network, routes, node, kept) { return kept }
+  }
+
+  // This finds no step for a goal, which is right.
+  Route { ..route, next_step: first_step_within(network, routes, node, route.distance) }
+}

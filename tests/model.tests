@@ -1,9 +1,11 @@
 // Compares the package with a model that works everything out afresh after each batch. The model is
 // written from the spec, and shares no code with the package.
 import random
-import reroute { Edit, Planner }
+import reroute { Edit, Planner, Route }
 
-type Model { node_count: Int, costs: Map<(Int, Int), Int> = Map(), goals: Set<Int> = Set() }
+type Model { routes: List<Route?>, costs: Map<(Int, Int), Int> = Map(), goals: Set<Int> = Set() }
+
+fn Model.new(node_count: Int) -> Model { Model { routes: List.filled(node_count, none) } }
 
 fn Model.apply(edit self, batch: [Edit]) {
   for change in batch {
@@ -14,11 +16,32 @@ fn Model.apply(edit self, batch: [Edit]) {
       :remove_goal(node) => _ = @goals.swap_remove(node)
     }
   }
+
+  distances = @distances()
+  for node, found in distances {
+    best = @best_steps(distances, node)
+    old_step = @next_step(node)
+    next_step = if old_step is some(step) and best.has(step) { old_step } else { best.min() }
+    @routes[node] = found.map(distance => Route { distance, next_step })
+  }
+}
+
+fn Model.next_step(self, node: Int) -> Int? { (try @routes[node]).next_step }
+
+fn Model.best_steps(self, distances: [Int?], node: Int) -> List<Int> {
+  var best = List<Int>()
+  for (from, to), cost in @costs {
+    if from == node and distances[to] is some(onward) and distances[node] == cost + onward {
+      best.push(to)
+    }
+  }
+
+  best
 }
 
 // This is the Bellman-Ford algorithm.
 fn Model.distances(self) -> List<Int?> {
-  var distances: List<Int?> = List.filled(@node_count, none)
+  var distances: List<Int?> = List.filled(@routes.size, none)
   for goal in @goals { distances[goal] = 0 }
   loop {
     var is_settled = true
@@ -50,9 +73,9 @@ fn apply_to_both(edit planner: Planner, edit model: Model, batch: [Edit]) {
   planner.apply(batch)
   model.apply(batch)
 
-  for node, distance in model.distances() {
-    expect planner.distance(node) == distance
-    expect model.walk(planner, node) == distance
+  for node, route in model.routes {
+    expect planner.route(node) == route
+    expect model.walk(planner, node) == planner.distance(node)
     expect planner.is_goal(node) == model.goals.has(node)
   }
 
@@ -83,7 +106,7 @@ fn widened(change: SmallEdit) -> Edit {
 }
 
 test "a small map agrees with the model" (batches: List<List<SmallEdit>>) {
-  var planner = Planner(5), model = Model { node_count: 5 }
+  var planner = Planner(5), model = Model(5)
   for batch in batches { apply_to_both(edit planner, edit model, batch.map(widened)) }
 }
 
@@ -100,7 +123,7 @@ fn random_edit(edit rng: random.Rng, node_count: Int, highest_cost: Int) -> Edit
 }
 
 test "a larger map agrees with the model over a long run" (seed: u64) {
-  var rng = random.new(seed), planner = Planner(30), model = Model { node_count: 30 }
+  var rng = random.new(seed), planner = Planner(30), model = Model(30)
   highest_cost = [1, 3, 20, reroute.max_cost][rng.below(4)]
   for round in 0..40 {
     var batch = List<Edit>()
