@@ -2,6 +2,7 @@
 
 pub module
 
+import ./changes { list_changes }
 import ./network { Network }
 import ./repair { Repair }
 import ./routes
@@ -9,6 +10,8 @@ import ./routes
 pub const max_cost = network.max_cost
 pub const max_nodes = network.max_nodes
 
+pub type Change = changes.Change
+pub type ChangeKind = changes.ChangeKind
 pub type Edit = network.Edit
 pub type Problem = network.Problem
 pub type Route = routes.Route
@@ -31,8 +34,9 @@ pub fn Planner.new(node_count: Int) -> Planner {
   Planner { network: Network(node_count), routes: List.filled(node_count, none) }
 }
 
-// Makes a batch of edits, in order, and repairs the routes. If any edit is bad, none is made.
-pub fn Planner.apply(edit self, batch: [Edit]) fails BadEdit {
+// Makes a batch of edits, in order, and repairs the routes. Returns the nodes whose distance or
+// next step is now different, lowest-numbered first. If any edit is bad, none is made.
+pub fn Planner.apply(edit self, batch: [Edit]) -> ignorable List<Change> fails BadEdit {
   for index, change in batch {
     if @network.problem_with(change) is some(problem) { fail BadEdit { index, problem } }
   }
@@ -44,6 +48,7 @@ pub fn Planner.apply(edit self, batch: [Edit]) fails BadEdit {
   }
 
   pending.finish(@network, edit @routes)
+  list_changes(pending.old_routes, @routes)
 }
 
 pub fn Planner.node_count(self) -> Int { @network.node_count() }

@@ -64,6 +64,33 @@ test "a node that has no step to keep takes the lowest-numbered of the best" {
   expect planner.next_step(3) == 1
 }
 
+fn summary(list: [Change]) -> List<(Int, ChangeKind, Bool)> {
+  list.map(change => (change.node, change.kind, change.is_step_different()))
+}
+
+test "a change has the node's route from before and after" {
+  var planner = corridor()
+  before = Route { distance: 30, next_step: 2 }
+  after = Route { distance: 7, next_step: 0 }
+  expect planner.apply([:set_edge(3, 0, 7)]) == [Change { node: 3, kind: :closer, before, after }]
+}
+
+test "the change list says how each node changed, and whether its step did" {
+  var planner = diamond()
+  expect summary(planner.apply([:set_edge(2, 0, 6)]))
+    == [(2, :farther, false), (3, :rerouted, true)]
+  expect summary(planner.apply([:set_edge(2, 0, 1)])) == [(2, :closer, false), (3, :closer, true)]
+  expect summary(planner.apply([:remove_edge(2, 0)])) == [(2, :cut_off, true), (3, :farther, true)]
+  expect summary(planner.apply([:add_goal(2)])) == [(2, :closer, false), (3, :closer, true)]
+}
+
+test "edits that cancel out change nobody" {
+  var planner = corridor()
+  expect planner.apply([:remove_goal(0), :set_edge(3, 0, 1), :remove_edge(3, 0), :add_goal(0)])
+    == []
+  expect summary(planner.apply([:set_edge(1, 0, 15), :set_edge(2, 1, 5)])) == [(1, :farther, false)]
+}
+
 test "the dearest edges add up exactly" {
   var planner = corridor()
   planner.apply([:set_edge(1, 0, max_cost), :set_edge(2, 1, max_cost), :set_edge(3, 2, max_cost)])

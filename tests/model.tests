@@ -1,7 +1,7 @@
 // Compares the package with a model that works everything out afresh after each batch. The model is
 // written from the spec, and shares no code with the package.
 import random
-import reroute { Edit, Planner, Route }
+import reroute { Change, ChangeKind, Edit, Planner, Route }
 
 type Model { routes: List<Route?>, costs: Map<(Int, Int), Int> = Map(), goals: Set<Int> = Set() }
 
@@ -69,9 +69,29 @@ fn Model.walk(self, planner: Planner, start: Int) -> Int? {
   if @goals.has(node) { total } else { none }
 }
 
+fn differences(old_routes: [Route?], new_routes: [Route?]) -> List<Change> {
+  var found = List<Change>()
+  for node, before in old_routes {
+    after = new_routes[node]
+    kind: ChangeKind = match (before, after) {
+      (none, some(_)) => :closer
+      (some(_), none) => :cut_off
+      (some(a), some(b)) if b.distance < a.distance => :closer
+      (some(a), some(b)) if b.distance > a.distance => :farther
+      (some(a), some(b)) if b.next_step != a.next_step => :rerouted
+      else => continue
+    }
+
+    found.push(Change { node, kind, before, after })
+  }
+
+  found
+}
+
 fn apply_to_both(edit planner: Planner, edit model: Model, batch: [Edit]) {
-  planner.apply(batch)
+  old_routes = copy model.routes
   model.apply(batch)
+  expect planner.apply(batch) == differences(old_routes, model.routes)
 
   for node, route in model.routes {
     expect planner.route(node) == route

@@ -1,0 +1,39 @@
+// Describes how a batch changed the routes.
+import ./routes { Route }
+
+pub type ChangeKind =
+  | closer    // Its distance fell, or it had no route and now has one.
+  | farther   // Its distance rose.
+  | rerouted  // Its distance is the same, but its next step isn't.
+  | cut_off   // It had a route, and now has none.
+
+// What happened to one node. A route of none means that no goal could be reached.
+pub data Change { node: Int, kind: ChangeKind, before: Route?, after: Route? }
+
+// Whether whoever is at this node has to do something different now. A node that got closer or
+// farther may or may not have a new step.
+pub fn Change.is_step_different(self) -> Bool { step_of(@before) != step_of(@after) }
+
+fn step_of(route: Route?) -> Int? { (try route).next_step }
+
+// Compares some nodes' old routes with their present ones, and lists those that differ, in order.
+pub fn list_changes(old_routes: Map<Int, Route?>, routes: [Route?]) -> List<Change> {
+  var changes = List<Change>()
+  for node, before in old_routes {
+    after = routes[node]
+    if kind_of_change(before, after) is some(kind) {
+      changes.push(Change { node, kind, before, after })
+    }
+  }
+
+  changes.sort_by_int(change => change.node)
+  changes
+}
+
+fn kind_of_change(before: Route?, after: Route?) -> ChangeKind? {
+  if before == after { return none }
+  was = before else return :closer
+  now = after else return :cut_off
+  if now.distance < was.distance { return :closer }
+  if now.distance > was.distance { :farther } else { :rerouted }
+}
