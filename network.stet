@@ -43,6 +43,14 @@ pub fn Network.new(node_count: Int) -> Network {
   }
 }
 
+pub fn Network.add_node(edit self) {
+  require @node_count() < max_nodes
+
+  @outgoing.push(Map())
+  @incoming.push(Map())
+  @is_goal.push(false)
+}
+
 pub fn Network.node_count(self) -> Int { @is_goal.size }
 
 pub fn Network.has(self, node: Int) -> Bool { 0 <= node < @node_count() }

@@ -34,6 +34,15 @@ pub fn Planner.new(node_count: Int) -> Planner {
   Planner { network: Network(node_count), routes: List.filled(node_count, none) }
 }
 
+// Adds a node that has no edges, and returns its number.
+pub fn Planner.add_node(edit self) -> Int {
+  require @node_count() < max_nodes
+
+  @network.add_node()
+  @routes.push(none)
+  @node_count() - 1
+}
+
 // Makes a batch of edits, in order, and repairs the routes. Returns the nodes whose distance or
 // next step is now different, lowest-numbered first. If any edit is bad, none is made.
 pub fn Planner.apply(edit self, batch: [Edit]) -> ignorable List<Change> fails BadEdit {
@@ -72,6 +81,21 @@ pub fn Planner.next_step(self, node: Int) -> Int? {
   require 0 <= node < @node_count()
 
   (try @route(node)).next_step
+}
+
+// Follows next steps to a goal, and returns the nodes on the way, including both ends. Returns none
+// if the start is cut off.
+pub fn Planner.path(self, start: Int) -> List<Int>? {
+  require 0 <= start < @node_count()
+
+  if @route(start) is none { return none }
+  var nodes: List<Int> = [start], node = start
+  while @next_step(node) is some(next) {
+    nodes.push(next)
+    node = next
+  }
+
+  nodes
 }
 
 // Returns none if there's no such edge.

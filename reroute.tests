@@ -91,6 +91,21 @@ test "edits that cancel out change nobody" {
   expect summary(planner.apply([:set_edge(1, 0, 15), :set_edge(2, 1, 5)])) == [(1, :farther, false)]
 }
 
+test "a path runs from its start to a goal" {
+  var planner = corridor()
+  expect planner.path(3) == [3, 2, 1, 0] and planner.path(0) == [0]
+  planner.apply([:remove_edge(1, 0)])
+  expect planner.path(3) is none
+}
+
+test "a node that's added later is cut off until it's joined up" {
+  var planner = corridor()
+  annex = planner.add_node()
+  expect annex == 4 and planner.node_count() == 5 and planner.route(annex) is none
+  expect summary(planner.apply([:set_edge(annex, 1, 2)])) == [(annex, :closer, true)]
+  expect planner.path(annex) == [annex, 1, 0]
+}
+
 test "the dearest edges add up exactly" {
   var planner = corridor()
   planner.apply([:set_edge(1, 0, max_cost), :set_edge(2, 1, max_cost), :set_edge(3, 2, max_cost)])
