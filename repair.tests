@@ -1,0 +1,79 @@
+// These count the repair's work, which a caller only sees as time.
+import random
+
+type Bench { network: Network, routes: List<Route?> }
+data Work { tasks: Int, touched: Int }
+
+fn Bench.new(node_count: Int) -> Bench {
+  Bench { network: Network(node_count), routes: List.filled(node_count, none) }
+}
+
+// Repairs a batch, and expects only the nodes that changed to have been written, at a cost of one
+// task for each edit, one for each edge out of such a node and two for each edge into it.
+fn Bench.apply(edit self, batch: [Edit]) -> ignorable Work {
+  old_routes = copy @routes
+  var repair = Repair(), tasks = 0
+  for change in batch {
+    @network.apply(change)
+    repair.notice(@network, @routes, change)
+  }
+
+  while repair.queue.pop(is_sooner) is some(task) {
+    repair.perform(@network, edit @routes, task)
+    tasks += 1
+  }
+
+  repair.finish(@network, edit @routes)
+
+  var allowance = batch.size
+  for node, route in @routes {
+    expect repair.old_routes.has(node) == (route != old_routes[node])
+    if route?.distance != old_routes[node]?.distance {
+      allowance += @network.outgoing[node].size + 2 * @network.incoming[node].size
+    }
+  }
+
+  expect tasks <= allowance
+  Work { tasks, touched: repair.old_routes.size }
+}
+
+test "the work depends only on the nodes that changed" (seed: u64) {
+  var rng = random.new(seed), bench = Bench(20)
+  bench.apply([:add_goal(0)])
+  for _ in 0..40 {
+    var batch = List<Edit>()
+    for _ in 0..rng.below(20) {
+      from = rng.below(20)
+      to = (from + rng.below(7) - 3).floor_mod(20)
+      batch.push(match rng.below(20) {
+        0 => :add_goal(from - from % 10)
+        1 => :remove_goal(from - from % 10)
+        2..=9 => :remove_edge(from, to)
+        else => :set_edge(from, to, 1 + rng.below(4))
+      })
+    }
+
+    bench.apply(batch)
+  }
+}
+
+// Each node leads to the one before it, and 0 is the goal.
+fn chain(node_count: Int) -> Bench {
+  var bench = Bench(node_count), batch: List<Edit> = [:add_goal(0)]
+  for node in 1..node_count { batch.push(:set_edge(node, node - 1, 1)) }
+  bench.apply(batch)
+  bench
+}
+
+test "swapping a bridge for one that's as good leaves everything behind it alone" {
+  var bench = chain(1000)
+  expect bench.apply([:remove_edge(2, 1), :set_edge(2, 0, 2)]) == Work { tasks: 1, touched: 1 }
+}
+
+test "a hub that loses its neighbors one by one is only worked out once" {
+  var bench = chain(1000), spokes = List<Edit>()
+  hub = 999
+  for node in 0..hub { spokes.push(:set_edge(hub, node, 1)) }
+  bench.apply(spokes)
+  expect bench.apply([:remove_goal(0)]).tasks <= 2000
+}
