@@ -32,6 +32,15 @@ pub type Network {
   pub readonly incoming: List<Map<Int, Cost>>,
   pub readonly is_goal: List<Bool>,
 }
+  claim @outgoing.size == @is_goal.size and @incoming.size == @is_goal.size
+  claim every from, edges in @outgoing {
+    every to, cost in edges { 0 <= to < @incoming.size and @incoming[to].get(from) == cost }
+  }
+  claim every to, edges in @incoming {
+    every from, cost in edges {
+      0 <= from < @outgoing.size and @outgoing[from].get(to) == cost
+    }
+  }
 
 pub fn Network.new(node_count: Int) -> Network {
   require 0 <= node_count <= max_nodes
@@ -70,6 +79,7 @@ pub fn Network.problem_with(self, change: Edit) -> Problem? {
 
 pub fn Network.apply(edit self, change: Edit) {
   require @problem_with(change) is none
+  claim is_edited(old self, [change], self)
 
   match change {
     :set_edge(from, to, cost) => {
@@ -82,5 +92,43 @@ pub fn Network.apply(edit self, change: Edit) {
     }
     :add_goal(node) => @is_goal[node] = true
     :remove_goal(node) => @is_goal[node] = false
+  }
+}
+
+pub spec fn is_allowed(change: Edit, node_count: Int) -> Bool {
+  match change {
+    :set_edge(from, to, cost) => {
+      0 <= from < node_count and 0 <= to < node_count and 0 < cost < 1 << 32
+    }
+    :remove_edge(from, to) => 0 <= from < node_count and 0 <= to < node_count
+    :add_goal(node) | :remove_goal(node) => 0 <= node < node_count
+  }
+}
+
+// Whether one network is the other with just these edits made.
+pub spec fn is_edited(before: Network, batch: [Edit], after: Network) -> Bool {
+  after.node_count() == before.node_count() and every node in 0..before.node_count() {
+    after.is_goal[node] == is_goal_after(batch, node, before.is_goal[node]) and every to: Int {
+      after.cost(node, to) == cost_after(batch, node, to, before.cost(node, to))
+    }
+  }
+}
+
+// An edge's cost after a batch is what the last edit that names it says.
+spec fn cost_after(batch: [Edit], from: Int, to: Int, at_first: Int?) -> Int? {
+  last = batch.last() else return at_first
+  match last {
+    :set_edge(a, b, cost) if a == from and b == to => cost
+    :remove_edge(a, b) if a == from and b == to => none
+    else => cost_after(batch[..batch.size - 1], from, to, at_first)
+  }
+}
+
+spec fn is_goal_after(batch: [Edit], node: Int, at_first: Bool) -> Bool {
+  last = batch.last() else return at_first
+  match last {
+    :add_goal(named) if named == node => true
+    :remove_goal(named) if named == node => false
+    else => is_goal_after(batch[..batch.size - 1], node, at_first)
   }
 }

@@ -3,7 +3,7 @@
 pub module
 
 import ./changes { list_changes }
-import ./network { Network }
+import ./network { Network, is_allowed, is_edited }
 import ./repair { Repair }
 import ./routes
 
@@ -26,6 +26,7 @@ BadEdit is Shown {
 // A map, with the best route from each of its nodes. Nodes are numbered from 0, and the methods
 // that read it require a node that exists, as a list requires an index that does.
 pub type Planner { network: Network, routes: List<Route?> }
+  claim @routes.size == @network.node_count()
 
 // Returns a map that has no edges and no goals yet.
 pub fn Planner.new(node_count: Int) -> Planner {
@@ -46,12 +47,23 @@ pub fn Planner.add_node(edit self) -> Int {
 // Makes a batch of edits, in order, and repairs the routes. Returns the nodes whose distance or
 // next step is now different, lowest-numbered first. If any edit is bad, none is made.
 pub fn Planner.apply(edit self, batch: [Edit]) -> ignorable List<Change> fails BadEdit {
+  // Only a bad batch is refused, and then nothing changes.
+  claim fails == batch.any(change => not is_allowed(change, (old self).node_count()))
+  claim if fails { identical(self, old self) }
+
+  // The map is what the edits say.
+  claim @node_count() == (old self).node_count()
+  claim if succeeds { is_edited(old @network, batch, @network) }
+
   for index, change in batch {
     if @network.problem_with(change) is some(problem) { fail BadEdit { index, problem } }
   }
 
   var pending = Repair()
-  for change in batch {
+  for index, change in batch {
+    invariant @routes.size == @network.node_count()
+    invariant is_edited(old @network, batch[..index], @network)
+
     @network.apply(change)
     pending.notice(@network, @routes, change)
   }
