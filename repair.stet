@@ -5,11 +5,14 @@
 // node therefore only loses its route if it really is farther away, and the first offer that it
 // accepts is its best. So a node's distance is written at most twice, and never if it ends up the
 // same, however the edits in the batch cancel out.
-import ./network { Edit, Network }
-import ./routes { Route, distance_after, distance_by, first_step_within, is_backed, steadied }
+import ./network { Edit, Network, is_edited }
+import ./routes {
+  Distance, Route, are_best, exact_distance_by, is_within, distance_after, distance_by,
+  first_step_within, is_backed, steadied,
+}
 
 // Tasks aren't withdrawn when they go out of date, so each is checked again when it comes up.
-data Task { distance: Int, node: Int, kind: TaskKind }
+data Task { distance: Distance, node: Int, kind: TaskKind }
 
 type TaskKind =
   | offer(step: Int?)  // This step would bring the node closer, to the task's distance.
@@ -25,8 +28,14 @@ pub type Repair {
 
 pub fn Repair.new() -> Repair { Repair { queue: Heap(), old_routes: Map() } }
 
-// Takes account of an edit that has just been made to the network.
-pub fn Repair.notice(edit self, network: Network, routes: [Route?], change: Edit) {
+// Makes an edit to the network, and queues what follows from it.
+pub fn Repair.make_edit(edit self, edit network: Network, routes: [Route?], change: Edit) {
+  proved require @is_on_track(network, routes)
+  claim @is_on_track(network, routes)
+  claim is_edited(old network, [change], network)
+  claim identical(@old_routes, old @old_routes)
+
+  network.apply(change)
   match change {
     :set_edge(from, to, _) | :remove_edge(from, to) => {
       @review(from, routes[from], to, distance_by(network, routes, from, to))
@@ -37,23 +46,32 @@ pub fn Repair.notice(edit self, network: Network, routes: [Route?], change: Edit
   }
 }
 
-// Follows up all the edits that were noticed.
+// Follows up all the edits that were made.
 pub fn Repair.finish(edit self, network: Network, edit routes: [Route?]) {
-  while @queue.pop(is_sooner) is some(task) { @perform(network, edit routes, task) }
+  proved require @is_on_track(network, routes)
+  claim are_best(network, routes)
+
+  while @queue.pop(is_sooner) is some(task) {
+    invariant @is_on_track(network, routes)
+
+    @perform(network, edit routes, task)
+  }
 
   // The sweep took the first of any steps that tied, so now each node chooses among them.
   for node, old_route in @old_routes {
+    invariant are_best(network, routes)
+
     route = routes[node] else continue
     routes[node] = steadied(network, routes, node, route, old_route)
   }
 }
 
 fn Repair.perform(edit self, network: Network, edit routes: [Route?], task: Task) {
+  proved require covers(@queue.items() + [task], network, routes)
+  claim @is_on_track(network, routes)
+
   match task.kind {
-    :offer(step) => {
-      offered = Route { distance: task.distance, next_step: step }
-      @consider_offer(network, edit routes, task.node, offered)
-    }
+    :offer(step) => @consider_offer(network, edit routes, task.node, step, task.distance)
     :doubt => @settle_doubt(network, edit routes, task.node, task.distance)
   }
 }
@@ -63,11 +81,19 @@ fn Repair.consider_offer(
   network: Network,
   edit routes: [Route?],
   node: Int,
-  offered: Route,
+  step: Int?,
+  distance: Distance,
 ) {
-  if not is_closer(offered.distance, routes[node]) { return }
-  if distance_by(network, routes, node, offered.next_step) != offered.distance { return }
-  @set_route(edit routes, node, offered)
+  proved require covers(
+    @queue.items() + [Task { distance, node, kind: :offer(step) }],
+    network,
+    routes,
+  )
+  claim @is_on_track(network, routes)
+
+  if not is_closer(distance, routes[node]) { return }
+  if distance_by(network, routes, node, step) != distance { return }
+  @set_route(edit routes, node, Route { distance, next_step: step })
   @review_incoming(network, routes, node)
 }
 
@@ -77,8 +103,11 @@ fn Repair.settle_doubt(
   network: Network,
   edit routes: [Route?],
   node: Int,
-  distance: Int,
+  distance: Distance,
 ) {
+  proved require covers(@queue.items() + [Task { distance, node, kind: :doubt }], network, routes)
+  claim @is_on_track(network, routes)
+
   route = routes[node] else return
   if route.distance != distance or is_backed(network, routes, node, route) { return }
 
@@ -100,6 +129,14 @@ fn Repair.set_route(edit self, edit routes: [Route?], node: Int, route: Route?) 
 // Offers a node that has lost its route every step that it has left. Offering only the best would
 // mean another scan each time that one was lost too, which is quadratic for a node with many edges.
 fn Repair.review_outgoing(edit self, network: Network, routes: [Route?], node: Int) {
+  proved require routes.size == network.node_count() and network.has(node)
+  claim every next, _ in network.outgoing[node] {
+    covers_step(@queue.items(), network, routes, node, next)
+  }
+
+  claim every task in (old @queue).items() { @queue.items().has(task) }
+  claim identical(@old_routes, old @old_routes)
+
   for next, cost in network.outgoing[node] {
     @review(node, routes[node], next, distance_after(cost, routes[next]))
   }
@@ -107,13 +144,25 @@ fn Repair.review_outgoing(edit self, network: Network, routes: [Route?], node: I
 
 // Passes a change in a node's distance on to the nodes that have an edge to it.
 fn Repair.review_incoming(edit self, network: Network, routes: [Route?], node: Int) {
+  proved require routes.size == network.node_count() and network.has(node)
+  claim every previous, _ in network.incoming[node] {
+    covers_step(@queue.items(), network, routes, previous, node)
+  }
+
+  claim every task in (old @queue).items() { @queue.items().has(task) }
+  claim identical(@old_routes, old @old_routes)
+
   for previous, cost in network.incoming[node] {
     @review(previous, routes[previous], node, distance_after(cost, routes[node]))
   }
 }
 
 // Queues whatever follows from a node's step now giving it this distance, or none at all.
-fn Repair.review(edit self, node: Int, route: Route?, step: Int?, by_step: Int?) {
+fn Repair.review(edit self, node: Int, route: Route?, step: Int?, by_step: Distance?) {
+  claim is_queued(@queue.items(), node, route, step, by_step)
+  claim every task in (old @queue).items() { @queue.items().has(task) }
+  claim identical(@old_routes, old @old_routes)
+
   if by_step is some(distance) and is_closer(distance, route) {
     @queue.push(Task { distance, node, kind: :offer(step) }, is_sooner)
   } else if route is some(held) and held.next_step == step and by_step != held.distance {
@@ -124,4 +173,47 @@ fn Repair.review(edit self, node: Int, route: Route?, step: Int?, by_step: Int?)
 fn is_closer(distance: Int, route: Route?) -> Bool {
   held = route else return true
   distance < held.distance
+}
+
+// The rest is only for claims. They hold whatever order the tasks come up in. That order is what
+// makes the sweep short, and makes it end.
+
+// Everything that's wrong with the routes has a task in the queue.
+pub spec fn Repair.is_on_track(self, network: Network, routes: [Route?]) -> Bool {
+  covers(@queue.items(), network, routes)
+}
+
+spec fn covers(tasks: [Task], network: Network, routes: [Route?]) -> Bool {
+  routes.size == network.node_count() and every node, route in routes {
+    (if route is some(held) and held.distance == 0 { held.next_step is none })
+      and every step: Int? { covers_step(tasks, network, routes, node, step) }
+  }
+}
+
+spec fn covers_step(
+  tasks: [Task],
+  network: Network,
+  routes: [Route?],
+  node: Int,
+  step: Int?,
+) -> Bool {
+  0 <= node < routes.size
+    and is_queued(tasks, node, routes[node], step, exact_distance_by(network, routes, node, step))
+}
+
+// A step that's better than the node's route has an offer, and a next step that's worse has a
+// doubt.
+spec fn is_queued(tasks: [Task], node: Int, route: Route?, step: Int?, by_step: Int?) -> Bool {
+  if by_step is some(distance)
+      and (route is none or (route is some(held) and distance < held.distance)) {
+    any task in tasks {
+      task.node == node and task.distance == distance and task.kind == :offer(step)
+    }
+  } else if route is some(held) and held.next_step == step and by_step != held.distance {
+    any task in tasks {
+      task.node == node and task.distance == held.distance and task.kind == :doubt
+    }
+  } else {
+    true
+  }
 }

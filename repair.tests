@@ -13,10 +13,7 @@ fn Bench.new(node_count: Int) -> Bench {
 fn Bench.apply(edit self, batch: [Edit]) -> ignorable Work {
   old_routes = copy @routes
   var repair = Repair(), tasks = 0
-  for change in batch {
-    @network.apply(change)
-    repair.notice(@network, @routes, change)
-  }
+  for change in batch { repair.make_edit(edit @network, @routes, change) }
 
   while repair.queue.pop(is_sooner) is some(task) {
     repair.perform(@network, edit @routes, task)

@@ -2,10 +2,14 @@
 
 pub module
 
+part walks
+
 import ./changes { list_changes }
 import ./network { Network, is_allowed, is_edited }
 import ./repair { Repair }
-import ./routes
+import ./routes { are_best }
+
+pub type Distance = routes.Distance
 
 pub const max_cost = network.max_cost
 pub const max_nodes = network.max_nodes
@@ -26,7 +30,7 @@ BadEdit is Shown {
 // A map, with the best route from each of its nodes. Nodes are numbered from 0, and the methods
 // that read it require a node that exists, as a list requires an index that does.
 pub type Planner { network: Network, routes: List<Route?> }
-  claim @routes.size == @network.node_count()
+  claim are_best(@network, @routes)
 
 // Returns a map that has no edges and no goals yet.
 pub fn Planner.new(node_count: Int) -> Planner {
@@ -61,11 +65,10 @@ pub fn Planner.apply(edit self, batch: [Edit]) -> ignorable List<Change> fails B
 
   var pending = Repair()
   for index, change in batch {
-    invariant @routes.size == @network.node_count()
+    invariant pending.is_on_track(@network, @routes)
     invariant is_edited(old @network, batch[..index], @network)
 
-    @network.apply(change)
-    pending.notice(@network, @routes, change)
+    pending.make_edit(edit @network, @routes, change)
   }
 
   pending.finish(@network, edit @routes)
@@ -99,10 +102,33 @@ pub fn Planner.next_step(self, node: Int) -> Int? {
 // if the start is cut off.
 pub fn Planner.path(self, start: Int) -> List<Int>? {
   require 0 <= start < @node_count()
+  claim terminates
+  claim (result is none) == (@distance(start) is none)
+  claim if result is some(walk) {
+    @is_walk(walk)
+      and walk[0] == start
+      and @is_goal(walk[walk.size - 1])
+      and @distance(start) == @walk_cost(walk)
+  }
+
+  // It goes by the next steps, and never comes back to a node.
+  claim if result is some(walk) {
+    every i in 1..walk.size {
+      @next_step(walk[i - 1]) == walk[i] and not walk[..i].has(walk[i])
+    }
+  }
 
   if @route(start) is none { return none }
   var nodes: List<Int> = [start], node = start
   while @next_step(node) is some(next) {
+    decreases @distance(node) else 0
+    invariant @is_walk(nodes) and nodes[0] == start and nodes[nodes.size - 1] == node
+    invariant @distance(node) is some(left) and @distance(start) == @walk_cost(nodes) + left
+    invariant every passed in nodes { (@distance(passed) else 0) >= (@distance(node) else 0) }
+    invariant every i in 1..nodes.size {
+      @next_step(nodes[i - 1]) == nodes[i] and not nodes[..i].has(nodes[i])
+    }
+
     nodes.push(next)
     node = next
   }

@@ -1,18 +1,22 @@
 // What's stored for each node, and how one node's route follows from its neighbors'.
-import ./network { Network }
+import ./network { Cost, Network }
+
+pub type Distance = Int where it >= 0
 
 // The way from a node to its nearest goal. A goal has a distance of 0 and no next step.
-pub data Route { distance: Int, next_step: Int? }
+pub data Route { distance: Distance, next_step: Int? }
 
 // Returns the distance that a node would have if it took this step, and went on by the route that's
 // stored there. A step of none means staying put, which only a goal can do.
-pub fn distance_by(network: Network, routes: [Route?], node: Int, step: Int?) -> Int? {
+pub fn distance_by(network: Network, routes: [Route?], node: Int, step: Int?) -> Distance? {
+  claim result == exact_distance_by(network, routes, node, step)
+
   next = step else return if network.is_goal[node] { 0 } else { none }
   distance_after(try network.cost(node, next), routes[next])
 }
 
 // The same, for a caller that already has the edge's cost and the route at its far end.
-pub fn distance_after(cost: Int, onward: Route?) -> Int? { cost + (try onward).distance }
+pub fn distance_after(cost: Cost, onward: Route?) -> Distance? { cost + (try onward).distance }
 
 // Whether a node can still go by this route's next step without exceeding its distance.
 pub fn is_backed(network: Network, routes: [Route?], node: Int, route: Route) -> Bool {
@@ -22,6 +26,11 @@ pub fn is_backed(network: Network, routes: [Route?], node: Int, route: Route) ->
 
 // Returns the lowest-numbered neighbor that takes a node to a goal within this distance.
 pub fn first_step_within(network: Network, routes: [Route?], node: Int, limit: Int) -> Int? {
+  claim if result is some(next) { is_within(network, routes, node, next, limit) }
+  claim every next, _ in network.outgoing[node] {
+    if is_within(network, routes, node, next, limit) { result is some(first) and first <= next }
+  }
+
   var first: Int? = none
   for next, cost in network.outgoing[node] {
     if distance_after(cost, routes[next]) is some(distance) and distance <= limit {
@@ -48,4 +57,45 @@ pub fn steadied(
 
   // This finds no step for a goal, which is right.
   Route { ..route, next_step: first_step_within(network, routes, node, route.distance) }
+}
+
+// The rest is only for claims.
+
+pub spec fn exact_distance_by(network: Network, routes: [Route?], node: Int, step: Int?) -> Int? {
+  if not network.has(node) { return none }
+  next = step else return if network.is_goal[node] { 0 } else { none }
+  (try network.outgoing[node].get(next)) + (try stored(routes, next)).distance
+}
+
+pub spec fn is_within(
+  network: Network,
+  routes: [Route?],
+  node: Int,
+  step: Int?,
+  limit: Int,
+) -> Bool {
+  exact_distance_by(network, routes, node, step) is some(distance) and distance <= limit
+}
+
+// Each node's next step gives it just its distance, and no step gives it less.
+pub spec fn are_best(network: Network, routes: [Route?]) -> Bool {
+  routes.size == network.node_count() and every node in 0..routes.size {
+    is_exact(network, routes, node)
+      and is_no_better(network, routes, node, none)
+      and every next, _ in network.outgoing[node] { is_no_better(network, routes, node, next) }
+  }
+}
+
+spec fn is_exact(network: Network, routes: [Route?], node: Int) -> Bool {
+  route = stored(routes, node) else return true
+  exact_distance_by(network, routes, node, route.next_step) == route.distance
+}
+
+spec fn is_no_better(network: Network, routes: [Route?], node: Int, step: Int?) -> Bool {
+  distance = exact_distance_by(network, routes, node, step) else return true
+  stored(routes, node) is some(route) and route.distance <= distance
+}
+
+pub spec fn stored(routes: [Route?], node: Int) -> Route? {
+  if 0 <= node < routes.size { routes[node] } else { none }
 }

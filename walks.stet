@@ -1,0 +1,35 @@
+// Says what the stored distances mean, in terms of walks along the edges. It's only for proofs.
+part of reroute
+
+// A walk is one node or more, with an edge from each to the next.
+pub spec fn Planner.is_walk(self, walk: [Int]) -> Bool {
+  walk.size > 0
+    and (every node in walk { 0 <= node < @node_count() })
+    and every i in 1..walk.size { @cost(walk[i - 1], walk[i]) is not none }
+}
+
+pub spec fn Planner.walk_cost(self, walk: [Int]) -> Int {
+  if walk.size < 2 { return 0 }
+  from = walk[walk.size - 2]
+  to = walk[walk.size - 1]
+  last_cost = if @network.has(from) { @network.cost(from, to) else 0 } else { 0 }
+  @walk_cost(walk[..walk.size - 1]) + last_cost
+}
+
+// No walk to a goal costs less than the distance of its start, and so a node that has a walk to a
+// goal is never cut off. `Planner.path` claims the other half, that some walk costs just that much.
+pub proof fn no_walk_is_shorter(planner: Planner, walk: [Int]) {
+  require planner.is_walk(walk), planner.is_goal(walk[walk.size - 1])
+  claim planner.distance(walk[0]) is some(distance) and distance <= planner.walk_cost(walk)
+
+  start_is_within_reach(planner, walk)
+}
+
+proof fn start_is_within_reach(planner: Planner, walk: [Int]) {
+  require planner.is_walk(walk)
+  claim if planner.distance(walk[walk.size - 1]) is some(left) {
+    planner.distance(walk[0]) is some(distance) and distance <= planner.walk_cost(walk) + left
+  }
+
+  if walk.size > 1 { start_is_within_reach(planner, walk[..walk.size - 1]) }
+}
