@@ -7,8 +7,8 @@
 // same, however the edits in the batch cancel out.
 import ./network { Edit, Network, is_edited }
 import ./routes {
-  Distance, Route, are_best, exact_distance_by, is_within, distance_after, distance_by,
-  first_step_within, is_backed, steadied,
+  Distance, Route, are_best, is_history, is_steady, exact_distance_by, is_within, distance_after,
+  distance_by, first_step_within, is_backed, steadied,
 }
 
 // Tasks aren't withdrawn when they go out of date, so each is checked again when it comes up.
@@ -49,10 +49,14 @@ pub fn Repair.make_edit(edit self, edit network: Network, routes: [Route?], chan
 // Follows up all the edits that were made.
 pub fn Repair.finish(edit self, network: Network, edit routes: [Route?]) {
   proved require @is_on_track(network, routes)
+  proved require @old_routes.is_empty()
   claim are_best(network, routes)
+  claim is_history(@old_routes, old routes, routes)
+  claim every node in 0..routes.size { is_steady(network, old routes, routes, node) }
 
   while @queue.pop(is_sooner) is some(task) {
     invariant @is_on_track(network, routes)
+    invariant is_history(@old_routes, old routes, routes)
 
     @perform(network, edit routes, task)
   }
@@ -60,6 +64,10 @@ pub fn Repair.finish(edit self, network: Network, edit routes: [Route?]) {
   // The sweep took the first of any steps that tied, so now each node chooses among them.
   for node, old_route in @old_routes {
     invariant are_best(network, routes)
+    invariant is_history(@old_routes, old routes, routes)
+    invariant every done in 0..routes.size {
+      _rest.has(done) or is_steady(network, old routes, routes, done)
+    }
 
     route = routes[node] else continue
     routes[node] = steadied(network, routes, node, route, old_route)
@@ -69,6 +77,7 @@ pub fn Repair.finish(edit self, network: Network, edit routes: [Route?]) {
 fn Repair.perform(edit self, network: Network, edit routes: [Route?], task: Task) {
   proved require covers(@queue.items() + [task], network, routes)
   claim @is_on_track(network, routes)
+  claim keeps_history(old @old_routes, old routes, @old_routes, routes)
 
   match task.kind {
     :offer(step) => @consider_offer(network, edit routes, task.node, step, task.distance)
@@ -90,6 +99,7 @@ fn Repair.consider_offer(
     routes,
   )
   claim @is_on_track(network, routes)
+  claim keeps_history(old @old_routes, old routes, @old_routes, routes)
 
   if not is_closer(distance, routes[node]) { return }
   if distance_by(network, routes, node, step) != distance { return }
@@ -107,6 +117,7 @@ fn Repair.settle_doubt(
 ) {
   proved require covers(@queue.items() + [Task { distance, node, kind: :doubt }], network, routes)
   claim @is_on_track(network, routes)
+  claim keeps_history(old @old_routes, old routes, @old_routes, routes)
 
   route = routes[node] else return
   if route.distance != distance or is_backed(network, routes, node, route) { return }
@@ -216,4 +227,18 @@ spec fn is_queued(tasks: [Task], node: Int, route: Route?, step: Int?, by_step: 
   } else {
     true
   }
+}
+
+// Whether the routes from before the batch can still be worked out after a change.
+spec fn keeps_history(
+  old_history: Map<Int, Route?>,
+  old_routes: [Route?],
+  history: Map<Int, Route?>,
+  routes: [Route?],
+) -> Bool {
+  routes.size == old_routes.size
+    and (every node, _ in history { old_history.has(node) or 0 <= node < routes.size })
+    and every node in 0..routes.size {
+      (history.get(node) else routes[node]) == (old_history.get(node) else old_routes[node])
+    }
 }

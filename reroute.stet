@@ -59,13 +59,25 @@ pub fn Planner.apply(edit self, batch: [Edit]) -> ignorable List<Change> fails B
   claim @node_count() == (old self).node_count()
   claim if succeeds { is_edited(old @network, batch, @network) }
 
+  // A node keeps its next step if that's still among the best. If not, it takes the
+  // lowest-numbered.
+  claim every node in 0..@node_count() {
+    if (old self).next_step(node) is some(step) and @is_best_step(node, step) {
+      @next_step(node) == step
+    } else {
+      every step in 0..@node_count() {
+        if @is_best_step(node, step) { @next_step(node) is some(chosen) and chosen <= step }
+      }
+    }
+  }
+
   for index, change in batch {
     if @network.problem_with(change) is some(problem) { fail BadEdit { index, problem } }
   }
 
   var pending = Repair()
   for index, change in batch {
-    invariant pending.is_on_track(@network, @routes)
+    invariant pending.is_on_track(@network, @routes) and pending.old_routes.is_empty()
     invariant is_edited(old @network, batch[..index], @network)
 
     pending.make_edit(edit @network, @routes, change)

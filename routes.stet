@@ -99,3 +99,25 @@ spec fn is_no_better(network: Network, routes: [Route?], node: Int, step: Int?) 
 pub spec fn stored(routes: [Route?], node: Int) -> Route? {
   if 0 <= node < routes.size { routes[node] } else { none }
 }
+
+// A node has its old next step if that's among the best, and otherwise the lowest-numbered that is.
+pub spec fn is_steady(network: Network, before: [Route?], routes: [Route?], node: Int) -> Bool {
+  route = stored(routes, node) else return true
+  if stored(before, node) is some(was)
+      and is_within(network, routes, node, was.next_step, route.distance) {
+    return route.next_step == was.next_step
+  }
+
+  network.has(node) and every next, _ in network.outgoing[node] {
+    if is_within(network, routes, node, next, route.distance) {
+      route.next_step is some(chosen) and chosen <= next
+    }
+  }
+}
+
+// Whether a map holds the old route of every node whose route is different now.
+pub spec fn is_history(old_routes: Map<Int, Route?>, before: [Route?], routes: [Route?]) -> Bool {
+  routes.size == before.size
+    and (every node, route in old_routes { 0 <= node < before.size and route == before[node] })
+    and every node in 0..routes.size { old_routes.has(node) or routes[node] == before[node] }
+}

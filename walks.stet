@@ -16,6 +16,14 @@ pub spec fn Planner.walk_cost(self, walk: [Int]) -> Int {
   @walk_cost(walk[..walk.size - 1]) + last_cost
 }
 
+// A step is among the best if the node's distance is the step's cost plus the distance from there.
+pub spec fn Planner.is_best_step(self, node: Int, step: Int) -> Bool {
+  @is_walk([node, step])
+    and @cost(node, step) is some(cost)
+    and @distance(step) is some(onward)
+    and @distance(node) == cost + onward
+}
+
 // No walk to a goal costs less than the distance of its start, and so a node that has a walk to a
 // goal is never cut off. `Planner.path` claims the other half, that some walk costs just that much.
 pub proof fn no_walk_is_shorter(planner: Planner, walk: [Int]) {
