@@ -1,5 +1,5 @@
 // Describes how a batch changed the routes.
-import ./routes { Route }
+import ./routes { Route, stored }
 
 pub type ChangeKind =
   | closer    // Its distance fell, or it had no route and now has one.
@@ -18,8 +18,26 @@ fn step_of(route: Route?) -> Int? { (try route).next_step }
 
 // Compares some nodes' old routes with their present ones, and lists those that differ, in order.
 pub fn list_changes(old_routes: Map<Int, Route?>, routes: [Route?]) -> List<Change> {
+  claim every change in result {
+    old_routes.has(change.node)
+      and change.before == old_routes[change.node]
+      and change.after == stored(routes, change.node)
+      and change.is_true_to_kind()
+  }
+
+  claim every node, before in old_routes {
+    before == stored(routes, node) or any change in result { change.node == node }
+  }
+
+  claim every i in 1..result.size { result[i - 1].node < result[i].node }
+
   var changes = List<Change>()
   for node, before in old_routes {
+    invariant every change in changes { not _rest.has(change.node) }
+    invariant every j in 0..changes.size {
+      every i in 0..j { changes[i].node != changes[j].node }
+    }
+
     after = routes[node]
     if kind_of_change(before, after) is some(kind) {
       changes.push(Change { node, kind, before, after })
@@ -36,4 +54,19 @@ fn kind_of_change(before: Route?, after: Route?) -> ChangeKind? {
   now = after else return :cut_off
   if now.distance < was.distance { return :closer }
   if now.distance > was.distance { :farther } else { :rerouted }
+}
+
+// Whether a change is a real one, of the kind that it says. This is only for claims.
+pub spec fn Change.is_true_to_kind(self) -> Bool {
+  match (@before, @after) {
+    (none, none) => false
+    (none, some(_)) => @kind == :closer
+    (some(_), none) => @kind == :cut_off
+    (some(was), some(now)) => match @kind {
+      :closer => now.distance < was.distance
+      :farther => now.distance > was.distance
+      :rerouted => now.distance == was.distance and now.next_step != was.next_step
+      :cut_off => false
+    }
+  }
 }

@@ -35,6 +35,8 @@ pub type Planner { network: Network, routes: List<Route?> }
 // Returns a map that has no edges and no goals yet.
 pub fn Planner.new(node_count: Int) -> Planner {
   require 0 <= node_count <= max_nodes
+  claim result.node_count() == node_count
+  claim every node in 0..node_count { result.is_bare(node) }
 
   Planner { network: Network(node_count), routes: List.filled(node_count, none) }
 }
@@ -42,6 +44,12 @@ pub fn Planner.new(node_count: Int) -> Planner {
 // Adds a node that has no edges, and returns its number.
 pub fn Planner.add_node(edit self) -> Int {
   require @node_count() < max_nodes
+  claim result == (old self).node_count() and @node_count() == result + 1 and @is_bare(result)
+  claim every node in 0..result {
+    @route(node) == (old self).route(node)
+      and @is_goal(node) == (old self).is_goal(node)
+      and every to in 0..result { @cost(node, to) == (old self).cost(node, to) }
+  }
 
   @network.add_node()
   @routes.push(none)
@@ -69,6 +77,26 @@ pub fn Planner.apply(edit self, batch: [Edit]) -> ignorable List<Change> fails B
         if @is_best_step(node, step) { @next_step(node) is some(chosen) and chosen <= step }
       }
     }
+  }
+
+  // The list names each node that changed, once, with how it changed, and names no other.
+  claim if succeeds {
+    every node in 0..@node_count() {
+      (@route(node) != (old self).route(node)) == any change in result { change.node == node }
+    }
+  }
+
+  claim if succeeds {
+    every change in result {
+      0 <= change.node < @node_count()
+        and change.before == (old self).route(change.node)
+        and change.after == @route(change.node)
+        and change.is_true_to_kind()
+    }
+  }
+
+  claim if succeeds {
+    every i in 1..result.size { result[i - 1].node < result[i].node }
   }
 
   for index, change in batch {

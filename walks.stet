@@ -16,6 +16,13 @@ pub spec fn Planner.walk_cost(self, walk: [Int]) -> Int {
   @walk_cost(walk[..walk.size - 1]) + last_cost
 }
 
+// A bare node isn't a goal, and has no edges in or out.
+pub spec fn Planner.is_bare(self, node: Int) -> Bool {
+  0 <= node < @node_count() and not @is_goal(node) and every other in 0..@node_count() {
+    @cost(node, other) is none and @cost(other, node) is none
+  }
+}
+
 // A step is among the best if the node's distance is the step's cost plus the distance from there.
 pub spec fn Planner.is_best_step(self, node: Int, step: Int) -> Bool {
   @is_walk([node, step])
