@@ -18,6 +18,7 @@ fn step_of(route: Route?) -> Int? { (try route).next_step }
 
 // Compares some nodes' old routes with their present ones, and lists those that differ, in order.
 pub fn list_changes(old_routes: Map<Int, Route?>, routes: [Route?]) -> List<Change> {
+  proved require every node, _ in old_routes { 0 <= node < routes.size }
   claim every change in result {
     old_routes.has(change.node)
       and change.before == old_routes[change.node]

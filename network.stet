@@ -64,7 +64,11 @@ pub fn Network.node_count(self) -> Int { @is_goal.size }
 
 pub fn Network.has(self, node: Int) -> Bool { 0 <= node < @node_count() }
 
-pub fn Network.cost(self, from: Int, to: Int) -> Cost? { @outgoing[from].get(to) }
+pub fn Network.cost(self, from: Int, to: Int) -> Cost? {
+  require @has(from)
+
+  @outgoing[from].get(to)
+}
 
 // Returns what's wrong with an edit, or none if it can be made.
 pub fn Network.problem_with(self, change: Edit) -> Problem? {

@@ -5,7 +5,7 @@
 // node therefore only loses its route if it really is farther away, and the first offer that it
 // accepts is its best. So a node's distance is written at most twice, and never if it ends up the
 // same, however the edits in the batch cancel out.
-import ./network { Edit, Network, is_edited }
+import ./network { Edit, Network, is_allowed, is_edited }
 import ./routes {
   Distance, Route, are_best, is_history, is_steady, exact_distance_by, is_within, distance_after,
   distance_by, first_step_within, is_backed, steadied,
@@ -30,7 +30,7 @@ pub fn Repair.new() -> Repair { Repair { queue: Heap(), old_routes: Map() } }
 
 // Makes an edit to the network, and queues what follows from it.
 pub fn Repair.make_edit(edit self, edit network: Network, routes: [Route?], change: Edit) {
-  proved require @is_on_track(network, routes)
+  proved require @is_on_track(network, routes) and is_allowed(change, network.node_count())
   claim @is_on_track(network, routes)
   claim is_edited(old network, [change], network)
   claim identical(@old_routes, old @old_routes)
@@ -133,6 +133,8 @@ fn Repair.settle_doubt(
 }
 
 fn Repair.set_route(edit self, edit routes: [Route?], node: Int, route: Route?) {
+  proved require 0 <= node < routes.size
+
   if not @old_routes.has(node) { @old_routes[node] = routes[node] }
   routes[node] = route
 }
@@ -145,7 +147,7 @@ fn Repair.review_outgoing(edit self, network: Network, routes: [Route?], node: I
     covers_step(@queue.items(), network, routes, node, next)
   }
 
-  claim every task in (old @queue).items() { @queue.items().has(task) }
+  claim only_grew((old @queue).items(), @queue.items(), routes.size)
   claim identical(@old_routes, old @old_routes)
 
   for next, cost in network.outgoing[node] {
@@ -160,7 +162,7 @@ fn Repair.review_incoming(edit self, network: Network, routes: [Route?], node: I
     covers_step(@queue.items(), network, routes, previous, node)
   }
 
-  claim every task in (old @queue).items() { @queue.items().has(task) }
+  claim only_grew((old @queue).items(), @queue.items(), routes.size)
   claim identical(@old_routes, old @old_routes)
 
   for previous, cost in network.incoming[node] {
@@ -172,6 +174,7 @@ fn Repair.review_incoming(edit self, network: Network, routes: [Route?], node: I
 fn Repair.review(edit self, node: Int, route: Route?, step: Int?, by_step: Distance?) {
   claim is_queued(@queue.items(), node, route, step, by_step)
   claim every task in (old @queue).items() { @queue.items().has(task) }
+  claim every task in @queue.items() { task.node == node or (old @queue).items().has(task) }
   claim identical(@old_routes, old @old_routes)
 
   if by_step is some(distance) and is_closer(distance, route) {
@@ -195,10 +198,12 @@ pub spec fn Repair.is_on_track(self, network: Network, routes: [Route?]) -> Bool
 }
 
 spec fn covers(tasks: [Task], network: Network, routes: [Route?]) -> Bool {
-  routes.size == network.node_count() and every node, route in routes {
-    (if route is some(held) and held.distance == 0 { held.next_step is none })
-      and every step: Int? { covers_step(tasks, network, routes, node, step) }
-  }
+  routes.size == network.node_count()
+    and (every task in tasks { network.has(task.node) })
+    and every node, route in routes {
+      (if route is some(held) and held.distance == 0 { held.next_step is none })
+        and every step: Int? { covers_step(tasks, network, routes, node, step) }
+    }
 }
 
 spec fn covers_step(
@@ -241,4 +246,9 @@ spec fn keeps_history(
     and every node in 0..routes.size {
       (history.get(node) else routes[node]) == (old_history.get(node) else old_routes[node])
     }
+}
+
+spec fn only_grew(before: [Task], after: [Task], node_count: Int) -> Bool {
+  (every task in before { after.has(task) })
+    and every task in after { before.has(task) or 0 <= task.node < node_count }
 }

@@ -9,6 +9,7 @@ pub data Route { distance: Distance, next_step: Int? }
 // Returns the distance that a node would have if it took this step, and went on by the route that's
 // stored there. A step of none means staying put, which only a goal can do.
 pub fn distance_by(network: Network, routes: [Route?], node: Int, step: Int?) -> Distance? {
+  proved require routes.size == network.node_count() and network.has(node)
   claim result == exact_distance_by(network, routes, node, step)
 
   next = step else return if network.is_goal[node] { 0 } else { none }
@@ -16,16 +17,22 @@ pub fn distance_by(network: Network, routes: [Route?], node: Int, step: Int?) ->
 }
 
 // The same, for a caller that already has the edge's cost and the route at its far end.
-pub fn distance_after(cost: Cost, onward: Route?) -> Distance? { cost + (try onward).distance }
+pub fn distance_after(cost: Cost, onward: Route?) -> Distance? {
+  (try onward).distance.checked_add(cost)
+    else panic("max_cost and max_nodes keep a distance in range")
+}
 
 // Whether a node can still go by this route's next step without exceeding its distance.
 pub fn is_backed(network: Network, routes: [Route?], node: Int, route: Route) -> Bool {
+  proved require routes.size == network.node_count() and network.has(node)
+
   distance_by(network, routes, node, route.next_step) is some(distance)
     and distance <= route.distance
 }
 
 // Returns the lowest-numbered neighbor that takes a node to a goal within this distance.
 pub fn first_step_within(network: Network, routes: [Route?], node: Int, limit: Int) -> Int? {
+  proved require routes.size == network.node_count() and network.has(node)
   claim if result is some(next) { is_within(network, routes, node, next, limit) }
   claim every next, _ in network.outgoing[node] {
     if is_within(network, routes, node, next, limit) { result is some(first) and first <= next }
@@ -50,6 +57,8 @@ pub fn steadied(
   route: Route,
   old_route: Route?,
 ) -> Route {
+  proved require routes.size == network.node_count() and network.has(node)
+
   if old_route is some(before) {
     kept = Route { ..route, next_step: before.next_step }
     if is_backed(network, routes, node, kept) { return kept }
