@@ -5,10 +5,12 @@
 // node therefore only loses its route if it really is farther away, and the first offer that it
 // accepts is its best. So a node's distance is written at most twice, and never if it ends up the
 // same, however the edits in the batch cancel out.
+part proofs/repair
+
 import ./network { Edit, Network, is_allowed, is_edited }
 import ./routes {
-  Distance, Route, are_best, is_history, is_steady, exact_distance_by, is_within, distance_after,
-  distance_by, first_step_within, is_backed, steadied,
+  Distance, Route, are_best, is_history, is_steady, exact_distance_by, is_within, stored,
+  distance_after, distance_by, first_step_within, is_backed, steadied,
 }
 
 // Tasks aren't withdrawn when they go out of date, so each is checked again when it comes up.
@@ -50,14 +52,20 @@ pub fn Repair.make_edit(edit self, edit network: Network, routes: [Route?], chan
 pub fn Repair.finish(edit self, network: Network, edit routes: [Route?]) {
   proved require @is_on_track(network, routes)
   proved require @old_routes.is_empty()
+  claim terminates
   claim are_best(network, routes)
   claim is_history(@old_routes, old routes, routes)
   claim every node in 0..routes.size { is_steady(network, old routes, routes, node) }
 
+  spec var reached = 0
   while @queue.pop(is_sooner) is some(task) {
+    decreases (writes_left(network, routes, reached), @queue.size)
+    invariant every waiting in @queue.items() { waiting.distance >= reached }
     invariant @is_on_track(network, routes)
     invariant is_history(@old_routes, old routes, routes)
 
+    proof sweeping_on_adds_no_writes(network, routes, reached, task.distance)
+    spec reached = task.distance
     @perform(network, edit routes, task)
   }
 
@@ -75,59 +83,59 @@ pub fn Repair.finish(edit self, network: Network, edit routes: [Route?]) {
 }
 
 fn Repair.perform(edit self, network: Network, edit routes: [Route?], task: Task) {
-  proved require covers(@queue.items() + [task], network, routes)
+  proved require is_next(task, @queue, network, routes)
+  claim makes_progress(task.distance, network, old @queue, old routes, @queue, routes)
   claim @is_on_track(network, routes)
   claim keeps_history(old @old_routes, old routes, @old_routes, routes)
 
   match task.kind {
-    :offer(step) => @consider_offer(network, edit routes, task.node, step, task.distance)
-    :doubt => @settle_doubt(network, edit routes, task.node, task.distance)
+    :offer(step) => @consider_offer(network, edit routes, task, step)
+    :doubt => @settle_doubt(network, edit routes, task)
   }
 }
 
+// Gives a node the route that was offered, unless the offer is out of date or has been beaten.
 fn Repair.consider_offer(
   edit self,
   network: Network,
   edit routes: [Route?],
-  node: Int,
+  task: Task,
   step: Int?,
-  distance: Distance,
 ) {
-  proved require covers(
-    @queue.items() + [Task { distance, node, kind: :offer(step) }],
-    network,
-    routes,
-  )
+  proved require is_next(task, @queue, network, routes) and task.kind == :offer(step)
+  claim makes_progress(task.distance, network, old @queue, old routes, @queue, routes)
   claim @is_on_track(network, routes)
   claim keeps_history(old @old_routes, old routes, @old_routes, routes)
 
+  Task { distance, node, .. } = task
   if not is_closer(distance, routes[node]) { return }
   if distance_by(network, routes, node, step) != distance { return }
+
   @set_route(edit routes, node, Route { distance, next_step: step })
+  proof a_write_is_local(task, @queue, network, old routes, routes)
   @review_incoming(network, routes, node)
 }
 
 // Finds a node another step that's just as good, or else takes its route away.
-fn Repair.settle_doubt(
-  edit self,
-  network: Network,
-  edit routes: [Route?],
-  node: Int,
-  distance: Distance,
-) {
-  proved require covers(@queue.items() + [Task { distance, node, kind: :doubt }], network, routes)
+fn Repair.settle_doubt(edit self, network: Network, edit routes: [Route?], task: Task) {
+  proved require is_next(task, @queue, network, routes) and task.kind is :doubt
+  claim makes_progress(task.distance, network, old @queue, old routes, @queue, routes)
   claim @is_on_track(network, routes)
   claim keeps_history(old @old_routes, old routes, @old_routes, routes)
 
+  Task { distance, node, .. } = task
   route = routes[node] else return
   if route.distance != distance or is_backed(network, routes, node, route) { return }
 
   if first_step_within(network, routes, node, distance) is some(next) {
     @set_route(edit routes, node, Route { distance, next_step: next })
+    proof a_write_is_local(task, @queue, network, old routes, routes)
     return
   }
 
   @set_route(edit routes, node, none)
+  proof a_write_is_local(task, @queue, network, old routes, routes)
+  proof a_loss_only_uncovers_its_edges(task, @queue, network, old routes, routes)
   @review_outgoing(network, routes, node)
   @review_incoming(network, routes, node)
 }
@@ -147,7 +155,8 @@ fn Repair.review_outgoing(edit self, network: Network, routes: [Route?], node: I
     covers_step(@queue.items(), network, routes, node, next)
   }
 
-  claim only_grew((old @queue).items(), @queue.items(), routes.size)
+  claim only_grew((old @queue).items(), @queue.items(), network, routes)
+  claim if is_ordered(old @queue) { is_ordered(@queue) }
   claim identical(@old_routes, old @old_routes)
 
   for next, cost in network.outgoing[node] {
@@ -162,7 +171,8 @@ fn Repair.review_incoming(edit self, network: Network, routes: [Route?], node: I
     covers_step(@queue.items(), network, routes, previous, node)
   }
 
-  claim only_grew((old @queue).items(), @queue.items(), routes.size)
+  claim only_grew((old @queue).items(), @queue.items(), network, routes)
+  claim if is_ordered(old @queue) { is_ordered(@queue) }
   claim identical(@old_routes, old @old_routes)
 
   for previous, cost in network.incoming[node] {
@@ -174,7 +184,12 @@ fn Repair.review_incoming(edit self, network: Network, routes: [Route?], node: I
 fn Repair.review(edit self, node: Int, route: Route?, step: Int?, by_step: Distance?) {
   claim is_queued(@queue.items(), node, route, step, by_step)
   claim every task in (old @queue).items() { @queue.items().has(task) }
-  claim every task in @queue.items() { task.node == node or (old @queue).items().has(task) }
+  claim every task in @queue.items() {
+    (old @queue).items().has(task)
+      or (task.node == node and follows_from(task, route, step, by_step))
+  }
+
+  claim if is_ordered(old @queue) { is_ordered(@queue) }
   claim identical(@old_routes, old @old_routes)
 
   if by_step is some(distance) and is_closer(distance, route) {
@@ -187,68 +202,4 @@ fn Repair.review(edit self, node: Int, route: Route?, step: Int?, by_step: Dista
 fn is_closer(distance: Int, route: Route?) -> Bool {
   held = route else return true
   distance < held.distance
-}
-
-// The rest is only for claims. They hold whatever order the tasks come up in. That order is what
-// makes the sweep short, and makes it end.
-
-// Everything that's wrong with the routes has a task in the queue.
-pub spec fn Repair.is_on_track(self, network: Network, routes: [Route?]) -> Bool {
-  covers(@queue.items(), network, routes)
-}
-
-spec fn covers(tasks: [Task], network: Network, routes: [Route?]) -> Bool {
-  routes.size == network.node_count()
-    and (every task in tasks { network.has(task.node) })
-    and every node, route in routes {
-      (if route is some(held) and held.distance == 0 { held.next_step is none })
-        and every step: Int? { covers_step(tasks, network, routes, node, step) }
-    }
-}
-
-spec fn covers_step(
-  tasks: [Task],
-  network: Network,
-  routes: [Route?],
-  node: Int,
-  step: Int?,
-) -> Bool {
-  0 <= node < routes.size
-    and is_queued(tasks, node, routes[node], step, exact_distance_by(network, routes, node, step))
-}
-
-// A step that's better than the node's route has an offer, and a next step that's worse has a
-// doubt.
-spec fn is_queued(tasks: [Task], node: Int, route: Route?, step: Int?, by_step: Int?) -> Bool {
-  if by_step is some(distance)
-      and (route is none or (route is some(held) and distance < held.distance)) {
-    any task in tasks {
-      task.node == node and task.distance == distance and task.kind == :offer(step)
-    }
-  } else if route is some(held) and held.next_step == step and by_step != held.distance {
-    any task in tasks {
-      task.node == node and task.distance == held.distance and task.kind == :doubt
-    }
-  } else {
-    true
-  }
-}
-
-// Whether the routes from before the batch can still be worked out after a change.
-spec fn keeps_history(
-  old_history: Map<Int, Route?>,
-  old_routes: [Route?],
-  history: Map<Int, Route?>,
-  routes: [Route?],
-) -> Bool {
-  routes.size == old_routes.size
-    and (every node, _ in history { old_history.has(node) or 0 <= node < routes.size })
-    and every node in 0..routes.size {
-      (history.get(node) else routes[node]) == (old_history.get(node) else old_routes[node])
-    }
-}
-
-spec fn only_grew(before: [Task], after: [Task], node_count: Int) -> Bool {
-  (every task in before { after.has(task) })
-    and every task in after { before.has(task) or 0 <= task.node < node_count }
 }

@@ -61,6 +61,8 @@ pub fn Planner.add_node(edit self) -> Int {
 // Makes a batch of edits, in order, and repairs the routes. Returns the nodes whose distance or
 // next step is now different, lowest-numbered first. If any edit is bad, none is made.
 pub fn Planner.apply(edit self, batch: [Edit]) -> ignorable List<Change> fails BadEdit {
+  claim terminates
+
   // Only a bad batch is refused, and then nothing changes.
   claim fails == batch.any(change => not is_allowed(change, (old self).node_count()))
   claim if fails { identical(self, old self) }
