@@ -129,7 +129,6 @@ fn Repair.settle_doubt(edit self, network: Network, edit routes: [Route?], task:
 
   if first_step_within(network, routes, node, distance) is some(next) {
     @set_route(edit routes, node, Route { distance, next_step: next })
-    proof a_write_is_local(task, @queue, network, old routes, routes)
     return
   }
 
