@@ -34,6 +34,8 @@ pub fn list_changes(old_routes: Map<Int, Route?>, routes: [Route?]) -> List<Chan
 
   var changes = List<Change>()
   for node, before in old_routes {
+    // A node that's still to come isn't in the list yet, so none is listed twice.
+    invariant every change in changes { not _rest.has(change.node) }
     invariant every j in 0..changes.size {
       every i in 0..j { changes[i].node != changes[j].node }
     }

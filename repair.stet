@@ -38,6 +38,10 @@ pub fn Repair.make_edit(edit self, edit network: Network, routes: [Route?], chan
   claim identical(@old_routes, old @old_routes)
 
   network.apply(change)
+
+  // Without this step, the proof takes a long search.
+  proof an_edit_only_uncovers_its_step(@queue.items(), old network, change, network, routes)
+
   match change {
     :set_edge(from, to, _) | :remove_edge(from, to) => {
       @review(from, routes[from], to, distance_by(network, routes, from, to))

@@ -11,13 +11,12 @@ import ./network { Network, is_allowed, is_edited }
 import ./repair { Repair }
 import ./routes { are_best }
 
-pub type Distance = routes.Distance
-
 pub const max_cost = network.max_cost
 pub const max_nodes = network.max_nodes
 
 pub type Change = changes.Change
 pub type ChangeKind = changes.ChangeKind
+pub type Distance = routes.Distance
 pub type Edit = network.Edit
 pub type Problem = network.Problem
 pub type Route = routes.Route
@@ -32,6 +31,7 @@ BadEdit is Shown {
 // A map, with the best route from each of its nodes. Nodes are numbered from 0, and the methods
 // that read it require a node that exists, as a list requires an index that does.
 pub type Planner { network: Network, routes: List<Route?> }
+  // walks.stet proves from this that the distances are the shortest.
   claim are_best(@network, @routes)
 
 // Returns a map that has no edges and no goals yet.
@@ -71,8 +71,7 @@ pub fn Planner.apply(edit self, batch: [Edit]) -> ignorable List<Change> fails B
   claim @node_count() == (old self).node_count()
   claim if succeeds { is_edited(old @network, batch, @network) }
 
-  // A node keeps its next step if that's still among the best. If not, it takes the
-  // lowest-numbered.
+  // A node keeps its next step if that's still among the best, or else takes the lowest-numbered.
   claim every node in 0..@node_count() {
     if (old self).next_step(node) is some(step) and @is_best_step(node, step) {
       @next_step(node) == step

@@ -16,7 +16,7 @@ pub fn distance_by(network: Network, routes: [Route?], node: Int, step: Int?) ->
   distance_after(try network.cost(node, next), routes[next])
 }
 
-// The same, for a caller that already has the edge's cost and the route at its far end.
+// Returns the distance over an edge, given its cost and the route at its far end.
 pub fn distance_after(cost: Cost, onward: Route?) -> Distance? {
   (try onward).distance.checked_add(cost)
     else panic("max_cost and max_nodes keep a distance in range")
@@ -71,7 +71,7 @@ pub fn steadied(
 // The rest is only for claims.
 
 pub spec fn exact_distance_by(network: Network, routes: [Route?], node: Int, step: Int?) -> Int? {
-  if not network.has(node) { return none }
+  if not 0 <= node < network.is_goal.size { return none }
   next = step else return if network.is_goal[node] { 0 } else { none }
   (try network.outgoing[node].get(next)) + (try stored(routes, next)).distance
 }

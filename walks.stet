@@ -1,4 +1,4 @@
-// Says what the stored distances mean, in terms of walks along the edges. It's only for proofs.
+// The terms that the Planner's claims use, and the proof that its distances are the shortest.
 part of reroute
 
 // A walk is one node or more, with an edge from each to the next.

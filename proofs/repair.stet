@@ -143,6 +143,47 @@ spec fn writes_left_at(network: Network, routes: [Route?], reached: Int, node: I
 proof fn sweeping_on_adds_no_writes(network: Network, routes: [Route?], from: Int, to: Int) {
   require from <= to
   claim writes_left(network, routes, to) <= writes_left(network, routes, from)
+
+  // Naming this step keeps the proof short in the projects that add this package.
+  sum_le(
+    range_list(0, routes.size),
+    node => writes_left_at(network, routes, to, node),
+    node => writes_left_at(network, routes, from, node),
+  )
+}
+
+proof fn an_edit_only_uncovers_its_step(
+  tasks: [Task],
+  before: Network,
+  change: Edit,
+  after: Network,
+  routes: [Route?],
+) {
+  require covers(tasks, before, routes), is_edited(before, [change], after)
+  claim every node in 0..routes.size {
+    every step: Int? {
+      is_about(change, node, step) or covers_step(tasks, after, routes, node, step)
+    }
+  }
+
+  // The other steps give the distances that they did before.
+  prove every node in 0..routes.size {
+    every step: Int? {
+      is_about(change, node, step) or covers_step(tasks, after, routes, node, step)
+    }
+  } by {
+    prove covers_step(tasks, before, routes, node, step)
+    prove is_about(change, node, step)
+      or exact_distance_by(after, routes, node, step)
+        == exact_distance_by(before, routes, node, step)
+  }
+}
+
+spec fn is_about(change: Edit, node: Int, step: Int?) -> Bool {
+  match change {
+    :set_edge(from, to, _) | :remove_edge(from, to) => node == from and step == to
+    :add_goal(goal) | :remove_goal(goal) => node == goal and step is none
+  }
 }
 
 // Only routes at or beyond the sweep are written, so no task falls due behind it, and no other
