@@ -14,3 +14,9 @@
 4. The change list names every node that changed, once, says how it changed, and names no other.
 5. A batch that's refused changes nothing.
 6. A small change is cheap on a large map: only the affected region is repaired.
+
+## Other rules that a user would notice
+- A pair of nodes has at most one edge in each direction.
+- An edge from a node to itself is allowed, and is never a next step.
+- Nodes can't be removed. To take one out of use, remove its edges.
+- A bad edit refuses its batch even if a later edit in the batch would have replaced it.

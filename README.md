@@ -1,2 +1,97 @@
 # reroute
-A Stet package that keeps each node's distance and next step toward the nearest goal, as edges change.
+A Stet package that keeps each node's distance and next step toward the nearest goal, as a map
+changes. You submit a batch of edits, it repairs just the region that they affect, and it tells you
+which nodes got closer, got farther, were rerouted or were cut off.
+
+Add it to a program with `stet add PATH_TO_THIS_FOLDER local/reroute`.
+
+```stet
+import local/reroute { Planner }
+
+fn main() {
+  // Nodes are numbered from 0. An edge is (from, to, cost), and goes one way.
+  var planner = Planner(4)
+  planner.apply([
+    :add_goal(0),
+    :set_edge(1, 0, 5),
+    :set_edge(2, 0, 6),
+    :set_edge(3, 1, 2),
+    :set_edge(3, 2, 1),
+  ])
+
+  // The way from 1 to the goal is blocked.
+  for change in planner.apply([:remove_edge(1, 0)]) {
+    Console.print("{change.node} was {change.kind}")
+  }
+
+  if planner.path(3) is some(path) { Console.print("from 3, go {path}") }
+}
+```
+```text
+1 was cut_off
+3 was rerouted
+from 3, go [3, 2, 0]
+```
+For a floor plan on a grid, start from demo/main.stet (`stet run demo/main.stet`).
+
+## Calls
+| Call | What it does |
+|-|-|
+| `Planner(node_count)` | Makes a map with no edges and no goals. |
+| `apply(batch)` | Makes a list of edits in order, and returns the changes, lowest-numbered node first. |
+| `add_node()` | Adds a node with no edges, and returns its number. |
+| `distance(node)` | The cost of the cheapest way to a goal, or none if the node is cut off. |
+| `next_step(node)` | Where to go next, or none at a goal or if the node is cut off. |
+| `route(node)` | Both of those, as a `Route`, or none if the node is cut off. |
+| `path(node)` | The nodes from here to the goal, with both ends, or none if the node is cut off. |
+| `cost(from, to)`, `is_goal(node)`, `node_count()` | Read the map back. |
+
+| Edit | What it does |
+|-|-|
+| `:set_edge(from, to, cost)` | Adds an edge, or reprices it. For a two-way link, set both ways. |
+| `:remove_edge(from, to)` | Removes an edge, if it's there. |
+| `:add_goal(node)`, `:remove_goal(node)` | Makes a node a goal, or an ordinary node. |
+
+A `Change` has the `node`, its route `before` and `after`, and a `kind`:
+
+| Kind | Meaning |
+|-|-|
+| `:closer` | Its distance fell, or it had no route and now has one. |
+| `:farther` | Its distance rose. |
+| `:rerouted` | Its distance is the same, but its next step isn't. |
+| `:cut_off` | It had a route, and now has none. |
+
+A node that got closer or farther may have a new next step too. `change.is_step_different()` says
+whether it has, for any kind.
+
+- Only a batch's net effect counts, so an edge that's removed and put back changes nobody.
+- When steps tie, a node keeps the one that it had. Failing that, it takes the lowest-numbered.
+- A cost is a whole number from 1 to 2^32 - 1, and a map has at most 2^31 nodes, so that distances
+  are exact in 64 bits. Scale fractional costs up, such as 10 for a straight step and 14 for a
+  diagonal.
+- If an edit has a cost out of range or an unknown node, `apply` fails with a `BadEdit` that says
+  which, and makes none of the batch. Reading an unknown node panics, like a bad index in a list, and
+  so does asking for a number of nodes that's out of range.
+
+## Speed
+A batch's work depends on its edits and on the edges of the nodes that change, and not on the size of
+the map. On a 1000 by 1000 grid that's a fifth walls, adding or removing a wall changed 47 nodes and
+took about 30 microseconds on average. Moving the goal changed nearly all of them, and took a second.
+test/large_maps.stet measures those, and its memory peaks at about 530 MB.
+
+## What's proved
+For every map and every series of batches:
+- **Distances are the shortest.** No walk along the edges reaches a goal for less than a node's
+  distance, and a node is cut off only if no walk reaches one.
+- **Next steps never loop.** Following them reaches a goal, for exactly the node's distance.
+- **Routes don't flicker.** A node keeps its next step if that's still among the best, and otherwise
+  takes the lowest-numbered that is.
+- **The change list is exact.** It has each node whose distance or next step changed, once and in
+  order, with the right kind and the right routes, and no other node.
+- **A batch does what it says.** It's refused only if it has a bad edit, and then nothing changes.
+  Otherwise the edges and goals are just what its edits make them.
+- **Every batch ends,** and no index inside the package is ever out of range.
+
+That a distance fits in 64 bits follows from the limits above, but is checked at run time and not
+proved. The amount of work, `is_step_different` and what a `BadEdit` says are only tested. The tests
+also compare every batch with a fresh calculation, on generated maps.
