@@ -2,24 +2,32 @@
 import random
 
 type Bench { network: Network, routes: List<Route?> }
+  claim are_best(@network, @routes)
+
 data Work { tasks: Int, touched: Int }
 
 fn Bench.new(node_count: Int) -> Bench {
   Bench { network: Network(node_count), routes: List.filled(node_count, none) }
 }
 
+// Runs the sweep on copies, since `finish` has to be given a repair that hasn't started.
+fn count_tasks(take repair: Repair, network: Network, take routes: List<Route?>) -> Int {
+  var tasks = 0
+  while repair.queue.pop(is_sooner) is some(task) {
+    repair.perform(network, edit routes, task)
+    tasks += 1
+  }
+
+  tasks
+}
+
 // Repairs a batch, and expects only the nodes that changed to have been written, at a cost of one
 // task for each edit, one for each edge out of such a node and two for each edge into it.
 fn Bench.apply(edit self, batch: [Edit]) -> ignorable Work {
   old_routes = copy @routes
-  var repair = Repair(), tasks = 0
+  var repair = Repair()
   for change in batch { repair.make_edit(edit @network, @routes, change) }
-
-  while repair.queue.pop(is_sooner) is some(task) {
-    repair.perform(@network, edit @routes, task)
-    tasks += 1
-  }
-
+  tasks = count_tasks(repair, @network, @routes)
   repair.finish(@network, edit @routes)
 
   var allowance = batch.size
