@@ -19,13 +19,7 @@ fn step_of(route: Route?) -> Int? { (try route).next_step }
 // Compares some nodes' old routes with their present ones, and lists those that differ, in order.
 pub fn list_changes(old_routes: Map<Int, Route?>, routes: [Route?]) -> List<Change> {
   proved require every node, _ in old_routes { 0 <= node < routes.size }
-  claim every change in result {
-    old_routes.has(change.node)
-      and change.before == old_routes[change.node]
-      and change.after == stored(routes, change.node)
-      and change.is_true_to_kind()
-  }
-
+  claim every change in result { is_true_change(change, old_routes, routes) }
   claim every node, before in old_routes {
     before == stored(routes, node) or any change in result { change.node == node }
   }
@@ -34,6 +28,9 @@ pub fn list_changes(old_routes: Map<Int, Route?>, routes: [Route?]) -> List<Chan
 
   var changes = List<Change>()
   for node, before in old_routes {
+    // Without this invariant, the proof takes a long search.
+    invariant every change in changes { is_true_change(change, old_routes, routes) }
+
     // A node that's still to come isn't in the list yet, so none is listed twice.
     invariant every change in changes { not _rest.has(change.node) }
     invariant every j in 0..changes.size {
@@ -58,7 +55,18 @@ fn kind_of_change(before: Route?, after: Route?) -> ChangeKind? {
   if now.distance > was.distance { :farther } else { :rerouted }
 }
 
-// Whether a change is a real one, of the kind that it says. This is only for claims.
+// The rest is only for claims.
+
+spec fn is_true_change(change: Change, old_routes: Map<Int, Route?>, routes: [Route?]) -> Bool {
+  opaque
+
+  old_routes.has(change.node)
+    and change.before == old_routes[change.node]
+    and change.after == stored(routes, change.node)
+    and change.is_true_to_kind()
+}
+
+// Whether a change is a real one, of the kind that it says.
 pub spec fn Change.is_true_to_kind(self) -> Bool {
   match (@before, @after) {
     (none, none) => false

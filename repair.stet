@@ -38,17 +38,9 @@ pub fn Repair.make_edit(edit self, edit network: Network, routes: [Route?], chan
   claim identical(@old_routes, old @old_routes)
 
   network.apply(change)
-
-  // Without this step, the proof takes a long search.
-  proof an_edit_only_uncovers_its_step(@queue.items(), old network, change, network, routes)
-
   match change {
-    :set_edge(from, to, _) | :remove_edge(from, to) => {
-      @review(from, routes[from], to, distance_by(network, routes, from, to))
-    }
-    :add_goal(node) | :remove_goal(node) => {
-      @review(node, routes[node], none, distance_by(network, routes, node, none))
-    }
+    :set_edge(from, to, _) | :remove_edge(from, to) => @review_step(network, routes, from, to)
+    :add_goal(node) | :remove_goal(node) => @review_step(network, routes, node, none)
   }
 }
 
@@ -148,6 +140,16 @@ fn Repair.set_route(edit self, edit routes: [Route?], node: Int, route: Route?) 
 
   if not @old_routes.has(node) { @old_routes[node] = routes[node] }
   routes[node] = route
+}
+
+fn Repair.review_step(edit self, network: Network, routes: [Route?], node: Int, step: Int?) {
+  proved require routes.size == network.node_count() and network.has(node)
+  claim covers_step(@queue.items(), network, routes, node, step)
+  claim only_grew((old @queue).items(), @queue.items(), network, routes)
+  claim if is_ordered(old @queue) { is_ordered(@queue) }
+  claim identical(@old_routes, old @old_routes)
+
+  @review(node, routes[node], step, distance_by(network, routes, node, step))
 }
 
 // Offers a node that has lost its route every step that it has left. Offering only the best would

@@ -152,40 +152,6 @@ proof fn sweeping_on_adds_no_writes(network: Network, routes: [Route?], from: In
   )
 }
 
-proof fn an_edit_only_uncovers_its_step(
-  tasks: [Task],
-  before: Network,
-  change: Edit,
-  after: Network,
-  routes: [Route?],
-) {
-  require covers(tasks, before, routes), is_edited(before, [change], after)
-  claim every node in 0..routes.size {
-    every step: Int? {
-      is_about(change, node, step) or covers_step(tasks, after, routes, node, step)
-    }
-  }
-
-  // The other steps give the distances that they did before.
-  prove every node in 0..routes.size {
-    every step: Int? {
-      is_about(change, node, step) or covers_step(tasks, after, routes, node, step)
-    }
-  } by {
-    prove covers_step(tasks, before, routes, node, step)
-    prove is_about(change, node, step)
-      or exact_distance_by(after, routes, node, step)
-        == exact_distance_by(before, routes, node, step)
-  }
-}
-
-spec fn is_about(change: Edit, node: Int, step: Int?) -> Bool {
-  match change {
-    :set_edge(from, to, _) | :remove_edge(from, to) => node == from and step == to
-    :add_goal(goal) | :remove_goal(goal) => node == goal and step is none
-  }
-}
-
 // Only routes at or beyond the sweep are written, so no task falls due behind it, and no other
 // node gains a write.
 proof fn a_write_is_local(
