@@ -32,13 +32,13 @@ fn main() {
 3 was rerouted
 from 3, go [3, 2, 0]
 ```
-For a floor plan on a grid, start from demo/main.stet (`stet run demo/main.stet`).
+For a floor plan on a grid, start from demo/main.stet.
 
 ## Calls
 | Call | What it does |
 |-|-|
 | `Planner(node_count)` | Makes a map with no edges and no goals. |
-| `apply(batch)` | Makes a list of edits in order, and returns the changes, lowest-numbered node first. |
+| `apply(batch)` | Makes a list of edits in order, and returns the changes, sorted by node. |
 | `add_node()` | Adds a node with no edges, and returns its number. |
 | `distance(node)` | The cost of the cheapest way to a goal, or none if the node is cut off. |
 | `next_step(node)` | Where to go next, or none at a goal or if the node is cut off. |
@@ -70,14 +70,14 @@ whether it has, for any kind.
   are exact in 64 bits. Scale fractional costs up, such as 10 for a straight step and 14 for a
   diagonal.
 - If an edit has a cost out of range or an unknown node, `apply` fails with a `BadEdit` that says
-  which, and makes none of the batch. Reading an unknown node panics, like a bad index in a list, and
-  so does asking for a number of nodes that's out of range.
+  which, and makes none of the batch. Reading an unknown node panics, like a bad index in a list,
+  and so does asking for a number of nodes that's out of range.
 
 ## Speed
-A batch's work depends on its edits and on the edges of the nodes that change, and not on the size of
-the map. On a 1000 by 1000 grid that's a fifth walls, adding or removing a wall changed 47 nodes and
-took about 30 microseconds on average. Moving the goal changed nearly all of them, and took a second.
-test/large_maps.stet measures those, and its memory peaks at about 530 MB.
+A batch's work depends on its edits and on the edges of the nodes that change, and not on the size
+of the map. On a 1000 by 1000 grid that's a fifth walls, adding or removing a wall changed 47 nodes
+and took 30 to 50 microseconds on average. Moving the goal changed nearly every node, and took one
+to two seconds. test/large_maps.stet measures those, and its memory peaks at about 530 MB.
 
 ## What's proved
 For every map and every series of batches:
