@@ -174,12 +174,6 @@ proof fn a_write_is_local(
     == writes_left_at(network, after, task.distance, task.node)
       - writes_left_at(network, before, task.distance, task.node)
 
-  prove every due: Task {
-    if is_due(due, network, after) { due.distance >= task.distance }
-  } by {
-    prove covers_step(queue.items() + [task], network, before, due.node, step_of(due, after))
-  }
-
   prove every node in 0..after.size {
     node == task.node
       or writes_left_at(network, after, task.distance, node)
