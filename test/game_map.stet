@@ -1,5 +1,5 @@
 // Times the package on a large game map whose cells keep changing, as an ordinary caller uses it.
-// Every answer goes into a checksum, so that two builds can be compared.
+// Every answer goes into a checksum, which has to be the one that the untuned package gave.
 import random
 import reroute { Change, Edit, Planner }
 
@@ -30,6 +30,10 @@ fn lay_cell(edit batch: List<Edit>, cell: Int, terrain: Int) {
     }
   }
 }
+
+const untuned_checksum = -3_724_805_623_389_881_862
+
+data WrongChecksum {}
 
 type Reader { changes: Int = 0, steps: Int = 0, checksum: Int = 0 }
 
@@ -119,4 +123,5 @@ fn main() {
   Log.line("paths: {on_paths}")
   Log.line("in all: {Clock.monotonic() - start}")
   Console.print("{reader.changes} changes, {reader.steps} steps, checksum {reader.checksum}")
+  if reader.checksum != untuned_checksum { fail WrongChecksum {} }
 }
