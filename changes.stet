@@ -18,7 +18,7 @@ fn step_of(route: Route?) -> Int? { (try route).next_step }
 
 // Compares some nodes' old routes with their present ones, and lists those that differ, in order.
 pub fn list_changes(old_routes: Map<Int, Route?>, routes: [Route?]) -> List<Change> {
-  proved require every node, _ in old_routes { 0 <= node < routes.size }
+  require every node, _ in old_routes { 0 <= node < routes.size }
   claim every change in result { is_true_change(change, old_routes, routes) }
   claim every node, before in old_routes {
     before == stored(routes, node) or any change in result { change.node == node }

@@ -1,10 +1,10 @@
 // The map itself: its nodes, its one-way edges and its goals. It knows nothing about routes.
+import ./lanes { Lane, Lanes, max_lane_cost, no_edge }
+import ./loose { LooseEdges }
 
 // Together, these limits keep the cost of the longest possible route inside an Int.
 pub const max_cost = (1 << 32) - 1
 pub const max_nodes = 1 << 31
-
-pub type Cost = Int where 1 <= it <= max_cost
 
 // One change to the map.
 pub type Edit =
@@ -25,49 +25,64 @@ Problem is Shown {
   }
 }
 
-// Each edge is stored at both of its ends, as `outgoing[from][to]` and `incoming[to][from]`, since
-// a node's distance depends on the nodes after it and affects the ones before it.
+// An edge is in its lane if it has one and its cost fits there, and is otherwise loose. Either way
+// it's stored at both of its ends, since a node's distance depends on the nodes after it and
+// affects the ones before it.
 pub type Network {
-  pub readonly outgoing: List<Map<Int, Cost>>,
-  pub readonly incoming: List<Map<Int, Cost>>,
-  pub readonly is_goal: List<Bool>,
+  pub readonly lanes: Lanes,
+  pub readonly loose: LooseEdges = LooseEdges(),
+  goals: Set<Int> = Set(),
 }
-  claim @outgoing.size == @is_goal.size and @incoming.size == @is_goal.size
-  claim every from, edges in @outgoing {
-    every to, cost in edges { 0 <= to < @incoming.size and @incoming[to].get(from) == cost }
-  }
-  claim every to, edges in @incoming {
-    every from, cost in edges {
-      0 <= from < @outgoing.size and @outgoing[from].get(to) == cost
-    }
-  }
 
 pub fn Network.new(node_count: Int) -> Network {
   require 0 <= node_count <= max_nodes
 
-  Network {
-    outgoing: List.filled(node_count, Map<Int, Cost>()),
-    incoming: List.filled(node_count, Map<Int, Cost>()),
-    is_goal: List.filled(node_count, false),
-  }
+  Network { lanes: Lanes(node_count) }
 }
 
 pub fn Network.add_node(edit self) {
   require @node_count() < max_nodes
 
-  @outgoing.push(Map())
-  @incoming.push(Map())
-  @is_goal.push(false)
+  @lanes.add_node()
 }
 
-pub fn Network.node_count(self) -> Int { @is_goal.size }
+pub fn Network.node_count(self) -> Int { @lanes.to_neighbors.size }
 
 pub fn Network.has(self, node: Int) -> Bool { 0 <= node < @node_count() }
 
-pub fn Network.cost(self, from: Int, to: Int) -> Cost? {
-  require @has(from)
+pub fn Network.is_goal(self, node: Int) -> Bool { @goals.has(node) }
 
-  @outgoing[from].get(to)
+pub fn Network.cost(self, from: Int, to: Int) -> Int? {
+  require @has(from), @has(to)
+
+  if @lanes.between(from, to) is some(lane) {
+    cost = @lanes.to_neighbors[from][lane]
+    if cost != no_edge { return Int(cost) }
+  }
+
+  @loose.cost(from, to)
+}
+
+// Visits the node at the far end of each edge out of a node, with the edge's cost.
+pub inline fn Network.each_outgoing(self, node: Int, visit: fn(Int, Int)) {
+  for lane, cost in @lanes.to_neighbors[node] {
+    if cost != no_edge { visit(node + @lanes.offsets[lane], cost) }
+  }
+
+  if @loose.of(node) is some(links) {
+    for next, cost in links.outgoing { visit(next, cost) }
+  }
+}
+
+// Does the same for each edge into a node.
+pub inline fn Network.each_incoming(self, node: Int, visit: fn(Int, Int)) {
+  for lane, cost in @lanes.from_neighbors[node] {
+    if cost != no_edge { visit(node + @lanes.offsets[lane], cost) }
+  }
+
+  if @loose.of(node) is some(links) {
+    for previous, cost in links.incoming { visit(previous, cost) }
+  }
 }
 
 // Returns what's wrong with an edit, or none if it can be made.
@@ -81,22 +96,60 @@ pub fn Network.problem_with(self, change: Edit) -> Problem? {
   }
 }
 
+// Makes an edit that has no problem.
 pub fn Network.apply(edit self, change: Edit) {
-  require @problem_with(change) is none
-  claim is_edited(old self, [change], self)
-
   match change {
-    :set_edge(from, to, cost) => {
-      @outgoing[from][to] = cost
-      @incoming[to][from] = cost
-    }
-    :remove_edge(from, to) => {
-      @outgoing[from].swap_remove(to)
-      @incoming[to].swap_remove(from)
-    }
-    :add_goal(node) => @is_goal[node] = true
-    :remove_goal(node) => @is_goal[node] = false
+    :set_edge(from, to, cost) => @set_edge(from, to, cost)
+    :remove_edge(from, to) => @remove_edge(from, to)
+    :add_goal(node) => _ = @goals.add(node)
+    :remove_goal(node) => _ = @goals.swap_remove(node)
   }
+}
+
+fn Network.set_edge(edit self, from: Int, to: Int, cost: Int) {
+  lane = @lanes.between(from, to) else {
+    @loose.set(from, to, cost)
+    if cost <= max_lane_cost and @lanes.vote(from, to) { @move_edges_into_lanes() }
+    return
+  }
+
+  if cost <= max_lane_cost {
+    @lanes.set_cost(from, to, lane, u8(cost))
+    if not @loose.is_empty() { @loose.remove(from, to) }
+  } else {
+    @lanes.set_cost(from, to, lane, no_edge)
+    @loose.set(from, to, cost)
+  }
+}
+
+fn Network.remove_edge(edit self, from: Int, to: Int) {
+  if @lanes.between(from, to) is some(lane) { @lanes.set_cost(from, to, lane, no_edge) }
+  @loose.remove(from, to)
+}
+
+// This visits every loose edge, but only when a pair of lanes opens, which is four times at most.
+fn Network.move_edges_into_lanes(edit self) {
+  var fitting = List<(u32, u32, Lane, u8)>()
+  for links in @loose.links {
+    for to, cost in links.outgoing {
+      lane = @lanes.between(links.node, to) else continue
+      if cost <= max_lane_cost { fitting.push((links.node, to, lane, u8(cost))) }
+    }
+  }
+
+  for (from, to, lane, cost) in fitting {
+    @lanes.set_cost(from, to, lane, cost)
+    @loose.remove(from, to)
+  }
+}
+
+// The rest is only for claims.
+
+pub spec fn Network.is_sound(self) -> Bool {
+  @lanes.is_sound()
+    and @loose.is_sound()
+    and (every links in @loose.links { @has(links.node) })
+    and every goal in @goals { @has(goal) }
 }
 
 pub spec fn is_allowed(change: Edit, node_count: Int) -> Bool {
@@ -112,9 +165,10 @@ pub spec fn is_allowed(change: Edit, node_count: Int) -> Bool {
 // Whether one network is the other with just these edits made.
 pub spec fn is_edited(before: Network, batch: [Edit], after: Network) -> Bool {
   after.node_count() == before.node_count() and every node in 0..before.node_count() {
-    after.is_goal[node] == is_goal_after(batch, node, before.is_goal[node]) and every to: Int {
-      after.cost(node, to) == cost_after(batch, node, to, before.cost(node, to))
-    }
+    after.is_goal(node) == is_goal_after(batch, node, before.is_goal(node))
+      and every to in 0..before.node_count() {
+        after.cost(node, to) == cost_after(batch, node, to, before.cost(node, to))
+      }
   }
 }
 

@@ -1,20 +1,76 @@
+import random
+
+fn Network.edges_into(self, node: Int) -> List<(Int, Int)> {
+  var edges = List<(Int, Int)>()
+  @each_incoming(node, (from, cost) => edges.push((from, cost)))
+  edges.sorted()
+}
+
+fn Network.edges_out_of(self, node: Int) -> List<(Int, Int)> {
+  var edges = List<(Int, Int)>()
+  @each_outgoing(node, (to, cost) => edges.push((to, cost)))
+  edges.sorted()
+}
+
 test "an edge goes one way, and can be repriced and removed" {
   var network = Network(2)
   network.apply(:set_edge(0, 1, 5))
   expect network.cost(0, 1) == 5 and network.cost(1, 0) is none
   network.apply(:set_edge(0, 1, 7))
-  expect network.cost(0, 1) == 7 and network.incoming[1].get(0) == 7
+  expect network.cost(0, 1) == 7 and network.edges_into(1) == [(0, 7)]
   network.apply(:remove_edge(0, 1))
   network.apply(:remove_edge(0, 1))
-  expect network == Network(2)
+  expect network.cost(0, 1) is none and network.loose.is_empty()
+  expect network.edges_out_of(0) == [] and network.edges_into(1) == []
 }
 
 test "goals come and go" {
   var network = Network(2)
   network.apply(:add_goal(1))
-  expect network.is_goal == [false, true]
+  expect not network.is_goal(0) and network.is_goal(1)
   network.apply(:remove_goal(1))
   expect network == Network(2)
+}
+
+test "a grid's edges all end up in lanes, though a door was laid first" {
+  width = each(5, 31, 32)
+  var network = Network(width * 9)
+  network.apply(:set_edge(0, 40, 1))
+  for cell in 0..network.node_count() {
+    for offset in [1, width - 1, width, width + 1] {
+      if not network.has(cell + offset) { continue }
+      network.apply(:set_edge(cell, cell + offset, 10))
+      network.apply(:set_edge(cell + offset, cell, 14))
+    }
+  }
+
+  expect network.loose.links.map(links => links.node).sorted() == [0, 40]
+}
+
+test "each edge is stored once at each end, as it moves in and out of lanes" (seed: u64) {
+  var rng = random.new(seed), network = Network(9), costs = Map<(Int, Int), Int>()
+  for _ in 0..rng.below(200) {
+    (from, to) = (rng.below(9), rng.below(9))
+    if rng.below(3) == 0 {
+      network.apply(:remove_edge(from, to))
+      costs.swap_remove((from, to))
+    } else {
+      cost = [1, 7, max_lane_cost, max_lane_cost + 1, max_cost][rng.below(5)]
+      network.apply(:set_edge(from, to, cost))
+      costs[(from, to)] = cost
+    }
+  }
+
+  for node in 0..9 {
+    var edges_in = List<(Int, Int)>(), edges_out = List<(Int, Int)>()
+    for other in 0..9 {
+      expect network.cost(node, other) == costs.get((node, other))
+      if costs.get((node, other)) is some(cost) { edges_out.push((other, cost)) }
+      if costs.get((other, node)) is some(cost) { edges_in.push((other, cost)) }
+    }
+
+    expect network.edges_into(node) == edges_in and network.edges_out_of(node) == edges_out
+  }
 }
 
 test "an edit can only name nodes that exist" {

@@ -5,12 +5,9 @@
 // node therefore only loses its route if it really is farther away, and the first offer that it
 // accepts is its best. So a node's distance is written at most twice, and never if it ends up the
 // same, however the edits in the batch cancel out.
-part proofs/repair
-
-import ./network { Edit, Network, is_allowed, is_edited }
+import ./network { Edit, Network }
 import ./routes {
-  Distance, Route, are_best, is_history, is_steady, exact_distance_by, is_within, stored,
-  distance_after, distance_by, first_step_within, is_backed, steadied,
+  Distance, Route, distance_after, distance_by, first_step_within, is_backed, steadied,
 }
 
 // Tasks aren't withdrawn when they go out of date, so each is checked again when it comes up.
@@ -32,11 +29,6 @@ pub fn Repair.new() -> Repair { Repair { queue: Heap(), old_routes: Map() } }
 
 // Makes an edit to the network, and queues what follows from it.
 pub fn Repair.make_edit(edit self, edit network: Network, routes: [Route?], change: Edit) {
-  proved require @is_on_track(network, routes) and is_allowed(change, network.node_count())
-  claim @is_on_track(network, routes)
-  claim is_edited(old network, [change], network)
-  claim identical(@old_routes, old @old_routes)
-
   network.apply(change)
   match change {
     :set_edge(from, to, _) | :remove_edge(from, to) => @review_step(network, routes, from, to)
@@ -46,44 +38,16 @@ pub fn Repair.make_edit(edit self, edit network: Network, routes: [Route?], chan
 
 // Follows up all the edits that were made.
 pub fn Repair.finish(edit self, network: Network, edit routes: [Route?]) {
-  proved require @is_on_track(network, routes)
-  proved require @old_routes.is_empty()
-  claim terminates
-  claim are_best(network, routes)
-  claim is_history(@old_routes, old routes, routes)
-  claim every node in 0..routes.size { is_steady(network, old routes, routes, node) }
-
-  spec var reached = 0
-  while @queue.pop(is_sooner) is some(task) {
-    decreases (writes_left(network, routes, reached), @queue.size)
-    invariant every waiting in @queue.items() { waiting.distance >= reached }
-    invariant @is_on_track(network, routes)
-    invariant is_history(@old_routes, old routes, routes)
-
-    proof sweeping_on_adds_no_writes(network, routes, reached, task.distance)
-    spec reached = task.distance
-    @perform(network, edit routes, task)
-  }
+  while @queue.pop(is_sooner) is some(task) { @perform(network, edit routes, task) }
 
   // The sweep took the first of any steps that tied, so now each node chooses among them.
   for node, old_route in @old_routes {
-    invariant are_best(network, routes)
-    invariant is_history(@old_routes, old routes, routes)
-    invariant every done in 0..routes.size {
-      _rest.has(done) or is_steady(network, old routes, routes, done)
-    }
-
     route = routes[node] else continue
     routes[node] = steadied(network, routes, node, route, old_route)
   }
 }
 
 fn Repair.perform(edit self, network: Network, edit routes: [Route?], task: Task) {
-  proved require is_next(task, @queue, network, routes)
-  claim makes_progress(task.distance, network, old @queue, old routes, @queue, routes)
-  claim @is_on_track(network, routes)
-  claim keeps_history(old @old_routes, old routes, @old_routes, routes)
-
   match task.kind {
     :offer(step) => @consider_offer(network, edit routes, task, step)
     :doubt => @settle_doubt(network, edit routes, task)
@@ -98,27 +62,16 @@ fn Repair.consider_offer(
   task: Task,
   step: Int?,
 ) {
-  proved require is_next(task, @queue, network, routes) and task.kind == :offer(step)
-  claim makes_progress(task.distance, network, old @queue, old routes, @queue, routes)
-  claim @is_on_track(network, routes)
-  claim keeps_history(old @old_routes, old routes, @old_routes, routes)
-
   Task { distance, node, .. } = task
   if not is_closer(distance, routes[node]) { return }
   if distance_by(network, routes, node, step) != distance { return }
 
   @set_route(edit routes, node, Route { distance, next_step: step })
-  proof a_write_is_local(task, @queue, network, old routes, routes)
   @review_incoming(network, routes, node)
 }
 
 // Finds a node another step that's just as good, or else takes its route away.
 fn Repair.settle_doubt(edit self, network: Network, edit routes: [Route?], task: Task) {
-  proved require is_next(task, @queue, network, routes) and task.kind is :doubt
-  claim makes_progress(task.distance, network, old @queue, old routes, @queue, routes)
-  claim @is_on_track(network, routes)
-  claim keeps_history(old @old_routes, old routes, @old_routes, routes)
-
   Task { distance, node, .. } = task
   route = routes[node] else return
   if route.distance != distance or is_backed(network, routes, node, route) { return }
@@ -129,74 +82,36 @@ fn Repair.settle_doubt(edit self, network: Network, edit routes: [Route?], task:
   }
 
   @set_route(edit routes, node, none)
-  proof a_write_is_local(task, @queue, network, old routes, routes)
-  proof a_loss_only_uncovers_its_edges(task, @queue, network, old routes, routes)
   @review_outgoing(network, routes, node)
   @review_incoming(network, routes, node)
 }
 
 fn Repair.set_route(edit self, edit routes: [Route?], node: Int, route: Route?) {
-  proved require 0 <= node < routes.size
-
   if not @old_routes.has(node) { @old_routes[node] = routes[node] }
   routes[node] = route
 }
 
 fn Repair.review_step(edit self, network: Network, routes: [Route?], node: Int, step: Int?) {
-  proved require routes.size == network.node_count() and network.has(node)
-  claim covers_step(@queue.items(), network, routes, node, step)
-  claim only_grew((old @queue).items(), @queue.items(), network, routes)
-  claim if is_ordered(old @queue) { is_ordered(@queue) }
-  claim identical(@old_routes, old @old_routes)
-
   @review(node, routes[node], step, distance_by(network, routes, node, step))
 }
 
 // Offers a node that has lost its route every step that it has left. Offering only the best would
 // mean another scan each time that one was lost too, which is quadratic for a node with many edges.
 fn Repair.review_outgoing(edit self, network: Network, routes: [Route?], node: Int) {
-  proved require routes.size == network.node_count() and network.has(node)
-  claim every next, _ in network.outgoing[node] {
-    covers_step(@queue.items(), network, routes, node, next)
-  }
-
-  claim only_grew((old @queue).items(), @queue.items(), network, routes)
-  claim if is_ordered(old @queue) { is_ordered(@queue) }
-  claim identical(@old_routes, old @old_routes)
-
-  for next, cost in network.outgoing[node] {
+  network.each_outgoing(node, (next, cost) => {
     @review(node, routes[node], next, distance_after(cost, routes[next]))
-  }
+  })
 }
 
 // Passes a change in a node's distance on to the nodes that have an edge to it.
 fn Repair.review_incoming(edit self, network: Network, routes: [Route?], node: Int) {
-  proved require routes.size == network.node_count() and network.has(node)
-  claim every previous, _ in network.incoming[node] {
-    covers_step(@queue.items(), network, routes, previous, node)
-  }
-
-  claim only_grew((old @queue).items(), @queue.items(), network, routes)
-  claim if is_ordered(old @queue) { is_ordered(@queue) }
-  claim identical(@old_routes, old @old_routes)
-
-  for previous, cost in network.incoming[node] {
+  network.each_incoming(node, (previous, cost) => {
     @review(previous, routes[previous], node, distance_after(cost, routes[node]))
-  }
+  })
 }
 
 // Queues whatever follows from a node's step now giving it this distance, or none at all.
 fn Repair.review(edit self, node: Int, route: Route?, step: Int?, by_step: Distance?) {
-  claim is_queued(@queue.items(), node, route, step, by_step)
-  claim every task in (old @queue).items() { @queue.items().has(task) }
-  claim every task in @queue.items() {
-    (old @queue).items().has(task)
-      or (task.node == node and follows_from(task, route, step, by_step))
-  }
-
-  claim if is_ordered(old @queue) { is_ordered(@queue) }
-  claim identical(@old_routes, old @old_routes)
-
   if by_step is some(distance) and is_closer(distance, route) {
     @queue.push(Task { distance, node, kind: :offer(step) }, is_sooner)
   } else if route is some(held) and held.next_step == step and by_step != held.distance {

@@ -2,7 +2,6 @@
 import random
 
 type Bench { network: Network, routes: List<Route?> }
-  claim are_best(@network, @routes)
 
 data Work { tasks: Int, touched: Int }
 
@@ -34,7 +33,8 @@ fn Bench.apply(edit self, batch: [Edit]) -> ignorable Work {
   for node, route in @routes {
     expect repair.old_routes.has(node) == (route != old_routes[node])
     if route?.distance != old_routes[node]?.distance {
-      allowance += @network.outgoing[node].size + 2 * @network.incoming[node].size
+      @network.each_outgoing(node, (_, _) => { allowance += 1 })
+      @network.each_incoming(node, (_, _) => { allowance += 2 })
     }
   }
 

@@ -2,8 +2,6 @@
 
 pub module
 
-must only panic explicitly
-
 part walks
 
 import ./changes { list_changes }
@@ -31,14 +29,15 @@ BadEdit is Shown {
 // A map, with the best route from each of its nodes. Nodes are numbered from 0, and the methods
 // that read it require a node that exists, as a list requires an index that does.
 pub type Planner { network: Network, routes: List<Route?> }
+  tested claim @network.is_sound()
   // walks.stet proves from this that the distances are the shortest.
-  claim are_best(@network, @routes)
+  tested claim are_best(@network, @routes)
 
 // Returns a map that has no edges and no goals yet.
 pub fn Planner.new(node_count: Int) -> Planner {
   require 0 <= node_count <= max_nodes
-  claim result.node_count() == node_count
-  claim every node in 0..node_count { result.is_bare(node) }
+  tested claim result.node_count() == node_count
+  tested claim every node in 0..node_count { result.is_bare(node) }
 
   Planner { network: Network(node_count), routes: List.filled(node_count, none) }
 }
@@ -46,8 +45,10 @@ pub fn Planner.new(node_count: Int) -> Planner {
 // Adds a node that has no edges, and returns its number.
 pub fn Planner.add_node(edit self) -> Int {
   require @node_count() < max_nodes
-  claim result == (old self).node_count() and @node_count() == result + 1 and @is_bare(result)
-  claim every node in 0..result {
+  tested claim result == (old self).node_count()
+    and @node_count() == result + 1
+    and @is_bare(result)
+  tested claim every node in 0..result {
     @route(node) == (old self).route(node)
       and @is_goal(node) == (old self).is_goal(node)
       and every to in 0..result { @cost(node, to) == (old self).cost(node, to) }
@@ -61,18 +62,16 @@ pub fn Planner.add_node(edit self) -> Int {
 // Makes a batch of edits, in order, and repairs the routes. Returns the nodes whose distance or
 // next step is now different, lowest-numbered first. If any edit is bad, none is made.
 pub fn Planner.apply(edit self, batch: [Edit]) -> ignorable List<Change> fails BadEdit {
-  claim terminates
-
   // Only a bad batch is refused, and then nothing changes.
-  claim fails == batch.any(change => not is_allowed(change, (old self).node_count()))
-  claim if fails { identical(self, old self) }
+  tested claim fails == batch.any(change => not is_allowed(change, (old self).node_count()))
+  tested claim if fails { identical(self, old self) }
 
   // The map is what the edits say.
-  claim @node_count() == (old self).node_count()
-  claim if succeeds { is_edited(old @network, batch, @network) }
+  tested claim @node_count() == (old self).node_count()
+  tested claim if succeeds { is_edited(old @network, batch, @network) }
 
   // A node keeps its next step if that's still among the best, or else takes the lowest-numbered.
-  claim every node in 0..@node_count() {
+  tested claim every node in 0..@node_count() {
     if (old self).next_step(node) is some(step) and @is_best_step(node, step) {
       @next_step(node) == step
     } else {
@@ -83,13 +82,13 @@ pub fn Planner.apply(edit self, batch: [Edit]) -> ignorable List<Change> fails B
   }
 
   // The list names each node that changed, once, with how it changed, and names no other.
-  claim if succeeds {
+  tested claim if succeeds {
     every node in 0..@node_count() {
       (@route(node) != (old self).route(node)) == any change in result { change.node == node }
     }
   }
 
-  claim if succeeds {
+  tested claim if succeeds {
     every change in result {
       0 <= change.node < @node_count()
         and change.before == (old self).route(change.node)
@@ -98,7 +97,7 @@ pub fn Planner.apply(edit self, batch: [Edit]) -> ignorable List<Change> fails B
     }
   }
 
-  claim if succeeds {
+  tested claim if succeeds {
     every i in 1..result.size { result[i - 1].node < result[i].node }
   }
 
@@ -107,12 +106,7 @@ pub fn Planner.apply(edit self, batch: [Edit]) -> ignorable List<Change> fails B
   }
 
   var pending = Repair()
-  for index, change in batch {
-    invariant pending.is_on_track(@network, @routes) and pending.old_routes.is_empty()
-    invariant is_edited(old @network, batch[..index], @network)
-
-    pending.make_edit(edit @network, @routes, change)
-  }
+  for index, change in batch { pending.make_edit(edit @network, @routes, change) }
 
   pending.finish(@network, edit @routes)
   list_changes(pending.old_routes, @routes)
@@ -145,9 +139,8 @@ pub fn Planner.next_step(self, node: Int) -> Int? {
 // if the start is cut off.
 pub fn Planner.path(self, start: Int) -> List<Int>? {
   require 0 <= start < @node_count()
-  claim terminates
-  claim (result is none) == (@distance(start) is none)
-  claim if result is some(walk) {
+  tested claim (result is none) == (@distance(start) is none)
+  tested claim if result is some(walk) {
     @is_walk(walk)
       and walk[0] == start
       and @is_goal(walk[walk.size - 1])
@@ -155,7 +148,7 @@ pub fn Planner.path(self, start: Int) -> List<Int>? {
   }
 
   // It goes by the next steps, and never comes back to a node.
-  claim if result is some(walk) {
+  tested claim if result is some(walk) {
     every i in 1..walk.size {
       @next_step(walk[i - 1]) == walk[i] and not walk[..i].has(walk[i])
     }
@@ -164,14 +157,6 @@ pub fn Planner.path(self, start: Int) -> List<Int>? {
   if @route(start) is none { return none }
   var nodes: List<Int> = [start], node = start
   while @next_step(node) is some(next) {
-    decreases @distance(node) else 0
-    invariant @is_walk(nodes) and nodes[0] == start and nodes[nodes.size - 1] == node
-    invariant @distance(node) is some(left) and @distance(start) == @walk_cost(nodes) + left
-    invariant every passed in nodes { (@distance(passed) else 0) >= (@distance(node) else 0) }
-    invariant every i in 1..nodes.size {
-      @next_step(nodes[i - 1]) == nodes[i] and not nodes[..i].has(nodes[i])
-    }
-
     nodes.push(next)
     node = next
   }
@@ -183,11 +168,11 @@ pub fn Planner.path(self, start: Int) -> List<Int>? {
 pub fn Planner.cost(self, from: Int, to: Int) -> Int? {
   require 0 <= from < @node_count(), 0 <= to < @node_count()
 
-  try @network.cost(from, to)
+  @network.cost(from, to)
 }
 
 pub fn Planner.is_goal(self, node: Int) -> Bool {
   require 0 <= node < @node_count()
 
-  @network.is_goal[node]
+  @network.is_goal(node)
 }

@@ -12,7 +12,7 @@ pub spec fn Planner.walk_cost(self, walk: [Int]) -> Int {
   if walk.size < 2 { return 0 }
   from = walk[walk.size - 2]
   to = walk[walk.size - 1]
-  last_cost = if @network.has(from) { @network.cost(from, to) else 0 } else { 0 }
+  last_cost = if @network.has(from) and @network.has(to) { @cost(from, to) else 0 } else { 0 }
   @walk_cost(walk[..walk.size - 1]) + last_cost
 }
 
@@ -34,14 +34,16 @@ pub spec fn Planner.is_best_step(self, node: Int, step: Int) -> Bool {
 // No walk to a goal costs less than the distance of its start, and so a node that has a walk to a
 // goal is never cut off. `Planner.path` claims the other half, that some walk costs just that much.
 pub proof fn no_walk_is_shorter(planner: Planner, walk: [Int]) {
-  require planner.is_walk(walk), planner.is_goal(walk[walk.size - 1])
+  require are_best(planner.network, planner.routes),
+    planner.is_walk(walk),
+    planner.is_goal(walk[walk.size - 1])
   claim planner.distance(walk[0]) is some(distance) and distance <= planner.walk_cost(walk)
 
   start_is_within_reach(planner, walk)
 }
 
 proof fn start_is_within_reach(planner: Planner, walk: [Int]) {
-  require planner.is_walk(walk)
+  require are_best(planner.network, planner.routes), planner.is_walk(walk)
   claim if planner.distance(walk[walk.size - 1]) is some(left) {
     planner.distance(walk[0]) is some(distance) and distance <= planner.walk_cost(walk) + left
   }

@@ -1,0 +1,98 @@
+// Stores the edges that follow a pattern, in a byte at each end.
+//
+// On a grid, nearly every edge joins two nodes whose numbers differ by one of a few offsets, such
+// as 1 or the grid's width. Each such offset gets a pair of lanes, one for each direction. A lane
+// holds just a cost for each node, since the offset says where the edge's other end is.
+
+pub const lane_count = 8
+pub const max_lane_cost = 255
+pub const no_edge = 0
+
+pub type Lane = Int where 0 <= it < lane_count
+pub type LaneCosts = [u8; lane_count]
+
+// A node's neighbor in a lane is `node + offsets[lane]`. A lane that isn't open has an offset of 0.
+pub type Lanes {
+  pub readonly offsets: [i32; lane_count] = [0; lane_count],
+  pub readonly to_neighbors: List<LaneCosts>,
+  pub readonly from_neighbors: List<LaneCosts>,
+  candidates: [Candidate; candidate_count] = [Candidate {}; candidate_count],
+}
+
+// An offset that might deserve a pair of lanes.
+type Candidate { offset: i32 = 0, votes: u32 = 0 }
+
+const candidate_count = 16
+
+pub fn Lanes.new(node_count: Size) -> Lanes {
+  Lanes {
+    to_neighbors: List.filled(node_count, [u8(no_edge); lane_count]),
+    from_neighbors: List.filled(node_count, [u8(no_edge); lane_count]),
+  }
+}
+
+pub fn Lanes.add_node(edit self) {
+  @to_neighbors.push([no_edge; lane_count])
+  @from_neighbors.push([no_edge; lane_count])
+}
+
+// Returns the lane in which one node has the other as its neighbor.
+pub inline fn Lanes.between(self, from: Int, to: Int) -> Lane? {
+  if from == to { return none }
+  offset = i32(to - from)
+  for lane in 0..lane_count {
+    if @offsets[lane] == offset { return lane }
+  }
+
+  none
+}
+
+pub inline fn Lanes.set_cost(edit self, from: Int, to: Int, lane: Lane, cost: u8) {
+  @to_neighbors[from][lane] = cost
+  @from_neighbors[to][lane ^ 1] = cost
+}
+
+// Counts an edge that has no lane, and returns true if that opened one for it. Lanes stay open, so
+// it takes many edges to open one, and a few doors or stairs can't take the lanes from a floor.
+pub fn Lanes.vote(edit self, from: Int, to: Int) -> Bool {
+  if from == to { return false }
+  free = @offsets.find(0) else return false
+  offset = i32((to - from).abs())
+
+  // This is the Misra-Gries count, which never loses an offset that's common.
+  slot = @candidates.find_where(candidate => candidate.offset == offset)
+    else @candidates.find_where(candidate => candidate.votes == 0) else {
+      for edit candidate in @candidates { candidate.votes -= 1 }
+      return false
+    }
+
+  edit candidate = @candidates[slot]
+  candidate.offset = offset
+  candidate.votes += 1
+  if Int(candidate.votes) * candidate.votes < @to_neighbors.size { return false }
+  candidate = Candidate {}
+  @offsets[free] = offset
+  @offsets[free + 1] = -offset
+  true
+}
+
+// The rest is only for claims.
+
+// Whether the lanes come in opposite pairs that have different offsets, and agree at both ends.
+pub spec fn Lanes.is_sound(self) -> Bool {
+  @from_neighbors.size == @to_neighbors.size and every lane in 0..lane_count {
+    Int(@offsets[lane]) == -Int(@offsets[lane ^ 1])
+      and (@offsets[lane] == 0 or @offsets.find(@offsets[lane]) == lane)
+      and every node in 0..@to_neighbors.size { @is_mirrored(node, lane) }
+  }
+}
+
+// Whether the edges in a node's lane lead to another node, which has the same costs for them.
+spec fn Lanes.is_mirrored(self, node: Int, lane: Lane) -> Bool {
+  neighbor = node + @offsets[lane]
+  if neighbor == node or not 0 <= neighbor < @to_neighbors.size {
+    return @to_neighbors[node][lane] == no_edge and @from_neighbors[node][lane] == no_edge
+  }
+
+  @to_neighbors[node][lane] == @from_neighbors[neighbor][lane ^ 1]
+}
