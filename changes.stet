@@ -1,5 +1,5 @@
 // Describes how a batch changed the routes.
-import ./routes { Route, stored }
+import ./routes { Route }
 
 pub type ChangeKind =
   | closer    // Its distance fell, or it had no route and now has one.
@@ -16,39 +16,15 @@ pub fn Change.is_step_different(self) -> Bool { step_of(@before) != step_of(@aft
 
 fn step_of(route: Route?) -> Int? { (try route).next_step }
 
-// Compares some nodes' old routes with their present ones, and lists those that differ, in order.
-pub fn list_changes(old_routes: Map<Int, Route?>, routes: [Route?]) -> List<Change> {
-  require every node, _ in old_routes { 0 <= node < routes.size }
-  claim every change in result { is_true_change(change, old_routes, routes) }
-  claim every node, before in old_routes {
-    before == stored(routes, node) or any change in result { change.node == node }
-  }
+// Describes two different routes for a node.
+pub inline fn change_of(node: Int, before: Route?, after: Route?) -> Change {
+  claim result.node == node and result.before == before and result.after == after
+  claim if before != after { result.is_true_to_kind() }
 
-  claim every i in 1..result.size { result[i - 1].node < result[i].node }
-
-  var changes = List<Change>()
-  for node, before in old_routes {
-    // Without this invariant, the proof takes a long search.
-    invariant every change in changes { is_true_change(change, old_routes, routes) }
-
-    // A node that's still to come isn't in the list yet, so none is listed twice.
-    invariant every change in changes { not _rest.has(change.node) }
-    invariant every j in 0..changes.size {
-      every i in 0..j { changes[i].node != changes[j].node }
-    }
-
-    after = routes[node]
-    if kind_of_change(before, after) is some(kind) {
-      changes.push(Change { node, kind, before, after })
-    }
-  }
-
-  changes.sort_by_int(change => change.node)
-  changes
+  Change { node, kind: kind_of_change(before, after), before, after }
 }
 
-fn kind_of_change(before: Route?, after: Route?) -> ChangeKind? {
-  if before == after { return none }
+inline fn kind_of_change(before: Route?, after: Route?) -> ChangeKind {
   was = before else return :closer
   now = after else return :cut_off
   if now.distance < was.distance { return :closer }
@@ -56,15 +32,6 @@ fn kind_of_change(before: Route?, after: Route?) -> ChangeKind? {
 }
 
 // The rest is only for claims.
-
-spec fn is_true_change(change: Change, old_routes: Map<Int, Route?>, routes: [Route?]) -> Bool {
-  opaque
-
-  old_routes.has(change.node)
-    and change.before == old_routes[change.node]
-    and change.after == stored(routes, change.node)
-    and change.is_true_to_kind()
-}
 
 // Whether a change is a real one, of the kind that it says.
 pub spec fn Change.is_true_to_kind(self) -> Bool {

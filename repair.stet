@@ -1,125 +1,190 @@
 // Brings the routes up to date after a batch of edits, in one sweep outward from the goals.
 //
-// The queue holds a task for each thing that may be wrong, in order of the distance that it's
-// about. Costs are positive, so by the time a task comes up, every smaller distance is final. A
-// node therefore only loses its route if it really is farther away, and the first offer that it
-// accepts is its best. So a node's distance is written at most twice, and never if it ends up the
-// same, however the edits in the batch cancel out.
+// The sweep works on an estimate of each node's distance, which starts as the old distance. There's
+// a task for each estimate that may be wrong, in order of the distance that it's about. Costs are
+// positive, so by the time a task comes up, every smaller distance is final. An estimate therefore
+// only rises or falls if the node's distance really does, however the edits in the batch cancel
+// out. Next steps are chosen afterward, from the final distances.
+//
+// An estimate is trusted if it's final or the sweep has revised it, since it's then the cost of a
+// real route. Estimates are only revised from trusted ones, so a ring that's cut off can't keep
+// itself alive.
+import ./changes { Change, change_of }
 import ./network { Edit, Network }
-import ./routes {
-  Distance, Route, distance_after, distance_by, first_step_within, is_backed, steadied,
-}
+import ./node_set { NodeSet }
+import ./routes { Routes, no_step, route_of, unreachable }
 
 // Tasks aren't withdrawn when they go out of date, so each is checked again when it comes up.
-data Task { distance: Distance, node: Int, kind: TaskKind }
+data Task { distance: Int, node: u32, kind: TaskKind }
 
 type TaskKind =
-  | offer(step: Int?)  // This step would bring the node closer, to the task's distance.
-  | doubt  // The node has the task's distance, but its next step no longer gives it that.
+  | doubt  // The node had the task's distance, but its next step may no longer give it that.
+  | probe(step: u32)  // This step would give the node the task's distance, if it can be trusted.
+  | spread  // The node's estimate fell to the task's distance, which may help the nodes before it.
 
 fn is_sooner(a: Task, b: Task) -> Bool { a.distance < b.distance }
 
+// A revised estimate has its sign bit set, so that one comparison says whether it's trusted.
+inline fn revised(distance: Int) -> Int { distance | Int.min_value() }
+inline fn distance_in(estimate: Int) -> Int { estimate & Int.max_value() }
+inline fn is_revised(estimate: Int) -> Bool { estimate < 0 }
+
 pub type Repair {
-  queue: Heap<Task>,
-  // The route from before the batch, for each node that has been given another since.
-  pub readonly old_routes: Map<Int, Route?>,
+  estimates: List<Int>,
+  // The nodes whose estimates were revised, which are just those whose routes have changed.
+  changed: NodeSet,
+  queue: Heap<Task> = Heap(),
+  // Every distance below this is final.
+  reached: Int = 0,
 }
 
-pub fn Repair.new() -> Repair { Repair { queue: Heap(), old_routes: Map() } }
+pub fn Repair.new(node_count: Size) -> Repair {
+  Repair { estimates: List.filled(node_count, unreachable), changed: NodeSet(node_count) }
+}
 
-// Makes an edit to the network, and queues what follows from it.
-pub fn Repair.make_edit(edit self, edit network: Network, routes: [Route?], change: Edit) {
-  network.apply(change)
+pub fn Repair.add_node(edit self) {
+  @estimates.push(unreachable)
+  @changed.grow_to(@estimates.size)
+}
+
+// Queues what may follow from an edit.
+pub fn Repair.note_edit(edit self, routes: Routes, change: Edit) {
   match change {
-    :set_edge(from, to, _) | :remove_edge(from, to) => @review_step(network, routes, from, to)
-    :add_goal(node) | :remove_goal(node) => @review_step(network, routes, node, none)
+    :set_edge(from, to, cost) => {
+      if routes.next_steps[from] == to { @queue_task(@estimates[from], u32(from), :doubt) }
+      by_edge = @estimates[to] + cost
+      if by_edge < @estimates[from] { @queue_task(by_edge, u32(from), :probe(u32(to))) }
+    }
+    :remove_edge(from, to) => {
+      if routes.next_steps[from] == to { @queue_task(@estimates[from], u32(from), :doubt) }
+    }
+    :add_goal(node) => @queue_task(0, u32(node), :probe(no_step))
+    :remove_goal(node) => if @estimates[node] == 0 { @queue_task(0, u32(node), :doubt) }
   }
 }
 
-// Follows up all the edits that were made.
-pub fn Repair.finish(edit self, network: Network, edit routes: [Route?]) {
-  while @queue.pop(is_sooner) is some(task) { @perform(network, edit routes, task) }
-
-  // The sweep took the first of any steps that tied, so now each node chooses among them.
-  for node, old_route in @old_routes {
-    route = routes[node] else continue
-    routes[node] = steadied(network, routes, node, route, old_route)
-  }
-}
-
-fn Repair.perform(edit self, network: Network, edit routes: [Route?], task: Task) {
-  match task.kind {
-    :offer(step) => @consider_offer(network, edit routes, task, step)
-    :doubt => @settle_doubt(network, edit routes, task)
-  }
-}
-
-// Gives a node the route that was offered, unless the offer is out of date or has been beaten.
-fn Repair.consider_offer(
-  edit self,
-  network: Network,
-  edit routes: [Route?],
-  task: Task,
-  step: Int?,
-) {
-  Task { distance, node, .. } = task
-  if not is_closer(distance, routes[node]) { return }
-  if distance_by(network, routes, node, step) != distance { return }
-
-  @set_route(edit routes, node, Route { distance, next_step: step })
-  @review_incoming(network, routes, node)
-}
-
-// Finds a node another step that's just as good, or else takes its route away.
-fn Repair.settle_doubt(edit self, network: Network, edit routes: [Route?], task: Task) {
-  Task { distance, node, .. } = task
-  route = routes[node] else return
-  if route.distance != distance or is_backed(network, routes, node, route) { return }
-
-  if first_step_within(network, routes, node, distance) is some(next) {
-    @set_route(edit routes, node, Route { distance, next_step: next })
-    return
+// Makes every estimate final, and returns how many tasks that took.
+pub fn Repair.sweep(edit self, network: Network, routes: Routes) -> ignorable Int {
+  var tasks = 0
+  while @queue.pop(is_sooner) is some(task) {
+    @reached = task.distance
+    tasks += 1
+    match task.kind {
+      :doubt => @settle_doubt(network, routes, task.node)
+      :probe(step) => @probe(network, task.node, step, task.distance)
+      :spread => @spread(network, task.node, task.distance)
+    }
   }
 
-  @set_route(edit routes, node, none)
-  @review_outgoing(network, routes, node)
-  @review_incoming(network, routes, node)
+  tasks
 }
 
-fn Repair.set_route(edit self, edit routes: [Route?], node: Int, route: Route?) {
-  if not @old_routes.has(node) { @old_routes[node] = routes[node] }
-  routes[node] = route
+// Stores the new routes, and lists them beside the old ones.
+pub fn Repair.publish(edit self, network: Network, edit routes: Routes) -> List<Change> {
+  var changes = List<Change>()
+  changes.reserve_exact(@changed.size())
+  @changed.drain(node => {
+    before = routes.get(node)
+    distance = distance_in(@estimates[node])
+    step = steadied(network, @estimates, node, routes.next_steps[node])
+    @estimates[node] = distance
+    routes.distances[node] = distance
+    routes.next_steps[node] = step
+    changes.push(change_of(node, before, route_of(distance, step)))
+  })
+
+  changes
 }
 
-fn Repair.review_step(edit self, network: Network, routes: [Route?], node: Int, step: Int?) {
-  @review(node, routes[node], step, distance_by(network, routes, node, step))
-}
+// Breaks a tie between best steps. The old step wins, so that routes don't flicker. Otherwise the
+// lowest-numbered one does, so that the choice doesn't depend on the order of the edits.
+fn steadied(network: Network, estimates: [Int], node: u32, old_step: u32) -> u32 {
+  distance = distance_in(estimates[node])
+  if distance == unreachable { return no_step }
 
-// Offers a node that has lost its route every step that it has left. Offering only the best would
-// mean another scan each time that one was lost too, which is quadratic for a node with many edges.
-fn Repair.review_outgoing(edit self, network: Network, routes: [Route?], node: Int) {
+  var lowest = no_step, can_keep = false
   network.each_outgoing(node, (next, cost) => {
-    @review(node, routes[node], next, distance_after(cost, routes[next]))
+    if distance_in(estimates[next]) + cost == distance {
+      lowest = min(lowest, u32(next))
+      can_keep = can_keep or next == old_step
+    }
   })
+
+  if can_keep { old_step } else { lowest }
 }
 
-// Passes a change in a node's distance on to the nodes that have an edge to it.
-fn Repair.review_incoming(edit self, network: Network, routes: [Route?], node: Int) {
-  network.each_incoming(node, (previous, cost) => {
-    @review(previous, routes[previous], node, distance_after(cost, routes[node]))
-  })
+fn Repair.queue_task(edit self, distance: Int, node: u32, kind: TaskKind) {
+  @queue.push(Task { distance, node, kind }, is_sooner)
 }
 
-// Queues whatever follows from a node's step now giving it this distance, or none at all.
-fn Repair.review(edit self, node: Int, route: Route?, step: Int?, by_step: Distance?) {
-  if by_step is some(distance) and is_closer(distance, route) {
-    @queue.push(Task { distance, node, kind: :offer(step) }, is_sooner)
-  } else if route is some(held) and held.next_step == step and by_step != held.distance {
-    @queue.push(Task { distance: held.distance, node, kind: :doubt }, is_sooner)
+fn Repair.revise(edit self, node: u32, distance: Int) {
+  @estimates[node] = revised(distance)
+  @changed.add(node)
+}
+
+// Lowers a node's estimate to the cost of a route, if that's less.
+fn Repair.offer(edit self, node: u32, distance: Int) {
+  if distance >= distance_in(@estimates[node]) { return }
+  @revise(node, distance)
+  @queue_task(distance, node, :spread)
+}
+
+// Returns the distance that a step gives a node, if it can be trusted. A step of no_step means
+// staying put, which only a goal can do.
+fn Repair.distance_by(self, network: Network, node: u32, step: u32) -> Int? {
+  if step == no_step {
+    return if network.is_goal(node) { 0 } else { none }
   }
+
+  onward = @estimates[step]
+  if onward >= @reached { return none }
+  distance_in(onward) + try network.cost(node, step)
 }
 
-fn is_closer(distance: Int, route: Route?) -> Bool {
-  held = route else return true
-  distance < held.distance
+fn Repair.probe(edit self, network: Network, node: u32, step: u32, distance: Int) {
+  if @distance_by(network, node, step) == distance { @offer(node, distance) }
+}
+
+fn Repair.spread(edit self, network: Network, node: u32, distance: Int) {
+  if @estimates[node] != revised(distance) { return }
+  network.each_incoming(node, (previous, cost) => @offer(u32(previous), distance + cost))
+}
+
+// Unless a node's old step still gives it its distance, gives it the best that can be trusted. That
+// is usually final, so most nodes that get farther need just this one task.
+fn Repair.settle_doubt(edit self, network: Network, routes: Routes, node: u32) {
+  was = @estimates[node]
+  if is_revised(was) or @distance_by(network, node, routes.next_steps[node]) == was { return }
+
+  var best = unreachable
+  network.each_outgoing(node, (next, cost) => {
+    if @estimates[next] < @reached { best = min(best, distance_in(@estimates[next]) + cost) }
+  })
+
+  if best < was { return @offer(node, best) }
+  @revise(node, best)
+  if best == was { return }
+
+  // Each step that might do better gets a probe. Probing only the best would mean another scan each
+  // time that one was lost, which is quadratic for a node with many edges.
+  network.each_outgoing(node, (next, cost) => {
+    onward = @estimates[next]
+    if onward >= @reached and onward + cost < best {
+      @queue_task(onward + cost, node, :probe(u32(next)))
+    }
+  })
+
+  network.each_incoming(node, (previous, cost) => {
+    if @estimates[previous] == was + cost {
+      @queue_task(was + cost, u32(previous), :doubt)
+    } else {
+      @offer(u32(previous), best + cost)
+    }
+  })
+}
+
+// The rest is only for claims.
+
+pub spec fn Repair.is_idle(self, routes: Routes) -> Bool {
+  @estimates == routes.distances and @changed == NodeSet(@estimates.size) and @queue.is_empty()
 }

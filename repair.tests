@@ -1,45 +1,40 @@
 // These count the repair's work, which a caller only sees as time.
 import random
 
-type Bench { network: Network, routes: List<Route?> }
+type Bench { network: Network, routes: Routes, repair: Repair }
 
 data Work { tasks: Int, touched: Int }
 
 fn Bench.new(node_count: Int) -> Bench {
-  Bench { network: Network(node_count), routes: List.filled(node_count, none) }
+  Bench { network: Network(node_count), routes: Routes(node_count), repair: Repair(node_count) }
 }
 
-// Runs the sweep on copies, since `finish` has to be given a repair that hasn't started.
-fn count_tasks(take repair: Repair, network: Network, take routes: List<Route?>) -> Int {
-  var tasks = 0
-  while repair.queue.pop(is_sooner) is some(task) {
-    repair.perform(network, edit routes, task)
-    tasks += 1
-  }
-
-  tasks
-}
-
-// Repairs a batch, and expects only the nodes that changed to have been written, at a cost of one
-// task for each edit, one for each edge out of such a node and two for each edge into it.
+// Repairs a batch, and expects only the nodes that changed to have been written, at a cost of two
+// tasks for each edit, one for each such node, one for each edge out of it and two for each edge
+// in.
 fn Bench.apply(edit self, batch: [Edit]) -> ignorable Work {
   old_routes = copy @routes
-  var repair = Repair()
-  for change in batch { repair.make_edit(edit @network, @routes, change) }
-  tasks = count_tasks(repair, @network, @routes)
-  repair.finish(@network, edit @routes)
+  for change in batch {
+    @network.apply(change)
+    @repair.note_edit(@routes, change)
+  }
 
-  var allowance = batch.size
-  for node, route in @routes {
-    expect repair.old_routes.has(node) == (route != old_routes[node])
-    if route?.distance != old_routes[node]?.distance {
+  tasks = @repair.sweep(@network, @routes)
+  is_written = @repair.estimates.map(is_revised)
+  touched = @repair.publish(@network, edit @routes).size
+
+  var allowance = 2 * batch.size
+  for node in 0..@network.node_count() {
+    expect is_written[node] == (@routes.get(node) != old_routes.get(node))
+    if @routes.distances[node] != old_routes.distances[node] {
+      allowance += 1
       @network.each_outgoing(node, (_, _) => { allowance += 1 })
       @network.each_incoming(node, (_, _) => { allowance += 2 })
     }
   }
 
   expect tasks <= allowance
-  Work { tasks, touched: repair.old_routes.size }
+  Work { tasks, touched }
 }
 
 test "the work depends only on the nodes that changed" (seed: u64) {

@@ -4,10 +4,10 @@ pub module
 
 part walks
 
-import ./changes { list_changes }
+import ./changes
 import ./network { Network, is_allowed, is_edited }
 import ./repair { Repair }
-import ./routes { are_best }
+import ./routes { Routes, are_best, no_step, unreachable }
 
 pub const max_cost = network.max_cost
 pub const max_nodes = network.max_nodes
@@ -28,8 +28,8 @@ BadEdit is Shown {
 
 // A map, with the best route from each of its nodes. Nodes are numbered from 0, and the methods
 // that read it require a node that exists, as a list requires an index that does.
-pub type Planner { network: Network, routes: List<Route?> }
-  tested claim @network.is_sound()
+pub type Planner { network: Network, routes: Routes, repair: Repair }
+  tested claim @network.is_sound() and @repair.is_idle(@routes)
   // walks.stet proves from this that the distances are the shortest.
   tested claim are_best(@network, @routes)
 
@@ -39,7 +39,7 @@ pub fn Planner.new(node_count: Int) -> Planner {
   tested claim result.node_count() == node_count
   tested claim every node in 0..node_count { result.is_bare(node) }
 
-  Planner { network: Network(node_count), routes: List.filled(node_count, none) }
+  Planner { network: Network(node_count), routes: Routes(node_count), repair: Repair(node_count) }
 }
 
 // Adds a node that has no edges, and returns its number.
@@ -55,7 +55,8 @@ pub fn Planner.add_node(edit self) -> Int {
   }
 
   @network.add_node()
-  @routes.push(none)
+  @routes.add_node()
+  @repair.add_node()
   @node_count() - 1
 }
 
@@ -105,11 +106,13 @@ pub fn Planner.apply(edit self, batch: [Edit]) -> ignorable List<Change> fails B
     if @network.problem_with(change) is some(problem) { fail BadEdit { index, problem } }
   }
 
-  var pending = Repair()
-  for index, change in batch { pending.make_edit(edit @network, @routes, change) }
+  for change in batch {
+    @network.apply(change)
+    @repair.note_edit(@routes, change)
+  }
 
-  pending.finish(@network, edit @routes)
-  list_changes(pending.old_routes, @routes)
+  @repair.sweep(@network, @routes)
+  @repair.publish(@network, edit @routes)
 }
 
 pub fn Planner.node_count(self) -> Int { @network.node_count() }
@@ -118,7 +121,7 @@ pub fn Planner.node_count(self) -> Int { @network.node_count() }
 pub fn Planner.route(self, node: Int) -> Route? {
   require 0 <= node < @node_count()
 
-  @routes[node]
+  @routes.get(node)
 }
 
 // Returns the cost of the cheapest way to a goal, or none if there's no way.
@@ -154,11 +157,11 @@ pub fn Planner.path(self, start: Int) -> List<Int>? {
     }
   }
 
-  if @route(start) is none { return none }
-  var nodes: List<Int> = [start], node = start
-  while @next_step(node) is some(next) {
-    nodes.push(next)
-    node = next
+  if @routes.distances[start] == unreachable { return none }
+  var nodes = List<Int>(), node = u32(start)
+  while node != no_step {
+    nodes.push(node)
+    node = @routes.next_steps[node]
   }
 
   nodes

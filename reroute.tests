@@ -119,7 +119,9 @@ test "a batch with a bad edit changes nothing" {
     problem: :cost_out_of_range(0),
   }
 
-  expect planner == corridor()
+  untouched = corridor()
+  expect planner.network == untouched.network and planner.routes == untouched.routes
+  expect planner.apply([]) == []
 }
 
 test "a refusal says which edit was bad, and why" {
