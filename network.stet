@@ -31,6 +31,8 @@ Problem is Shown {
 pub type Network {
   pub readonly lanes: Lanes,
   pub readonly loose: LooseEdges = LooseEdges(),
+  // No edge has ever cost less than this.
+  pub readonly lowest_cost: Int where 1 <= it <= max_cost = max_cost,
   goals: Set<Int> = Set(),
 }
 
@@ -107,6 +109,7 @@ pub fn Network.apply(edit self, change: Edit) {
 }
 
 fn Network.set_edge(edit self, from: Int, to: Int, cost: Int) {
+  @lowest_cost = min(@lowest_cost, cost)
   lane = @lanes.between(from, to) else {
     @loose.set(from, to, cost)
     if cost <= max_lane_cost and @lanes.vote(from, to) { @move_edges_into_lanes() }
@@ -149,7 +152,13 @@ pub spec fn Network.is_sound(self) -> Bool {
   @lanes.is_sound()
     and @loose.is_sound()
     and (every links in @loose.links { @has(links.node) })
-    and every goal in @goals { @has(goal) }
+    and (every goal in @goals { @has(goal) })
+    and (every links in @loose.links {
+      every _, cost in links.outgoing { cost >= @lowest_cost }
+    })
+    and every costs in @lanes.to_neighbors {
+      costs.all(cost => cost == no_edge or cost >= @lowest_cost)
+    }
 }
 
 pub spec fn is_allowed(change: Edit, node_count: Int) -> Bool {

@@ -9,20 +9,11 @@
 // An estimate is trusted if it's final or the sweep has revised it, since it's then the cost of a
 // real route. Estimates are only revised from trusted ones, so a ring that's cut off can't keep
 // itself alive.
+import ./agenda { Agenda, Bucket, Probe }
 import ./changes { Change, change_of }
 import ./network { Edit, Network }
 import ./node_set { NodeSet }
 import ./routes { Routes, no_step, route_of, unreachable }
-
-// Tasks aren't withdrawn when they go out of date, so each is checked again when it comes up.
-data Task { distance: Int, node: u32, kind: TaskKind }
-
-type TaskKind =
-  | doubt  // The node had the task's distance, but its next step may no longer give it that.
-  | probe(step: u32)  // This step would give the node the task's distance, if it can be trusted.
-  | spread  // The node's estimate fell to the task's distance, which may help the nodes before it.
-
-fn is_sooner(a: Task, b: Task) -> Bool { a.distance < b.distance }
 
 // A revised estimate has its sign bit set, so that one comparison says whether it's trusted.
 inline fn revised(distance: Int) -> Int { distance | Int.min_value() }
@@ -33,9 +24,9 @@ pub type Repair {
   estimates: List<Int>,
   // The nodes whose estimates were revised, which are just those whose routes have changed.
   changed: NodeSet,
-  queue: Heap<Task> = Heap(),
-  // Every distance below this is final.
-  reached: Int = 0,
+  // The steps that this batch has edited and that may matter, each as a node and its step.
+  edited: List<(u32, u32)> = [],
+  agenda: Agenda = Agenda(),
 }
 
 pub fn Repair.new(node_count: Size) -> Repair {
@@ -47,33 +38,39 @@ pub fn Repair.add_node(edit self) {
   @changed.grow_to(@estimates.size)
 }
 
-// Queues what may follow from an edit.
-pub fn Repair.note_edit(edit self, routes: Routes, change: Edit) {
+// Notes an edit if it's to a node's next step, or makes a step better than that.
+pub inline fn Repair.note_edit(edit self, routes: Routes, change: Edit) {
   match change {
     :set_edge(from, to, cost) => {
-      if routes.next_steps[from] == to { @queue_task(@estimates[from], u32(from), :doubt) }
-      by_edge = @estimates[to] + cost
-      if by_edge < @estimates[from] { @queue_task(by_edge, u32(from), :probe(u32(to))) }
+      if routes.next_steps[from] == to or @estimates[to] + cost < @estimates[from] {
+        @edited.push((u32(from), u32(to)))
+      }
     }
     :remove_edge(from, to) => {
-      if routes.next_steps[from] == to { @queue_task(@estimates[from], u32(from), :doubt) }
+      if routes.next_steps[from] == to { @edited.push((u32(from), u32(to))) }
     }
-    :add_goal(node) => @queue_task(0, u32(node), :probe(no_step))
-    :remove_goal(node) => if @estimates[node] == 0 { @queue_task(0, u32(node), :doubt) }
+    :add_goal(node) | :remove_goal(node) => @edited.push((u32(node), no_step))
   }
 }
 
-// Makes every estimate final, and returns how many tasks that took.
+// Makes every estimate final, and returns how many tasks that took. Tasks aren't withdrawn when
+// they go out of date, so each is checked again when it comes up.
 pub fn Repair.sweep(edit self, network: Network, routes: Routes) -> ignorable Int {
-  var tasks = 0
-  while @queue.pop(is_sooner) is some(task) {
-    @reached = task.distance
-    tasks += 1
-    match task.kind {
-      :doubt => @settle_doubt(network, routes, task.node)
-      :probe(step) => @probe(network, task.node, step, task.distance)
-      :spread => @spread(network, task.node, task.distance)
+  @agenda.start(network.lowest_cost)
+  for (node, step) in @edited.take() { @review_edit(network, routes, node, step) }
+
+  var tasks = 0, bucket = Bucket {}
+  while @agenda.take_next(edit bucket) {
+    tasks += bucket.probes.size + bucket.doubts.size + bucket.spreads.size
+    for probe in bucket.probes {
+      @offer(probe.node, distance_in(@estimates[probe.step]) + probe.cost)
     }
+
+    for node in bucket.doubts { @settle_doubt(network, routes, node) }
+    for spread in bucket.spreads { @spread(network, spread.node, spread.distance) }
+    bucket.probes.clear()
+    bucket.doubts.clear()
+    bucket.spreads.clear()
   }
 
   tasks
@@ -113,36 +110,41 @@ fn steadied(network: Network, estimates: [Int], node: u32, old_step: u32) -> u32
   if can_keep { old_step } else { lowest }
 }
 
-fn Repair.queue_task(edit self, distance: Int, node: u32, kind: TaskKind) {
-  @queue.push(Task { distance, node, kind }, is_sooner)
+// Queues what follows from a step as the batch has left it. A step of no_step means staying put,
+// which only a goal can do.
+fn Repair.review_edit(edit self, network: Network, routes: Routes, node: u32, step: u32) {
+  was = routes.distances[node]
+  if step == no_step {
+    if network.is_goal(node) { @offer(node, 0) } else if was == 0 { @agenda.add_doubt(0, node) }
+    return
+  }
+
+  if routes.next_steps[node] == step { @agenda.add_doubt(was, node) }
+  cost = network.cost(node, step) else return
+  by_step = routes.distances[step] + cost
+  if by_step < was {
+    @agenda.add_probe(by_step, Probe { node, step, cost: u32(cost) })
+  }
 }
 
-fn Repair.revise(edit self, node: u32, distance: Int) {
+inline fn Repair.revise(edit self, node: u32, distance: Int) {
   @estimates[node] = revised(distance)
   @changed.add(node)
 }
 
 // Lowers a node's estimate to the cost of a route, if that's less.
-fn Repair.offer(edit self, node: u32, distance: Int) {
+inline fn Repair.offer(edit self, node: u32, distance: Int) {
   if distance >= distance_in(@estimates[node]) { return }
   @revise(node, distance)
-  @queue_task(distance, node, :spread)
+  @agenda.add_spread(distance, node)
 }
 
-// Returns the distance that a step gives a node, if it can be trusted. A step of no_step means
-// staying put, which only a goal can do.
-fn Repair.distance_by(self, network: Network, node: u32, step: u32) -> Int? {
-  if step == no_step {
-    return if network.is_goal(node) { 0 } else { none }
-  }
-
-  onward = @estimates[step]
-  if onward >= @reached { return none }
-  distance_in(onward) + try network.cost(node, step)
-}
-
-fn Repair.probe(edit self, network: Network, node: u32, step: u32, distance: Int) {
-  if @distance_by(network, node, step) == distance { @offer(node, distance) }
+// Whether a node's old step can be trusted to give it its old distance.
+fn Repair.is_backed(self, network: Network, routes: Routes, node: u32) -> Bool {
+  step = routes.next_steps[node]
+  step != no_step
+    and @estimates[step] < @agenda.reached()
+    and network.cost(node, step) == routes.distances[node] - distance_in(@estimates[step])
 }
 
 fn Repair.spread(edit self, network: Network, node: u32, distance: Int) {
@@ -154,11 +156,12 @@ fn Repair.spread(edit self, network: Network, node: u32, distance: Int) {
 // is usually final, so most nodes that get farther need just this one task.
 fn Repair.settle_doubt(edit self, network: Network, routes: Routes, node: u32) {
   was = @estimates[node]
-  if is_revised(was) or @distance_by(network, node, routes.next_steps[node]) == was { return }
+  if is_revised(was) or @is_backed(network, routes, node) { return }
 
+  reached = @agenda.reached()
   var best = unreachable
   network.each_outgoing(node, (next, cost) => {
-    if @estimates[next] < @reached { best = min(best, distance_in(@estimates[next]) + cost) }
+    if @estimates[next] < reached { best = min(best, distance_in(@estimates[next]) + cost) }
   })
 
   if best < was { return @offer(node, best) }
@@ -169,14 +172,14 @@ fn Repair.settle_doubt(edit self, network: Network, routes: Routes, node: u32) {
   // time that one was lost, which is quadratic for a node with many edges.
   network.each_outgoing(node, (next, cost) => {
     onward = @estimates[next]
-    if onward >= @reached and onward + cost < best {
-      @queue_task(onward + cost, node, :probe(u32(next)))
+    if onward >= reached and onward + cost < best {
+      @agenda.add_probe(onward + cost, Probe { node, step: u32(next), cost: u32(cost) })
     }
   })
 
   network.each_incoming(node, (previous, cost) => {
     if @estimates[previous] == was + cost {
-      @queue_task(was + cost, u32(previous), :doubt)
+      @agenda.add_doubt(was + cost, u32(previous))
     } else {
       @offer(u32(previous), best + cost)
     }
@@ -186,5 +189,8 @@ fn Repair.settle_doubt(edit self, network: Network, routes: Routes, node: u32) {
 // The rest is only for claims.
 
 pub spec fn Repair.is_idle(self, routes: Routes) -> Bool {
-  @estimates == routes.distances and @changed == NodeSet(@estimates.size) and @queue.is_empty()
+  @estimates == routes.distances
+    and @changed == NodeSet(@estimates.size)
+    and @edited.is_empty()
+    and @agenda.is_empty()
 }
