@@ -11,9 +11,9 @@
 // itself alive.
 import ./agenda { Agenda, Bucket, Probe }
 import ./changes { Change, change_of }
-import ./network { Edit, Network }
+import ./network { Edit, Network, max_nodes }
 import ./node_set { NodeSet }
-import ./routes { Routes, no_step, route_of, unreachable }
+import ./routes { Routes, route_of, unreachable }
 
 // A revised estimate has its sign bit set, so that one comparison says whether it's trusted.
 inline fn revised(distance: Int) -> Int { distance | Int.min_value() }
@@ -24,7 +24,8 @@ pub type Repair {
   estimates: List<Int>,
   // The nodes whose estimates were revised, which are just those whose routes have changed.
   changed: NodeSet,
-  // The steps that this batch has edited and that may matter, each as a node and its step.
+  // The steps that this batch has edited and that may matter, each as a node and its step. An edit
+  // to a goal has the node as its own step.
   edited: List<(u32, u32)> = [],
   agenda: Agenda = Agenda(),
 }
@@ -39,17 +40,17 @@ pub fn Repair.add_node(edit self) {
 }
 
 // Notes an edit if it's to a node's next step, or makes a step better than that.
-pub inline fn Repair.note_edit(edit self, routes: Routes, change: Edit) {
+pub inline fn Repair.note_edit(edit self, network: Network, routes: Routes, change: Edit) {
   match change {
     :set_edge(from, to, cost) => {
-      if routes.next_steps[from] == to or @estimates[to] + cost < @estimates[from] {
+      if routes.next_step(network, from) == to or @estimates[to] + cost < @estimates[from] {
         @edited.push((u32(from), u32(to)))
       }
     }
     :remove_edge(from, to) => {
-      if routes.next_steps[from] == to { @edited.push((u32(from), u32(to))) }
+      if routes.next_step(network, from) == to { @edited.push((u32(from), u32(to))) }
     }
-    :add_goal(node) | :remove_goal(node) => @edited.push((u32(node), no_step))
+    :add_goal(node) | :remove_goal(node) => @edited.push((u32(node), u32(node)))
   }
 }
 
@@ -81,12 +82,12 @@ pub fn Repair.publish(edit self, network: Network, edit routes: Routes) -> List<
   var changes = List<Change>()
   changes.reserve_exact(@changed.size())
   @changed.drain(node => {
-    before = routes.get(node)
+    before = routes.get(network, node)
     distance = distance_in(@estimates[node])
-    step = steadied(network, @estimates, node, routes.next_steps[node])
+    step = steadied(network, @estimates, node, routes.next_step(network, node))
     @estimates[node] = distance
     routes.distances[node] = distance
-    routes.next_steps[node] = step
+    routes.steps.set(network.lanes, node, step)
     changes.push(change_of(node, before, route_of(distance, step)))
   })
 
@@ -95,14 +96,14 @@ pub fn Repair.publish(edit self, network: Network, edit routes: Routes) -> List<
 
 // Breaks a tie between best steps. The old step wins, so that routes don't flicker. Otherwise the
 // lowest-numbered one does, so that the choice doesn't depend on the order of the edits.
-fn steadied(network: Network, estimates: [Int], node: u32, old_step: u32) -> u32 {
+fn steadied(network: Network, estimates: [Int], node: u32, old_step: Int?) -> Int? {
   distance = distance_in(estimates[node])
-  if distance == unreachable { return no_step }
+  if distance == 0 or distance == unreachable { return none }
 
-  var lowest = no_step, can_keep = false
+  var lowest = max_nodes, can_keep = false
   network.each_outgoing(node, (next, cost) => {
     if distance_in(estimates[next]) + cost == distance {
-      lowest = min(lowest, u32(next))
+      lowest = min(lowest, next)
       can_keep = can_keep or next == old_step
     }
   })
@@ -110,16 +111,16 @@ fn steadied(network: Network, estimates: [Int], node: u32, old_step: u32) -> u32
   if can_keep { old_step } else { lowest }
 }
 
-// Queues what follows from a step as the batch has left it. A step of no_step means staying put,
-// which only a goal can do.
+// Queues what follows from a step as the batch has left it. A step to the same node means staying
+// put, which only a goal can do.
 fn Repair.review_edit(edit self, network: Network, routes: Routes, node: u32, step: u32) {
   was = routes.distances[node]
-  if step == no_step {
+  if step == node {
     if network.is_goal(node) { @offer(node, 0) } else if was == 0 { @agenda.add_doubt(0, node) }
     return
   }
 
-  if routes.next_steps[node] == step { @agenda.add_doubt(was, node) }
+  if routes.next_step(network, node) == Int(step) { @agenda.add_doubt(was, node) }
   cost = network.cost(node, step) else return
   by_step = routes.distances[step] + cost
   if by_step < was {
@@ -141,9 +142,8 @@ inline fn Repair.offer(edit self, node: u32, distance: Int) {
 
 // Whether a node's old step can be trusted to give it its old distance.
 fn Repair.is_backed(self, network: Network, routes: Routes, node: u32) -> Bool {
-  step = routes.next_steps[node]
-  step != no_step
-    and @estimates[step] < @agenda.reached()
+  step = routes.next_step(network, node) else return false
+  @estimates[step] < @agenda.reached()
     and network.cost(node, step) == routes.distances[node] - distance_in(@estimates[step])
 }
 

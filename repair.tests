@@ -16,7 +16,7 @@ fn Bench.apply(edit self, batch: [Edit]) -> ignorable Work {
   old_routes = copy @routes
   for change in batch {
     @network.apply(change)
-    @repair.note_edit(@routes, change)
+    @repair.note_edit(@network, @routes, change)
   }
 
   tasks = @repair.sweep(@network, @routes)
@@ -25,7 +25,7 @@ fn Bench.apply(edit self, batch: [Edit]) -> ignorable Work {
 
   var allowance = 2 * batch.size
   for node in 0..@network.node_count() {
-    expect is_written[node] == (@routes.get(node) != old_routes.get(node))
+    expect is_written[node] == (@routes.get(@network, node) != old_routes.get(@network, node))
     if @routes.distances[node] != old_routes.distances[node] {
       allowance += 1
       @network.each_outgoing(node, (_, _) => { allowance += 1 })

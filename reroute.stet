@@ -7,7 +7,7 @@ part walks
 import ./changes
 import ./network { Network, is_allowed, is_edited }
 import ./repair { Repair }
-import ./routes { Routes, are_best, no_step, unreachable }
+import ./routes { Routes, are_best, unreachable }
 
 pub const max_cost = network.max_cost
 pub const max_nodes = network.max_nodes
@@ -108,7 +108,7 @@ pub fn Planner.apply(edit self, batch: [Edit]) -> ignorable List<Change> fails B
 
   for change in batch {
     @network.apply(change)
-    @repair.note_edit(@routes, change)
+    @repair.note_edit(@network, @routes, change)
   }
 
   @repair.sweep(@network, @routes)
@@ -121,7 +121,7 @@ pub fn Planner.node_count(self) -> Int { @network.node_count() }
 pub fn Planner.route(self, node: Int) -> Route? {
   require 0 <= node < @node_count()
 
-  @routes.get(node)
+  @routes.get(@network, node)
 }
 
 // Returns the cost of the cheapest way to a goal, or none if there's no way.
@@ -158,13 +158,7 @@ pub fn Planner.path(self, start: Int) -> List<Int>? {
   }
 
   if @routes.distances[start] == unreachable { return none }
-  var nodes = List<Int>(), node = u32(start)
-  while node != no_step {
-    nodes.push(node)
-    node = @routes.next_steps[node]
-  }
-
-  nodes
+  @routes.steps.follow(@network.lanes, start)
 }
 
 // Returns none if there's no such edge.
