@@ -11,17 +11,13 @@
 // itself alive.
 import ./agenda { Agenda, Bucket, Probe }
 import ./changes { Change, change_of }
+import ./distances { Distances, distance_in, is_revised, revised, unreachable }
 import ./network { Edit, Network, max_nodes }
 import ./node_set { NodeSet }
-import ./routes { Routes, route_of, unreachable }
-
-// A revised estimate has its sign bit set, so that one comparison says whether it's trusted.
-inline fn revised(distance: Int) -> Int { distance | Int.min_value() }
-inline fn distance_in(estimate: Int) -> Int { estimate & Int.max_value() }
-inline fn is_revised(estimate: Int) -> Bool { estimate < 0 }
+import ./routes { Routes, route_of }
 
 pub type Repair {
-  estimates: List<Int>,
+  estimates: Distances,
   // The nodes whose estimates were revised, which are just those whose routes have changed.
   changed: NodeSet,
   // The steps that this batch has edited and that may matter, each as a node and its step. An edit
@@ -31,19 +27,19 @@ pub type Repair {
 }
 
 pub fn Repair.new(node_count: Size) -> Repair {
-  Repair { estimates: List.filled(node_count, unreachable), changed: NodeSet(node_count) }
+  Repair { estimates: Distances(node_count), changed: NodeSet(node_count) }
 }
 
 pub fn Repair.add_node(edit self) {
-  @estimates.push(unreachable)
-  @changed.grow_to(@estimates.size)
+  @estimates.add_node()
+  @changed.grow_to(@estimates.size())
 }
 
 // Notes an edit if it's to a node's next step, or makes a step better than that.
 pub inline fn Repair.note_edit(edit self, network: Network, routes: Routes, change: Edit) {
   match change {
     :set_edge(from, to, cost) => {
-      if routes.next_step(network, from) == to or @estimates[to] + cost < @estimates[from] {
+      if routes.next_step(network, from) == to or @estimates.get(to) + cost < @estimates.get(from) {
         @edited.push((u32(from), u32(to)))
       }
     }
@@ -64,7 +60,7 @@ pub fn Repair.sweep(edit self, network: Network, routes: Routes) -> ignorable In
   while @agenda.take_next(edit bucket) {
     tasks += bucket.probes.size + bucket.doubts.size + bucket.spreads.size
     for probe in bucket.probes {
-      @offer(probe.node, distance_in(@estimates[probe.step]) + probe.cost)
+      @offer(probe.node, distance_in(@estimates.get(probe.step)) + probe.cost)
     }
 
     for node in bucket.doubts { @settle_doubt(network, routes, node) }
@@ -83,10 +79,10 @@ pub fn Repair.publish(edit self, network: Network, edit routes: Routes) -> List<
   changes.reserve_exact(@changed.size())
   @changed.drain(node => {
     before = routes.get(network, node)
-    distance = distance_in(@estimates[node])
+    distance = distance_in(@estimates.get(node))
     step = steadied(network, @estimates, node, routes.next_step(network, node))
-    @estimates[node] = distance
-    routes.distances[node] = distance
+    @estimates.set(node, distance)
+    routes.distances.set(node, distance)
     routes.steps.set(network.lanes, node, step)
     changes.push(change_of(node, before, route_of(distance, step)))
   })
@@ -96,13 +92,13 @@ pub fn Repair.publish(edit self, network: Network, edit routes: Routes) -> List<
 
 // Breaks a tie between best steps. The old step wins, so that routes don't flicker. Otherwise the
 // lowest-numbered one does, so that the choice doesn't depend on the order of the edits.
-fn steadied(network: Network, estimates: [Int], node: u32, old_step: Int?) -> Int? {
-  distance = distance_in(estimates[node])
+fn steadied(network: Network, estimates: Distances, node: u32, old_step: Int?) -> Int? {
+  distance = distance_in(estimates.get(node))
   if distance == 0 or distance == unreachable { return none }
 
   var lowest = max_nodes, can_keep = false
   network.each_outgoing(node, (next, cost) => {
-    if distance_in(estimates[next]) + cost == distance {
+    if distance_in(estimates.get(next)) + cost == distance {
       lowest = min(lowest, next)
       can_keep = can_keep or next == old_step
     }
@@ -114,7 +110,7 @@ fn steadied(network: Network, estimates: [Int], node: u32, old_step: Int?) -> In
 // Queues what follows from a step as the batch has left it. A step to the same node means staying
 // put, which only a goal can do.
 fn Repair.review_edit(edit self, network: Network, routes: Routes, node: u32, step: u32) {
-  was = routes.distances[node]
+  was = routes.distances.get(node)
   if step == node {
     if network.is_goal(node) { @offer(node, 0) } else if was == 0 { @agenda.add_doubt(0, node) }
     return
@@ -122,20 +118,20 @@ fn Repair.review_edit(edit self, network: Network, routes: Routes, node: u32, st
 
   if routes.next_step(network, node) == Int(step) { @agenda.add_doubt(was, node) }
   cost = network.cost(node, step) else return
-  by_step = routes.distances[step] + cost
+  by_step = routes.distances.get(step) + cost
   if by_step < was {
     @agenda.add_probe(by_step, Probe { node, step, cost: u32(cost) })
   }
 }
 
 inline fn Repair.revise(edit self, node: u32, distance: Int) {
-  @estimates[node] = revised(distance)
+  @estimates.set(node, revised(distance))
   @changed.add(node)
 }
 
 // Lowers a node's estimate to the cost of a route, if that's less.
 inline fn Repair.offer(edit self, node: u32, distance: Int) {
-  if distance >= distance_in(@estimates[node]) { return }
+  if distance >= distance_in(@estimates.get(node)) { return }
   @revise(node, distance)
   @agenda.add_spread(distance, node)
 }
@@ -143,25 +139,25 @@ inline fn Repair.offer(edit self, node: u32, distance: Int) {
 // Whether a node's old step can be trusted to give it its old distance.
 fn Repair.is_backed(self, network: Network, routes: Routes, node: u32) -> Bool {
   step = routes.next_step(network, node) else return false
-  @estimates[step] < @agenda.reached()
-    and network.cost(node, step) == routes.distances[node] - distance_in(@estimates[step])
+  @estimates.get(step) < @agenda.reached()
+    and network.cost(node, step) == routes.distances.get(node) - distance_in(@estimates.get(step))
 }
 
 fn Repair.spread(edit self, network: Network, node: u32, distance: Int) {
-  if @estimates[node] != revised(distance) { return }
+  if @estimates.get(node) != revised(distance) { return }
   network.each_incoming(node, (previous, cost) => @offer(u32(previous), distance + cost))
 }
 
 // Unless a node's old step still gives it its distance, gives it the best that can be trusted. That
 // is usually final, so most nodes that get farther need just this one task.
 fn Repair.settle_doubt(edit self, network: Network, routes: Routes, node: u32) {
-  was = @estimates[node]
+  was = @estimates.get(node)
   if is_revised(was) or @is_backed(network, routes, node) { return }
 
   reached = @agenda.reached()
   var best = unreachable
   network.each_outgoing(node, (next, cost) => {
-    if @estimates[next] < reached { best = min(best, distance_in(@estimates[next]) + cost) }
+    if @estimates.get(next) < reached { best = min(best, distance_in(@estimates.get(next)) + cost) }
   })
 
   if best < was { return @offer(node, best) }
@@ -171,14 +167,14 @@ fn Repair.settle_doubt(edit self, network: Network, routes: Routes, node: u32) {
   // Each step that might do better gets a probe. Probing only the best would mean another scan each
   // time that one was lost, which is quadratic for a node with many edges.
   network.each_outgoing(node, (next, cost) => {
-    onward = @estimates[next]
+    onward = @estimates.get(next)
     if onward >= reached and onward + cost < best {
       @agenda.add_probe(onward + cost, Probe { node, step: u32(next), cost: u32(cost) })
     }
   })
 
   network.each_incoming(node, (previous, cost) => {
-    if @estimates[previous] == was + cost {
+    if @estimates.get(previous) == was + cost {
       @agenda.add_doubt(was + cost, u32(previous))
     } else {
       @offer(u32(previous), best + cost)
@@ -189,8 +185,9 @@ fn Repair.settle_doubt(edit self, network: Network, routes: Routes, node: u32) {
 // The rest is only for claims.
 
 pub spec fn Repair.is_idle(self, routes: Routes) -> Bool {
-  @estimates == routes.distances
-    and @changed == NodeSet(@estimates.size)
+  @estimates.size() == routes.distances.size()
+    and (every node in 0..@estimates.size() { @estimates.get(node) == routes.distances.get(node) })
+    and @changed == NodeSet(@estimates.size())
     and @edited.is_empty()
     and @agenda.is_empty()
 }

@@ -20,13 +20,14 @@ fn Bench.apply(edit self, batch: [Edit]) -> ignorable Work {
   }
 
   tasks = @repair.sweep(@network, @routes)
-  is_written = @repair.estimates.map(is_revised)
+  is_written =
+    List.filled_by(@network.node_count(), node => is_revised(@repair.estimates.get(node)))
   touched = @repair.publish(@network, edit @routes).size
 
   var allowance = 2 * batch.size
   for node in 0..@network.node_count() {
     expect is_written[node] == (@routes.get(@network, node) != old_routes.get(@network, node))
-    if @routes.distances[node] != old_routes.distances[node] {
+    if @routes.distances.get(node) != old_routes.distances.get(node) {
       allowance += 1
       @network.each_outgoing(node, (_, _) => { allowance += 1 })
       @network.each_incoming(node, (_, _) => { allowance += 2 })

@@ -5,9 +5,10 @@ pub module
 part walks
 
 import ./changes
+import ./distances { unreachable }
 import ./network { Network, is_allowed, is_edited }
 import ./repair { Repair }
-import ./routes { Routes, are_best, unreachable }
+import ./routes { Routes, are_best }
 
 pub const max_cost = network.max_cost
 pub const max_nodes = network.max_nodes
@@ -157,7 +158,7 @@ pub fn Planner.path(self, start: Int) -> List<Int>? {
     }
   }
 
-  if @routes.distances[start] == unreachable { return none }
+  if @routes.distances.get(start) == unreachable { return none }
   @routes.steps.follow(@network.lanes, start)
 }
 

@@ -1,5 +1,6 @@
 // What's stored for each node between batches.
-import ./network { Network, max_cost }
+import ./distances { Distances, unreachable }
+import ./network { Network }
 import ./steps { Steps }
 
 pub type Distance = Int where it >= 0
@@ -7,23 +8,19 @@ pub type Distance = Int where it >= 0
 // The way from a node to its nearest goal. A goal has a distance of 0 and no next step.
 pub data Route { distance: Distance, next_step: Int? }
 
-// The distance of a node that's cut off. It's more than any route costs, and adding an edge's cost
-// to it doesn't overflow.
-pub const unreachable = Int.max_value() - max_cost
-
-pub data Routes { distances: List<Int>, steps: Steps }
+pub data Routes { distances: Distances, steps: Steps }
 
 pub fn Routes.new(node_count: Size) -> Routes {
-  Routes { distances: List.filled(node_count, unreachable), steps: Steps(node_count) }
+  Routes { distances: Distances(node_count), steps: Steps(node_count) }
 }
 
 pub fn Routes.add_node(edit self) {
-  @distances.push(unreachable)
+  @distances.add_node()
   @steps.add_node()
 }
 
 pub inline fn Routes.get(self, network: Network, node: Int) -> Route? {
-  route_of(@distances[node], @next_step(network, node))
+  route_of(@distances.get(node), @next_step(network, node))
 }
 
 pub inline fn Routes.next_step(self, network: Network, node: Int) -> Int? {
@@ -38,7 +35,7 @@ pub inline fn route_of(distance: Int, next_step: Int?) -> Route? {
 
 // Each node's next step gives it just its distance, and no step gives it less.
 pub spec fn are_best(network: Network, routes: Routes) -> Bool {
-  routes.distances.size == network.node_count()
+  routes.distances.size() == network.node_count()
     and routes.steps.codes.size == network.node_count()
     and every node in 0..network.node_count() {
       is_exact(network, routes, node)
