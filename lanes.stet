@@ -3,17 +3,25 @@
 // On a grid, nearly every edge joins two nodes whose numbers differ by one of a few offsets, such
 // as 1 or the grid's width. Each such offset gets a pair of lanes, one for each direction. A lane
 // holds just a cost for each node, since the offset says where the edge's other end is.
+import ./rows { Row, row_of, row_size }
 
-pub const lane_count = 8
+pub const lane_count = row_size
 pub const max_lane_cost = 255
 pub const no_edge = 0
+
+// Vectors index a list by 32-bit numbers, so a larger map is repaired without them.
+pub const max_vector_nodes = 1 << 28
+
+type Offset = i32 where -max_vector_nodes <= it <= max_vector_nodes
 
 pub type Lane = Int where 0 <= it < lane_count
 pub type LaneCosts = [u8; lane_count]
 
 // A node's neighbor in a lane is `node + offsets[lane]`. A lane that isn't open has an offset of 0.
 pub type Lanes {
-  pub readonly offsets: [i32; lane_count] = [0; lane_count],
+  pub readonly offsets: [Offset; lane_count] = [0; lane_count],
+  // The largest offset.
+  pub readonly reach: Offset = 0,
   pub readonly to_neighbors: List<LaneCosts>,
   pub readonly from_neighbors: List<LaneCosts>,
   candidates: [Candidate; candidate_count] = [Candidate {}; candidate_count],
@@ -47,6 +55,22 @@ pub inline fn Lanes.between(self, from: Int, to: Int) -> Lane? {
   none
 }
 
+pub inline fn Lanes.suit_vectors(self) -> Bool {
+  @reach > 0 and @to_neighbors.size <= max_vector_nodes
+}
+
+// Returns a node's neighbor in each lane. A lane that leads off the map has no edge, and gives 0.
+pub inline fn Lanes.neighbors_of(self, node: Int, node_count: Int) -> Row {
+  require 0 <= node < node_count <= max_vector_nodes
+
+  row_of(k => {
+    neighbor = i32(node) + @offsets[k]
+    if (0 <= neighbor) & (neighbor < i32(node_count)) { neighbor } else { 0 }
+  })
+}
+
+pub inline fn as_row(costs: LaneCosts) -> Row { row_of(k => costs[k]) }
+
 pub inline fn Lanes.set_cost(edit self, from: Int, to: Int, lane: Lane, cost: u8) {
   @to_neighbors[from][lane] = cost
   @from_neighbors[to][lane ^ 1] = cost
@@ -57,7 +81,7 @@ pub inline fn Lanes.set_cost(edit self, from: Int, to: Int, lane: Lane, cost: u8
 pub fn Lanes.vote(edit self, from: Int, to: Int) -> Bool {
   if from == to { return false }
   free = @offsets.find(0) else return false
-  offset = i32((to - from).abs())
+  offset = Offset.of((to - from).abs()) else return false
 
   // This is the Misra-Gries count, which never loses an offset that's common.
   slot = @candidates.find_where(candidate => candidate.offset == offset)
@@ -73,6 +97,7 @@ pub fn Lanes.vote(edit self, from: Int, to: Int) -> Bool {
   candidate = Candidate {}
   @offsets[free] = offset
   @offsets[free + 1] = -offset
+  @reach = max(@reach, offset)
   true
 }
 
@@ -83,6 +108,7 @@ pub spec fn Lanes.is_sound(self) -> Bool {
   @from_neighbors.size == @to_neighbors.size and every lane in 0..lane_count {
     Int(@offsets[lane]) == -Int(@offsets[lane ^ 1])
       and (@offsets[lane] == 0 or @offsets.find(@offsets[lane]) == lane)
+      and @offsets[lane] <= @reach
       and every node in 0..@to_neighbors.size { @is_mirrored(node, lane) }
   }
 }

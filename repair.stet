@@ -9,12 +9,22 @@
 // An estimate is trusted if it's final or the sweep has revised it, since it's then the cost of a
 // real route. Estimates are only revised from trusted ones, so a ring that's cut off can't keep
 // itself alive.
-import ./agenda { Agenda, Bucket, Probe }
+
+part vector_sweep
+
+import cpu/simd
+import ./agenda { Agenda, Bucket, Probe, Spread }
 import ./changes { Change, change_of }
-import ./distances { Distances, distance_in, is_revised, revised, unreachable }
+import ./distances {
+  Distances, ShortDistance, distance_in, is_revised, revised, short_distance_in, short_revised,
+  short_unreachable, unreachable,
+}
+import ./findings { Findings, group_size }
+import ./lanes { Lanes, as_row, max_lane_cost, max_vector_nodes, no_edge }
 import ./network { Edit, Network, max_nodes }
 import ./node_set { NodeSet }
 import ./routes { Routes, route_of }
+import ./rows { each_column, mask_where, row_of, row_size }
 
 pub type Repair {
   estimates: Distances,
@@ -24,6 +34,9 @@ pub type Repair {
   // to a goal has the node as its own step.
   edited: List<(u32, u32)> = [],
   agenda: Agenda = Agenda(),
+  findings: Findings = Findings(),
+  // The doubts that the vector code has left for the plain code.
+  put_off: List<u32> = [],
 }
 
 pub fn Repair.new(node_count: Size) -> Repair {
@@ -63,8 +76,8 @@ pub fn Repair.sweep(edit self, network: Network, routes: Routes) -> ignorable In
       @offer(probe.node, distance_in(@estimates.get(probe.step)) + probe.cost)
     }
 
-    for node in bucket.doubts { @settle_doubt(network, routes, node) }
-    for spread in bucket.spreads { @spread(network, spread.node, spread.distance) }
+    @settle_doubts(network, routes, bucket.doubts)
+    @spread_all(network, bucket.spreads)
     bucket.probes.clear()
     bucket.doubts.clear()
     bucket.spreads.clear()
@@ -143,9 +156,32 @@ fn Repair.is_backed(self, network: Network, routes: Routes, node: u32) -> Bool {
     and network.cost(node, step) == routes.distances.get(node) - distance_in(@estimates.get(step))
 }
 
+inline fn Repair.spread_all(edit self, network: Network, spreads: [Spread]) {
+  uses_vectors = @can_use_vectors(network.lanes)
+  if uses_vectors {
+    for group in spreads.chunks(group_size) { @spread_group(network.lanes, group) }
+    if network.loose.is_empty() { return }
+  }
+
+  for spread in spreads {
+    if not uses_vectors or network.loose.of(spread.node) is not none {
+      @spread(network, spread.node, spread.distance)
+    }
+  }
+}
+
 fn Repair.spread(edit self, network: Network, node: u32, distance: Int) {
   if @estimates.get(node) != revised(distance) { return }
   network.each_incoming(node, (previous, cost) => @offer(u32(previous), distance + cost))
+}
+
+inline fn Repair.settle_doubts(edit self, network: Network, routes: Routes, doubts: [u32]) {
+  if @can_use_vectors(network.lanes) {
+    for group in doubts.chunks(group_size) { @doubt_group(network, group) }
+    while @put_off.pop() is some(node) { @settle_doubt(network, routes, node) }
+  } else {
+    for node in doubts { @settle_doubt(network, routes, node) }
+  }
 }
 
 // Unless a node's old step still gives it its distance, gives it the best that can be trusted. That
@@ -190,4 +226,5 @@ pub spec fn Repair.is_idle(self, routes: Routes) -> Bool {
     and @changed == NodeSet(@estimates.size())
     and @edited.is_empty()
     and @agenda.is_empty()
+    and @put_off.is_empty()
 }

@@ -78,3 +78,15 @@ test "a hub that loses its neighbors one by one is only worked out once" {
   bench.apply(spokes)
   expect bench.apply([:remove_goal(0)]).tasks <= 2000
 }
+
+test "tasks don't multiply on a grid where most routes tie" {
+  side = 24
+  var bench = Bench(side * side), floor: List<Edit> = [:add_goal(0)]
+  for cell in 0..side * side {
+    for next in [cell - 1, cell + 1, cell - side, cell + side] {
+      if bench.network.has(next) { floor.push(:set_edge(cell, next, 1)) }
+    }
+  }
+
+  expect bench.apply(floor) == Work { tasks: side * side, touched: side * side }
+}

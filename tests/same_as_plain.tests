@@ -98,3 +98,21 @@ test "a map that grows a cell at a time agrees with the plain version" (seed: u6
 
   pair.expect_same_maps()
 }
+
+// Distances are kept in 32 bits below 2^30, and a cheap grid is repaired with vectors until just
+// short of that. A single dear bridge to the goal walks this grid's distances across both limits.
+test "a cheap grid that's far from its goal agrees with the plain version" (seed: u64) {
+  var editor = Editor { rng: random.new(seed), width: 6, costs: [10, 14, 255], percent_off_grid: 0 }
+  (goal, cell_count) = (36, 36)
+  var pair = Pair(cell_count + 1), floor: List<Edit> = [:add_goal(goal)], toll = (1 << 30) - 2000
+  for cell in 0..cell_count { editor.lay_cell(edit floor, cell, cell_count) }
+  pair.apply(floor)
+  while toll < (1 << 30) + 200 {
+    var batch: List<Edit> = [:set_edge(14, goal, toll)]
+    editor.lay_cell(edit batch, editor.rng.below(cell_count), cell_count)
+    pair.apply(batch)
+    toll += editor.rng.below(500) - 100
+  }
+
+  pair.expect_same_maps()
+}

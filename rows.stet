@@ -1,0 +1,31 @@
+// Small arrays that a `simd fn` keeps in one vector each.
+
+pub const row_size = 8
+
+pub type Row = [i32; row_size]
+pub type Column = Int where 0 <= it < row_size
+
+pub inline fn row_of(item: fn(Column) -> i32) -> Row {
+  var row: Row = [0; row_size]
+  for k in 0..row_size { row[k] = item(k) }
+  row
+}
+
+// Returns a bit for each column, which is set if the column is chosen.
+pub inline fn mask_where(is_chosen: fn(Column) -> Bool) -> u8 {
+  var mask: u32 = 0
+  for k in 0..row_size {
+    mask |= if is_chosen(k) { u32(1) << k } else { 0 }
+  }
+
+  u8(mask)
+}
+
+// Visits the column of each bit that's set, lowest first.
+pub inline fn each_column(mask: u8, visit: fn(Column)) {
+  var left = copy mask
+  while left != 0 {
+    visit(left.trailing_zeros())
+    left &= left - 1
+  }
+}
