@@ -1,9 +1,13 @@
 test "a set gives up each of its nodes once, in order" (nodes: List<u8>) {
-  var set = NodeSet(100), drained = List<u32>()
+  var set = NodeSet(100), drained = List<Int>()
   set.grow_to(256)
   for node in nodes { set.add(node) }
-  expected = Set.of(nodes.map(node => u32(node))).keys().sorted()
-  expect set.size() == expected.size
-  set.drain(node => drained.push(node))
-  expect drained == expected and set == NodeSet(256)
+  for block in set.take_blocks() {
+    start = drained.size
+    block.each_node(node => drained.push(node))
+    expect block.size() == drained.size - start
+    expect block.lowest() == drained[start] and block.highest() == drained.last()
+  }
+
+  expect drained == Set.of(nodes.map(node => Int(node))).keys().sorted() and set == NodeSet(256)
 }

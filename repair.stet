@@ -10,8 +10,9 @@
 // real route. Estimates are only revised from trusted ones, so a ring that's cut off can't keep
 // itself alive.
 
-part vector_sweep
+part vector_sweep, vector_publish
 
+import hint
 import cpu/simd
 import ./agenda { Agenda, Bucket, Probe, Spread }
 import ./changes { Change, change_of }
@@ -20,11 +21,12 @@ import ./distances {
   short_unreachable, unreachable,
 }
 import ./findings { Findings, group_size }
-import ./lanes { Lanes, as_row, max_lane_cost, max_vector_nodes, no_edge }
+import ./lanes { Lane, Lanes, as_row, max_lane_cost, max_vector_nodes, no_edge }
 import ./network { Edit, Network, max_nodes }
-import ./node_set { NodeSet }
-import ./routes { Routes, route_of }
-import ./rows { each_column, mask_where, row_of, row_size }
+import ./node_set { Block, NodeSet, block_size }
+import ./routes { Route, Routes, route_of }
+import ./rows { each_column, least_in, mask_where, row_of }
+import ./steps { loose_step }
 
 pub type Repair {
   estimates: Distances,
@@ -88,24 +90,34 @@ pub fn Repair.sweep(edit self, network: Network, routes: Routes) -> ignorable In
 
 // Stores the new routes, and lists them beside the old ones.
 pub fn Repair.publish(edit self, network: Network, edit routes: Routes) -> List<Change> {
+  blocks = @changed.take_blocks()
   var changes = List<Change>()
-  changes.reserve_exact(@changed.size())
-  @changed.drain(node => {
-    before = routes.get(network, node)
-    distance = distance_in(@estimates.get(node))
-    step = steadied(network, @estimates, node, routes.next_step(network, node))
-    @estimates.set(node, distance)
-    routes.distances.set(node, distance)
-    routes.steps.set(network.lanes, node, step)
-    changes.push(change_of(node, before, route_of(distance, step)))
-  })
+  changes.reserve_exact(blocks.sum(block => block.size()))
+  if network.lanes.suit_vectors() and @estimates.are_short() {
+    @publish_short(network, edit routes, blocks, edit changes)
+  } else {
+    for block in blocks {
+      block.each_node(node => changes.push(@publish_node(network, edit routes, node)))
+    }
+  }
 
   changes
 }
 
+fn Repair.publish_node(edit self, network: Network, edit routes: Routes, node: Int) -> Change {
+  hint.no_inline()
+  before = routes.get(network, node)
+  distance = distance_in(@estimates.get(node))
+  step = steadied(network, @estimates, node, routes.next_step(network, node))
+  @estimates.set(node, distance)
+  routes.distances.set(node, distance)
+  routes.steps.set(network.lanes, node, step)
+  change_of(node, before, route_of(distance, step))
+}
+
 // Breaks a tie between best steps. The old step wins, so that routes don't flicker. Otherwise the
 // lowest-numbered one does, so that the choice doesn't depend on the order of the edits.
-fn steadied(network: Network, estimates: Distances, node: u32, old_step: Int?) -> Int? {
+fn steadied(network: Network, estimates: Distances, node: Int, old_step: Int?) -> Int? {
   distance = distance_in(estimates.get(node))
   if distance == 0 or distance == unreachable { return none }
 

@@ -29,3 +29,9 @@ pub inline fn each_column(mask: u8, visit: fn(Column)) {
     left &= left - 1
   }
 }
+
+pub inline fn least_in(row: Row) -> i32 {
+  var least = i32.max_value()
+  for k in 0..row_size { least = min(least, row[k]) }
+  least
+}

@@ -62,11 +62,7 @@ simd fn Repair.doubt_group(edit self, network: Network, doubts: [u32]) {
       }
     })
 
-    var best: i32 = short_unreachable
-    for k in 0..row_size {
-      best = min(best, if held[k] < reached { by_step[k] } else { short_unreachable })
-    }
-
+    best = least_in(row_of(k => if held[k] < reached { by_step[k] } else { short_unreachable }))
     lowered =
       mask_where(k => (costs_in[k] != no_edge) & (best + costs_in[k] < short_distance_in(held[k])))
     if not was < best < vector_limit or lowered != 0 or network.loose.of(node) is not none {

@@ -1,0 +1,92 @@
+// Publishes the routes of a map whose distances are short. The common cases have the same effect as
+// `publish_node` in repair.stet, which does whatever is left.
+part of repair
+
+// How far ahead memory is fetched.
+const blocks_ahead = 4
+const changes_ahead = 32
+
+simd fn Repair.publish_short(
+  edit self,
+  network: Network,
+  edit routes: Routes,
+  blocks: [Block],
+  edit changes: List<Change>,
+) {
+  require 0 < @estimates.short.size <= max_vector_nodes
+
+  simd.enable_gathers()
+  for index, block in blocks {
+    if blocks.get(index + blocks_ahead) is some(coming) { @prefetch(network.lanes, routes, coming) }
+    block.each_node(node => {
+      changes.prefetch(changes.size + changes_ahead)
+      if @publish_if_kept(network.lanes, edit routes, node) is some(change) {
+        changes.push(change)
+      } else if @publish_if_in_lanes(network, edit routes, node) is some(change) {
+        changes.push(change)
+      } else {
+        changes.push(@publish_node(network, edit routes, node))
+      }
+    })
+  }
+}
+
+// Most nodes keep a step that's in a lane, and one look along that lane shows it.
+inline fn Repair.publish_if_kept(
+  edit self,
+  lanes: Lanes,
+  edit routes: Routes,
+  node: Int,
+) -> Change? {
+  lane = try Lane.of(routes.steps.codes[node])
+  next_step = node + lanes.offsets[lane]
+  cost = lanes.to_neighbors[node][lane]
+  distance = short_distance_in(@estimates.short[node])
+  onward = short_distance_in(@estimates.short[next_step])
+  if cost == no_edge or onward + cost != distance { return none }
+
+  @estimates.short[node] = distance
+  was = replace(edit routes.distances.short[node], distance)
+  change_of(node, Route { distance: was, next_step }, Route { distance, next_step })
+}
+
+// Gives a node the lowest-numbered of its best steps, if its old step and its edges are in lanes.
+// lanes.
+inline fn Repair.publish_if_in_lanes(
+  edit self,
+  network: Network,
+  edit routes: Routes,
+  node: Int,
+) -> Change? {
+  distance = short_distance_in(@estimates.short[node])
+  if distance == 0 or distance == short_unreachable { return none }
+  if routes.steps.codes[node] == loose_step or network.loose.of(node) is not none { return none }
+
+  neighbors = network.lanes.neighbors_of(node, @estimates.short.size)
+  costs = as_row(network.lanes.to_neighbors[node])
+  onward = row_of(k => short_distance_in(@estimates.short[neighbors[k]]))
+  best_steps = row_of(k => {
+    is_best = (costs[k] != no_edge) & (onward[k] + costs[k] == distance)
+    if is_best { neighbors[k] } else { i32.max_value() }
+  })
+
+  step = least_in(best_steps)
+  before = routes.get(network, node)
+  @estimates.short[node] = distance
+  routes.distances.short[node] = distance
+  routes.steps.codes[node] = u8(mask_where(k => best_steps[k] == step).trailing_zeros())
+  change_of(node, before, Route { distance, next_step: Int(step) })
+}
+
+// Fetches what a block's nodes will need, without going beyond its first and last.
+inline fn Repair.prefetch(self, lanes: Lanes, routes: Routes, block: Block) {
+  (lowest, highest) = (block.lowest(), block.highest())
+  routes.steps.codes.prefetch(lowest)
+  routes.steps.codes.prefetch(highest)
+  for at in 0..=block_size by 16 {
+    routes.distances.short.prefetch(min(lowest + at, highest))
+    @estimates.short.prefetch(min(lowest + at, highest) + lanes.reach)
+  }
+
+  for at in 0..=block_size by 8 { lanes.to_neighbors.prefetch(min(lowest + at, highest)) }
+}
