@@ -3,7 +3,7 @@
 // On a grid, nearly every edge joins two nodes whose numbers differ by one of a few offsets, such
 // as 1 or the grid's width. Each such offset gets a pair of lanes, one for each direction. A lane
 // holds just a cost for each node, since the offset says where the edge's other end is.
-import ./rows { Row, row_of, row_size }
+import ./rows { Row, mask_where, row_of, row_size }
 
 pub const lane_count = row_size
 pub const max_lane_cost = 255
@@ -48,11 +48,7 @@ pub fn Lanes.add_node(edit self) {
 pub inline fn Lanes.between(self, from: Int, to: Int) -> Lane? {
   if from == to { return none }
   offset = i32(to - from)
-  for lane in 0..lane_count {
-    if @offsets[lane] == offset { return lane }
-  }
-
-  none
+  Lane.of(mask_where(lane => @offsets[lane] == offset).trailing_zeros())
 }
 
 pub inline fn Lanes.suit_vectors(self) -> Bool {

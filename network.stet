@@ -6,6 +6,9 @@ import ./loose { LooseEdges }
 pub const max_cost = (1 << 32) - 1
 pub const max_nodes = 1 << 31
 
+// How far ahead a long batch is fetched from memory.
+const edits_ahead = 128
+
 // One change to the map.
 pub type Edit =
   | set_edge(from: Int, to: Int, cost: Int)  // Adds a one-way edge, or reprices it.
@@ -33,7 +36,7 @@ pub type Network {
   pub readonly loose: LooseEdges = LooseEdges(),
   // No edge has ever cost less than this.
   pub readonly lowest_cost: Int where 1 <= it <= max_cost = max_cost,
-  goals: Set<Int> = Set(),
+  pub readonly goals: Set<Int> = Set(),
 }
 
 pub fn Network.new(node_count: Int) -> Network {
@@ -87,8 +90,18 @@ pub inline fn Network.each_incoming(self, node: Int, visit: fn(Int, Int)) {
   }
 }
 
+// Returns the index of the first edit that can't be made, and what's wrong with it.
+pub fn Network.first_problem(self, batch: [Edit]) -> (Int, Problem)? {
+  for index, change in batch {
+    batch.prefetch(index + edits_ahead)
+    if @problem_with(change) is some(problem) { return (index, problem) }
+  }
+
+  none
+}
+
 // Returns what's wrong with an edit, or none if it can be made.
-pub fn Network.problem_with(self, change: Edit) -> Problem? {
+pub inline fn Network.problem_with(self, change: Edit) -> Problem? {
   match change {
     :set_edge(from, _, _) | :remove_edge(from, _) if not @has(from) => :unknown_node(from)
     :set_edge(_, to, _) | :remove_edge(_, to) if not @has(to) => :unknown_node(to)
@@ -98,7 +111,23 @@ pub fn Network.problem_with(self, change: Edit) -> Problem? {
   }
 }
 
-// Makes an edit that has no problem.
+// Makes edits that have no problems.
+pub simd fn Network.apply_all(edit self, batch: [Edit]) {
+  for index, change in batch {
+    batch.prefetch(index + edits_ahead)
+    if change is :set_edge(from, to, cost) and @try_to_set_in_lane(from, to, cost) { continue }
+    @apply(change)
+  }
+}
+
+// Does `set_edge` if that only has to write to a lane, and returns whether it did.
+inline fn Network.try_to_set_in_lane(edit self, from: Int, to: Int, cost: Int) -> Bool {
+  if not @lowest_cost <= cost <= max_lane_cost or @loose.of(to) is not none { return false }
+  lane = @lanes.between(from, to) else return false
+  @lanes.set_cost(from, to, lane, u8(cost))
+  true
+}
+
 pub fn Network.apply(edit self, change: Edit) {
   match change {
     :set_edge(from, to, cost) => @set_edge(from, to, cost)

@@ -56,7 +56,7 @@ test "each edge is stored once at each end, as it moves in and out of lanes" (se
       costs.swap_remove((from, to))
     } else {
       cost = [1, 7, max_lane_cost, max_lane_cost + 1, max_cost][rng.below(5)]
-      network.apply(:set_edge(from, to, cost))
+      network.apply_all([:set_edge(from, to, cost)])
       costs[(from, to)] = cost
     }
   }

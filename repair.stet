@@ -35,6 +35,8 @@ pub type Repair {
   // The steps that this batch has edited and that may matter, each as a node and its step. An edit
   // to a goal has the node as its own step.
   edited: List<(u32, u32)> = [],
+  // Whether the map had a goal before this batch.
+  had_goals: Bool = false,
   agenda: Agenda = Agenda(),
   findings: Findings = Findings(),
   // The doubts that the vector code has left for the plain code.
@@ -50,8 +52,20 @@ pub fn Repair.add_node(edit self) {
   @changed.grow_to(@estimates.size())
 }
 
+// Notes the edits that the network has just had. If it had no goal before, no node has a route that
+// an edge could spoil or improve, and everything follows from the new goals.
+pub fn Repair.note_edits(edit self, network: Network, routes: Routes, batch: [Edit]) {
+  if @had_goals {
+    for change in batch { @note_edit(network, routes, change) }
+  } else {
+    for goal in network.goals { @note_edit(network, routes, :add_goal(goal)) }
+  }
+
+  @had_goals = not network.goals.is_empty()
+}
+
 // Notes an edit if it's to a node's next step, or makes a step better than that.
-pub inline fn Repair.note_edit(edit self, network: Network, routes: Routes, change: Edit) {
+inline fn Repair.note_edit(edit self, network: Network, routes: Routes, change: Edit) {
   match change {
     :set_edge(from, to, cost) => {
       if routes.next_step(network, from) == to or @estimates.get(to) + cost < @estimates.get(from) {
@@ -232,11 +246,12 @@ fn Repair.settle_doubt(edit self, network: Network, routes: Routes, node: u32) {
 
 // The rest is only for claims.
 
-pub spec fn Repair.is_idle(self, routes: Routes) -> Bool {
+pub spec fn Repair.is_idle(self, network: Network, routes: Routes) -> Bool {
   @estimates.size() == routes.distances.size()
     and (every node in 0..@estimates.size() { @estimates.get(node) == routes.distances.get(node) })
     and @changed == NodeSet(@estimates.size())
     and @edited.is_empty()
+    and @had_goals == (network.goals.size > 0)
     and @agenda.is_empty()
     and @put_off.is_empty()
 }

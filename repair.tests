@@ -14,11 +14,8 @@ fn Bench.new(node_count: Int) -> Bench {
 // in.
 fn Bench.apply(edit self, batch: [Edit]) -> ignorable Work {
   old_routes = copy @routes
-  for change in batch {
-    @network.apply(change)
-    @repair.note_edit(@network, @routes, change)
-  }
-
+  @network.apply_all(batch)
+  @repair.note_edits(@network, @routes, batch)
   tasks = @repair.sweep(@network, @routes)
   is_written =
     List.filled_by(@network.node_count(), node => is_revised(@repair.estimates.get(node)))

@@ -30,7 +30,7 @@ BadEdit is Shown {
 // A map, with the best route from each of its nodes. Nodes are numbered from 0, and the methods
 // that read it require a node that exists, as a list requires an index that does.
 pub type Planner { network: Network, routes: Routes, repair: Repair }
-  tested claim @network.is_sound() and @repair.is_idle(@routes)
+  tested claim @network.is_sound() and @repair.is_idle(@network, @routes)
   // walks.stet proves from this that the distances are the shortest.
   tested claim are_best(@network, @routes)
 
@@ -103,15 +103,9 @@ pub fn Planner.apply(edit self, batch: [Edit]) -> ignorable List<Change> fails B
     every i in 1..result.size { result[i - 1].node < result[i].node }
   }
 
-  for index, change in batch {
-    if @network.problem_with(change) is some(problem) { fail BadEdit { index, problem } }
-  }
-
-  for change in batch {
-    @network.apply(change)
-    @repair.note_edit(@network, @routes, change)
-  }
-
+  if @network.first_problem(batch) is some((index, problem)) { fail BadEdit { index, problem } }
+  @network.apply_all(batch)
+  @repair.note_edits(@network, @routes, batch)
   @repair.sweep(@network, @routes)
   @repair.publish(@network, edit @routes)
 }
