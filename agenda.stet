@@ -24,13 +24,14 @@ data FarTask { distance: Int, task: Task }
 
 fn is_sooner(a: FarTask, b: FarTask) -> Bool { a.distance < b.distance }
 
-const ring_size = 64
-
-type Slot = Int where 0 <= it < ring_size
+// One word has a bit for each bucket in the ring.
+const max_ring_size = 64
 
 pub type Agenda {
-  ring: [Bucket; ring_size] = [Bucket {}; ring_size],
-  // A bit for each bucket in the ring that has tasks.
+  // Its size is a power of two. It's no larger than one edge can reach, so that the few lists in it
+  // stay in the cache.
+  ring: List<Bucket> = [],
+  // Bit k is set if the bucket that's k after the current one has tasks.
   busy: u64 = 0,
   far: Heap<FarTask> = Heap(),
   // A distance's bucket is numbered `distance >> shift`.
@@ -40,10 +41,12 @@ pub type Agenda {
 
 pub fn Agenda.new() -> Agenda { Agenda {} }
 
-// Readies an empty agenda for a sweep over edges that each cost at least this much.
-pub fn Agenda.start(edit self, lowest_cost: Int) {
+// Readies an empty agenda for a sweep over edges whose costs are in this range.
+pub fn Agenda.start(edit self, lowest_cost: Int, highest_cost: Int) {
   @shift = lowest_cost.bit_width() - 1
   @current = 0
+  farthest = (highest_cost >> @shift) + 1
+  @ring.grow_to(min(1 << farthest.bit_width(), max_ring_size), Bucket {})
 }
 
 // The least distance in the current bucket.
@@ -67,33 +70,33 @@ pub inline fn Agenda.add_spread(edit self, distance: Int, node: u32) {
 // Moves on to the nearest bucket that has tasks, which may be the current one again, and swaps it
 // for an empty one. Returns false if there are no tasks.
 pub inline fn Agenda.take_next(edit self, edit empty: Bucket) -> Bool {
-  var next = Int.max_value()
-  if @busy != 0 {
-    next = @current + @busy.rotate_right(@current & (ring_size - 1)).trailing_zeros()
-  }
-
-  if @far.peek() is some(first) and first.distance >> @shift <= next {
-    @current = first.distance >> @shift
+  ahead = @busy.trailing_zeros()
+  if @far.peek() is some(first) and (@busy == 0 or (first.distance >> @shift) - @current <= ahead) {
+    @move_to(first.distance >> @shift)
     @bring_far_tasks()
   } else if @busy != 0 {
-    @current = next
+    @move_to(@current + ahead)
   } else {
     return false
   }
 
-  slot = @current & (ring_size - 1)
-  @busy &= ~(u64(1) << slot)
-  swap(edit @ring[slot], edit empty)
+  @busy &= ~u64(1)
+  swap(edit @ring[@current & (@ring.size - 1)], edit empty)
   true
 }
 
+inline fn Agenda.move_to(edit self, number: Int) {
+  if @busy != 0 { @busy >>= number - @current }
+  @current = number
+}
+
 // Returns the place in the ring for a task at this distance, unless that's too far ahead.
-inline fn Agenda.claim_slot(edit self, distance: Int) -> Slot? {
+inline fn Agenda.claim_slot(edit self, distance: Int) -> Int? {
   number = distance >> @shift
-  if number - @current >= ring_size { return none }
-  slot = number & (ring_size - 1)
-  @busy |= u64(1) << slot
-  slot
+  ahead = number - @current
+  if ahead >= @ring.size { return none }
+  @busy |= u64(1) << ahead
+  number & (@ring.size - 1)
 }
 
 fn Agenda.add_far(edit self, distance: Int, task: Task) {

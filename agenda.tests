@@ -1,7 +1,7 @@
 test "tasks come out once each, in order of their buckets" (gaps: List<u16>, width: u8) {
   lowest_cost = Int(width) + 1
   var agenda = Agenda(), bucket = Bucket {}, due = List<Int>(), taken = 0, reached = 0
-  agenda.start(lowest_cost)
+  agenda.start(lowest_cost, each(lowest_cost, 5 * lowest_cost, 1 << 16))
   loop {
     // Tasks are added as the sweep goes, and each is numbered by its place in `due`.
     for gap in gaps[due.size..].first_items(3) {

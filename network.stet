@@ -34,8 +34,9 @@ Problem is Shown {
 pub type Network {
   pub readonly lanes: Lanes,
   pub readonly loose: LooseEdges = LooseEdges(),
-  // No edge has ever cost less than this.
+  // No edge has ever cost less or more than these.
   pub readonly lowest_cost: Int where 1 <= it <= max_cost = max_cost,
+  pub readonly highest_cost: Int where 1 <= it <= max_cost = 1,
   pub readonly goals: Set<Int> = Set(),
 }
 
@@ -122,7 +123,8 @@ pub simd fn Network.apply_all(edit self, batch: [Edit]) {
 
 // Does `set_edge` if that only has to write to a lane, and returns whether it did.
 inline fn Network.try_to_set_in_lane(edit self, from: Int, to: Int, cost: Int) -> Bool {
-  if not @lowest_cost <= cost <= max_lane_cost or @loose.of(to) is not none { return false }
+  if not @lowest_cost <= cost <= min(@highest_cost, max_lane_cost) { return false }
+  if @loose.of(to) is not none { return false }
   lane = @lanes.between(from, to) else return false
   @lanes.set_cost(from, to, lane, u8(cost))
   true
@@ -139,6 +141,7 @@ pub fn Network.apply(edit self, change: Edit) {
 
 fn Network.set_edge(edit self, from: Int, to: Int, cost: Int) {
   @lowest_cost = min(@lowest_cost, cost)
+  @highest_cost = max(@highest_cost, cost)
   lane = @lanes.between(from, to) else {
     @loose.set(from, to, cost)
     if cost <= max_lane_cost and @lanes.vote(from, to) { @move_edges_into_lanes() }
@@ -183,10 +186,10 @@ pub spec fn Network.is_sound(self) -> Bool {
     and (every links in @loose.links { @has(links.node) })
     and (every goal in @goals { @has(goal) })
     and (every links in @loose.links {
-      every _, cost in links.outgoing { cost >= @lowest_cost }
+      every _, cost in links.outgoing { @lowest_cost <= cost <= @highest_cost }
     })
     and every costs in @lanes.to_neighbors {
-      costs.all(cost => cost == no_edge or cost >= @lowest_cost)
+      costs.all(cost => cost == no_edge or @lowest_cost <= cost <= @highest_cost)
     }
 }
 

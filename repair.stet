@@ -82,7 +82,7 @@ inline fn Repair.note_edit(edit self, network: Network, routes: Routes, change: 
 // Makes every estimate final, and returns how many tasks that took. Tasks aren't withdrawn when
 // they go out of date, so each is checked again when it comes up.
 pub fn Repair.sweep(edit self, network: Network, routes: Routes) -> ignorable Int {
-  @agenda.start(network.lowest_cost)
+  @agenda.start(network.lowest_cost, network.highest_cost)
   for (node, step) in @edited.take() { @review_edit(network, routes, node, step) }
 
   var tasks = 0, bucket = Bucket {}
