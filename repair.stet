@@ -32,12 +32,11 @@ pub type Repair {
   estimates: Distances,
   // The nodes whose estimates were revised, which are just those whose routes have changed.
   changed: NodeSet,
-  // The steps that this batch has edited and that may matter, each as a node and its step. An edit
-  // to a goal has the node as its own step.
-  edited: List<(u32, u32)> = [],
   // Whether the map had a goal before this batch.
   had_goals: Bool = false,
   agenda: Agenda = Agenda(),
+  // An empty bucket, which is kept so that its lists needn't be allocated again.
+  spare: Bucket = Bucket {},
   findings: Findings = Findings(),
   // The doubts that the vector code has left for the plain code.
   put_off: List<u32> = [],
@@ -52,40 +51,20 @@ pub fn Repair.add_node(edit self) {
   @changed.grow_to(@estimates.size())
 }
 
-// Notes the edits that the network has just had. If it had no goal before, no node has a route that
-// an edge could spoil or improve, and everything follows from the new goals.
-pub fn Repair.note_edits(edit self, network: Network, routes: Routes, batch: [Edit]) {
+// Makes every estimate final after the network has had a batch of edits, and returns how many tasks
+// that took. Tasks aren't withdrawn when they go out of date, so each is checked again when it
+// comes up.
+pub fn Repair.sweep(edit self, network: Network, routes: Routes, batch: [Edit]) -> ignorable Int {
+  @agenda.start(network.lowest_cost, network.highest_cost)
   if @had_goals {
-    for change in batch { @note_edit(network, routes, change) }
+    for change in batch { @review_edit(network, routes, change) }
   } else {
-    for goal in network.goals { @note_edit(network, routes, :add_goal(goal)) }
+    // No node has a route that an edge could spoil or improve.
+    for goal in network.goals { @offer(u32(goal), 0) }
   }
 
   @had_goals = not network.goals.is_empty()
-}
-
-// Notes an edit if it's to a node's next step, or makes a step better than that.
-inline fn Repair.note_edit(edit self, network: Network, routes: Routes, change: Edit) {
-  match change {
-    :set_edge(from, to, cost) => {
-      if routes.next_step(network, from) == to or @estimates.get(to) + cost < @estimates.get(from) {
-        @edited.push((u32(from), u32(to)))
-      }
-    }
-    :remove_edge(from, to) => {
-      if routes.next_step(network, from) == to { @edited.push((u32(from), u32(to))) }
-    }
-    :add_goal(node) | :remove_goal(node) => @edited.push((u32(node), u32(node)))
-  }
-}
-
-// Makes every estimate final, and returns how many tasks that took. Tasks aren't withdrawn when
-// they go out of date, so each is checked again when it comes up.
-pub fn Repair.sweep(edit self, network: Network, routes: Routes) -> ignorable Int {
-  @agenda.start(network.lowest_cost, network.highest_cost)
-  for (node, step) in @edited.take() { @review_edit(network, routes, node, step) }
-
-  var tasks = 0, bucket = Bucket {}
+  var tasks = 0, bucket = replace(edit @spare, Bucket {})
   while @agenda.take_next(edit bucket) {
     tasks += bucket.probes.size + bucket.doubts.size + bucket.spreads.size
     for probe in bucket.probes {
@@ -99,6 +78,7 @@ pub fn Repair.sweep(edit self, network: Network, routes: Routes) -> ignorable In
     bucket.spreads.clear()
   }
 
+  @spare = bucket
   tasks
 }
 
@@ -146,20 +126,25 @@ fn steadied(network: Network, estimates: Distances, node: Int, old_step: Int?) -
   if can_keep { old_step } else { lowest }
 }
 
-// Queues what follows from a step as the batch has left it. A step to the same node means staying
-// put, which only a goal can do.
-fn Repair.review_edit(edit self, network: Network, routes: Routes, node: u32, step: u32) {
-  was = routes.distances.get(node)
-  if step == node {
-    if network.is_goal(node) { @offer(node, 0) } else if was == 0 { @agenda.add_doubt(0, node) }
-    return
-  }
-
-  if routes.next_step(network, node) == Int(step) { @agenda.add_doubt(was, node) }
-  cost = network.cost(node, step) else return
-  by_step = routes.distances.get(step) + cost
-  if by_step < was {
-    @agenda.add_probe(by_step, Probe { node, step, cost: u32(cost) })
+// Queues what follows from an edit. A later edit may have replaced it, so this goes by the network.
+inline fn Repair.review_edit(edit self, network: Network, routes: Routes, change: Edit) {
+  match change {
+    :set_edge(from, to, _) | :remove_edge(from, to) => {
+      was = routes.distances.get(from)
+      if routes.next_step(network, from) == to { @agenda.add_doubt(was, u32(from)) }
+      :set_edge(_, _, edited_cost) = change else return
+      onward = routes.distances.get(to)
+      if onward + edited_cost < was and network.cost(from, to) == edited_cost {
+        probe = Probe { node: u32(from), step: u32(to), cost: u32(edited_cost) }
+        @agenda.add_probe(onward + edited_cost, probe)
+      }
+    }
+    :add_goal(node) => if network.is_goal(node) { @offer(u32(node), 0) }
+    :remove_goal(node) => {
+      if routes.distances.get(node) == 0 and not network.is_goal(node) {
+        @agenda.add_doubt(0, u32(node))
+      }
+    }
   }
 }
 
@@ -250,7 +235,7 @@ pub spec fn Repair.is_idle(self, network: Network, routes: Routes) -> Bool {
   @estimates.size() == routes.distances.size()
     and (every node in 0..@estimates.size() { @estimates.get(node) == routes.distances.get(node) })
     and @changed == NodeSet(@estimates.size())
-    and @edited.is_empty()
+    and @spare == Bucket {}
     and @had_goals == (network.goals.size > 0)
     and @agenda.is_empty()
     and @put_off.is_empty()

@@ -15,8 +15,7 @@ fn Bench.new(node_count: Int) -> Bench {
 fn Bench.apply(edit self, batch: [Edit]) -> ignorable Work {
   old_routes = copy @routes
   @network.apply_all(batch)
-  @repair.note_edits(@network, @routes, batch)
-  tasks = @repair.sweep(@network, @routes)
+  tasks = @repair.sweep(@network, @routes, batch)
   is_written =
     List.filled_by(@network.node_count(), node => is_revised(@repair.estimates.get(node)))
   touched = @repair.publish(@network, edit @routes).size

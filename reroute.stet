@@ -105,8 +105,7 @@ pub fn Planner.apply(edit self, batch: [Edit]) -> ignorable List<Change> fails B
 
   if @network.first_problem(batch) is some((index, problem)) { fail BadEdit { index, problem } }
   @network.apply_all(batch)
-  @repair.note_edits(@network, @routes, batch)
-  @repair.sweep(@network, @routes)
+  @repair.sweep(@network, @routes, batch)
   @repair.publish(@network, edit @routes)
 }
 
