@@ -9,8 +9,6 @@ pub const unreachable = Int.max_value() - max_cost
 // The same for a short distance and a lane's cost. Its bits are also those of a short distance.
 pub const short_unreachable = (1 << 30) - 1
 
-pub type ShortDistance = i32 where 0 <= it <= short_unreachable
-
 // The repair marks a distance as revised by setting its sign bit, so that one comparison says
 // whether it's either revised or below some limit.
 pub inline fn revised(distance: Int) -> Int { distance | Int.min_value() }

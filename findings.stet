@@ -13,33 +13,25 @@ pub type Member = Int where 0 <= it < group_size
 pub type Findings {
   nodes: [i32; capacity] = [0; capacity],
   distances: [i32; capacity] = [0; capacity],
-  masks: [u8; group_size] = [0; group_size],
+  // The first `count` of these are the places of the neighbors that were chosen.
   chosen: [u8; capacity] = [0; capacity],
+  count: Int where 0 <= it <= capacity = 0,
 }
 
 pub fn Findings.new() -> Findings { Findings {} }
 
-// Stores a task's neighbors, a distance for each, and a mask of those that it chose.
-pub inline fn Findings.set(edit self, task: Member, nodes: Row, distances: Row, mask: u8) {
+// Stores a task's neighbors and a distance for each, and lists those that the mask chooses.
+pub inline fn Findings.add(edit self, task: Member, nodes: Row, distances: Row, mask: u8) {
   for k in 0..row_size { @nodes[task * row_size + k] = nodes[k] }
   for k in 0..row_size { @distances[task * row_size + k] = distances[k] }
-  @masks[task] = mask
+  first_place = u64(task * row_size) * one_in_each_byte
+  @chosen.store_le64(@count, columns_in[mask] | first_place)
+  @count += mask.count_ones()
 }
 
-pub inline fn Findings.set_none(edit self, task: Member) { @masks[task] = 0 }
-
-// Visits each node that the first few tasks chose, with its distance.
-pub inline fn Findings.each(edit self, task_count: Int, visit: fn(i32, i32)) {
-  require 0 <= task_count <= group_size
-
-  var count = 0
-  for task in 0..task_count {
-    first_place = u64(task * row_size) * one_in_each_byte
-    @chosen.store_le64(count, columns_in[@masks[task]] | first_place)
-    count += @masks[task].count_ones()
-  }
-
-  for place in @chosen[..count] { visit(@nodes[place], @distances[place]) }
+// Visits and forgets each node that was chosen, with its distance.
+pub inline fn Findings.drain(edit self, visit: fn(i32, i32)) {
+  for place in @chosen[..replace(edit @count, 0)] { visit(@nodes[place], @distances[place]) }
 }
 
 const one_in_each_byte = 0x0101_0101_0101_0101

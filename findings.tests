@@ -5,12 +5,12 @@ test "just the chosen neighbors are visited, in order" (generated: List<u8>) {
   var findings = Findings(), expected = List<i32>(), visited = List<i32>()
   for task, mask in masks {
     nodes = rows.row_of(k => i32(task * 100 + k))
-    findings.set(task, nodes, rows.row_of(k => -nodes[k]), mask)
+    findings.add(task, nodes, rows.row_of(k => -nodes[k]), mask)
     for k, node in nodes {
       if (mask >> k) & 1 == 1 { expected.extend([node, -node]) }
     }
   }
 
-  findings.each(masks.size, (node, distance) => visited.extend([node, distance]))
+  findings.drain((node, distance) => visited.extend([node, distance]))
   expect visited == expected
 }

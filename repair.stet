@@ -17,8 +17,8 @@ import cpu/simd
 import ./agenda { Agenda, Bucket, Probe, Spread }
 import ./changes { Change, change_of }
 import ./distances {
-  Distances, ShortDistance, distance_in, is_revised, revised, short_distance_in, short_revised,
-  short_unreachable, unreachable,
+  Distances, distance_in, is_revised, revised, short_distance_in, short_revised, short_unreachable,
+  unreachable,
 }
 import ./findings { Findings, group_size }
 import ./lanes { Lane, Lanes, as_row, max_lane_cost, max_vector_nodes, no_edge }

@@ -17,16 +17,16 @@ simd fn Repair.spread_group(edit self, lanes: Lanes, spreads: [Spread]) {
   simd.enable_gathers()
   edit estimates = @estimates.short[..]
   for task, spread in spreads {
-    distance = ShortDistance(spread.distance)
+    distance = short_distance_in(estimates[spread.node])
     costs = as_row(lanes.from_neighbors[spread.node])
     neighbors = lanes.neighbors_of(spread.node, estimates.size)
     held = row_of(k => short_distance_in(estimates[neighbors[k]]))
     offers = row_of(k => distance + costs[k])
     is_lower = mask_where(k => (costs[k] != no_edge) & (offers[k] < held[k]))
-    @findings.set(task, neighbors, offers, is_lower)
+    @findings.add(task, neighbors, offers, is_lower)
   }
 
-  @findings.each(spreads.size, (node, distance) => {
+  @findings.drain((node, distance) => {
     // Another task in the group may have made as good an offer.
     if distance >= short_distance_in(estimates[node]) { return }
     estimates[node] = short_revised(distance)
@@ -47,9 +47,8 @@ simd fn Repair.doubt_group(edit self, network: Network, doubts: [u32]) {
   reached = i32(@agenda.reached())
   edit estimates = @estimates.short[..]
   for task, node in doubts {
-    @findings.set_none(task)
     if estimates[node] < 0 { continue }
-    was = ShortDistance(estimates[node])
+    was = short_distance_in(estimates[node])
     costs_out = as_row(lanes.to_neighbors[node])
     costs_in = as_row(lanes.from_neighbors[node])
     neighbors = lanes.neighbors_of(node, estimates.size)
@@ -74,7 +73,7 @@ simd fn Repair.doubt_group(edit self, network: Network, doubts: [u32]) {
     @changed.add(node)
     by_node = row_of(k => was + costs_in[k])
     doubted = mask_where(k => (costs_in[k] != no_edge) & (held[k] == by_node[k]))
-    @findings.set(task, neighbors, by_node, doubted)
+    @findings.add(task, neighbors, by_node, doubted)
     each_column(mask_where(k => by_step[k] < best), lane => {
       step = Int(node) + lanes.offsets[lane]
       cost = lanes.to_neighbors[node][lane]
@@ -82,7 +81,7 @@ simd fn Repair.doubt_group(edit self, network: Network, doubts: [u32]) {
     })
   }
 
-  @findings.each(doubts.size, (node, distance) => {
+  @findings.drain((node, distance) => {
     @agenda.add_doubt(distance, u32(node))
     lanes.from_neighbors.prefetch(node)
     lanes.to_neighbors.prefetch(node)
