@@ -40,10 +40,14 @@ pub inline fn Steps.set(edit self, lanes: Lanes, node: Int, step: Int?) {
 
 // Returns the nodes that the steps lead through, from the start to one that has no step.
 pub fn Steps.follow(self, lanes: Lanes, start: Int) -> List<Int> {
+  // On a grid, this fetches the rows around the start.
+  for rows in -8..=8 { @codes.prefetch(start + rows * lanes.reach) }
+
   var nodes: List<Int> = [start], node = start
   while @get(lanes, node) is some(next) {
     // A path tends to keep its direction.
-    @codes.prefetch(next + (next - node) * 8)
+    @codes.prefetch(next + (next - node) * 4)
+    @codes.prefetch(next + (next - node) * 16)
     nodes.push(next)
     node = next
   }
