@@ -1,8 +1,9 @@
-// Stores the edges that follow a pattern, in a byte at each end.
+// Stores the edges that follow a pattern, in a byte each.
 //
 // On a grid, nearly every edge joins two nodes whose numbers differ by one of a few offsets, such
 // as 1 or the grid's width. Each such offset gets a pair of lanes, one for each direction. A lane
-// holds just a cost for each node, since the offset says where the edge's other end is.
+// holds just a cost for each node, for the edge into it, since the offset says where that comes
+// from.
 import ./rows { Row, mask_where, row_of, row_size }
 
 pub const lane_count = row_size
@@ -10,7 +11,7 @@ pub const max_lane_cost = 255
 pub const no_edge = 0
 
 // Vectors index a list by 32-bit numbers, so a larger map is repaired without them.
-pub const max_vector_nodes = 1 << 28
+pub const max_vector_nodes = 1 << 27
 
 type Offset = i32 where -max_vector_nodes <= it <= max_vector_nodes
 
@@ -22,7 +23,6 @@ pub type Lanes {
   pub readonly offsets: [Offset; lane_count] = [0; lane_count],
   // The largest offset.
   pub readonly reach: Offset = 0,
-  pub readonly to_neighbors: List<LaneCosts>,
   pub readonly from_neighbors: List<LaneCosts>,
   candidates: [Candidate; candidate_count] = [Candidate {}; candidate_count],
 }
@@ -33,16 +33,12 @@ type Candidate { offset: i32 = 0, votes: u32 = 0 }
 const candidate_count = 16
 
 pub fn Lanes.new(node_count: Size) -> Lanes {
-  Lanes {
-    to_neighbors: List.filled(node_count, [u8(no_edge); lane_count]),
-    from_neighbors: List.filled(node_count, [u8(no_edge); lane_count]),
-  }
+  Lanes { from_neighbors: List.filled(node_count, [u8(no_edge); lane_count]) }
 }
 
-pub fn Lanes.add_node(edit self) {
-  @to_neighbors.push([no_edge; lane_count])
-  @from_neighbors.push([no_edge; lane_count])
-}
+pub inline fn Lanes.node_count(self) -> Size { @from_neighbors.size }
+
+pub fn Lanes.add_node(edit self) { @from_neighbors.push([no_edge; lane_count]) }
 
 // Returns the lane in which one node has the other as its neighbor.
 pub inline fn Lanes.between(self, from: Int, to: Int) -> Lane? {
@@ -52,23 +48,44 @@ pub inline fn Lanes.between(self, from: Int, to: Int) -> Lane? {
 }
 
 pub inline fn Lanes.suit_vectors(self) -> Bool {
-  @reach > 0 and @to_neighbors.size <= max_vector_nodes
+  @reach > 0 and @from_neighbors.size <= max_vector_nodes
 }
 
 // Returns a node's neighbor in each lane. A lane that leads off the map has no edge, and gives 0.
-pub inline fn Lanes.neighbors_of(self, node: Int, node_count: Int) -> Row {
-  require 0 <= node < node_count <= max_vector_nodes
+pub inline fn Lanes.neighbors_of(self, node: Int) -> Row {
+  require 0 <= node < @node_count() <= max_vector_nodes
 
   row_of(k => {
     neighbor = i32(node) + @offsets[k]
-    if (0 <= neighbor) & (neighbor < i32(node_count)) { neighbor } else { 0 }
+    if (0 <= neighbor) & (neighbor < i32(@node_count())) { neighbor } else { 0 }
   })
 }
 
-pub inline fn as_row(costs: LaneCosts) -> Row { row_of(k => costs[k]) }
+pub inline fn Lanes.costs_in(self, node: Int) -> Row {
+  costs = @from_neighbors[node]
+  row_of(k => costs[k])
+}
 
-pub inline fn Lanes.set_cost(edit self, from: Int, to: Int, lane: Lane, cost: u8) {
-  @to_neighbors[from][lane] = cost
+// Does `cost_out` for every lane. A vector can only gather whole words, so it takes each cost from
+// the word that holds it.
+pub inline fn Lanes.costs_out(self, node: Int, neighbors: Row) -> Row {
+  require 0 <= node < @node_count() <= max_vector_nodes
+
+  words = row_of(k => i32.wrap(@from_neighbors[neighbors[k]].load_le32(k & 4)))
+  row_of(k => {
+    cost = (words[k] >> (8 * ((k ^ 1) & 3))) & 255
+    if neighbors[k] == i32(node) + @offsets[k] { cost } else { no_edge }
+  })
+}
+
+// Returns the cost of the edge out of a node along a lane, which is stored at its other end.
+pub inline fn Lanes.cost_out(self, node: Int, lane: Lane) -> u8 {
+  costs = @from_neighbors.get(node + @offsets[lane]) else return no_edge
+  costs[lane ^ 1]
+}
+
+// Sets the cost of the edge that arrives at a node along a lane.
+pub inline fn Lanes.set_cost(edit self, to: Int, lane: Lane, cost: u8) {
   @from_neighbors[to][lane ^ 1] = cost
 }
 
@@ -89,7 +106,7 @@ pub fn Lanes.vote(edit self, from: Int, to: Int) -> Bool {
   edit candidate = @candidates[slot]
   candidate.offset = offset
   candidate.votes += 1
-  if Int(candidate.votes) * candidate.votes < @to_neighbors.size { return false }
+  if Int(candidate.votes) * candidate.votes < @from_neighbors.size { return false }
   candidate = Candidate {}
   @offsets[free] = offset
   @offsets[free + 1] = -offset
@@ -99,22 +116,15 @@ pub fn Lanes.vote(edit self, from: Int, to: Int) -> Bool {
 
 // The rest is only for claims.
 
-// Whether the lanes come in opposite pairs that have different offsets, and agree at both ends.
+// Whether the lanes come in opposite pairs that have different offsets, and each edge comes from
+// another node.
 pub spec fn Lanes.is_sound(self) -> Bool {
-  @from_neighbors.size == @to_neighbors.size and every lane in 0..lane_count {
-    Int(@offsets[lane]) == -Int(@offsets[lane ^ 1])
-      and (@offsets[lane] == 0 or @offsets.find(@offsets[lane]) == lane)
-      and @offsets[lane] <= @reach
-      and every node in 0..@to_neighbors.size { @is_mirrored(node, lane) }
+  every lane, offset in @offsets {
+    Int(offset) == -Int(@offsets[lane ^ 1])
+      and (offset == 0 or @offsets.find(offset) == lane)
+      and offset <= @reach
+      and every node, costs in @from_neighbors {
+        costs[lane] == no_edge or (offset != 0 and 0 <= node + offset < @from_neighbors.size)
+      }
   }
-}
-
-// Whether the edges in a node's lane lead to another node, which has the same costs for them.
-spec fn Lanes.is_mirrored(self, node: Int, lane: Lane) -> Bool {
-  neighbor = node + @offsets[lane]
-  if neighbor == node or not 0 <= neighbor < @to_neighbors.size {
-    return @to_neighbors[node][lane] == no_edge and @from_neighbors[node][lane] == no_edge
-  }
-
-  @to_neighbors[node][lane] == @from_neighbors[neighbor][lane ^ 1]
 }

@@ -1,5 +1,5 @@
 // The map itself: its nodes, its one-way edges and its goals. It knows nothing about routes.
-import ./lanes { Lane, Lanes, max_lane_cost, no_edge }
+import ./lanes { Lane, Lanes, lane_count, max_lane_cost, no_edge }
 import ./loose { LooseEdges }
 
 // Together, these limits keep the cost of the longest possible route inside an Int.
@@ -29,7 +29,7 @@ Problem is Shown {
 }
 
 // An edge is in its lane if it has one and its cost fits there, and is otherwise loose. Either way
-// it's stored at both of its ends, since a node's distance depends on the nodes after it and
+// it can be found from both ends, since a node's distance depends on the nodes after it and
 // affects the ones before it.
 pub type Network {
   pub readonly lanes: Lanes,
@@ -52,7 +52,7 @@ pub fn Network.add_node(edit self) {
   @lanes.add_node()
 }
 
-pub fn Network.node_count(self) -> Int { @lanes.to_neighbors.size }
+pub fn Network.node_count(self) -> Int { @lanes.from_neighbors.size }
 
 pub fn Network.has(self, node: Int) -> Bool { 0 <= node < @node_count() }
 
@@ -62,7 +62,7 @@ pub fn Network.cost(self, from: Int, to: Int) -> Int? {
   require @has(from), @has(to)
 
   if @lanes.between(from, to) is some(lane) {
-    cost = @lanes.to_neighbors[from][lane]
+    cost = @lanes.cost_out(from, lane)
     if cost != no_edge { return Int(cost) }
   }
 
@@ -71,7 +71,8 @@ pub fn Network.cost(self, from: Int, to: Int) -> Int? {
 
 // Visits the node at the far end of each edge out of a node, with the edge's cost.
 pub inline fn Network.each_outgoing(self, node: Int, visit: fn(Int, Int)) {
-  for lane, cost in @lanes.to_neighbors[node] {
+  for lane in 0..lane_count {
+    cost = @lanes.cost_out(node, lane)
     if cost != no_edge { visit(node + @lanes.offsets[lane], cost) }
   }
 
@@ -126,7 +127,7 @@ inline fn Network.try_to_set_in_lane(edit self, from: Int, to: Int, cost: Int) -
   if not @lowest_cost <= cost <= min(@highest_cost, max_lane_cost) { return false }
   if @loose.of(to) is not none { return false }
   lane = @lanes.between(from, to) else return false
-  @lanes.set_cost(from, to, lane, u8(cost))
+  @lanes.set_cost(to, lane, u8(cost))
   true
 }
 
@@ -149,16 +150,16 @@ fn Network.set_edge(edit self, from: Int, to: Int, cost: Int) {
   }
 
   if cost <= max_lane_cost {
-    @lanes.set_cost(from, to, lane, u8(cost))
+    @lanes.set_cost(to, lane, u8(cost))
     if not @loose.is_empty() { @loose.remove(from, to) }
   } else {
-    @lanes.set_cost(from, to, lane, no_edge)
+    @lanes.set_cost(to, lane, no_edge)
     @loose.set(from, to, cost)
   }
 }
 
 fn Network.remove_edge(edit self, from: Int, to: Int) {
-  if @lanes.between(from, to) is some(lane) { @lanes.set_cost(from, to, lane, no_edge) }
+  if @lanes.between(from, to) is some(lane) { @lanes.set_cost(to, lane, no_edge) }
   @loose.remove(from, to)
 }
 
@@ -173,7 +174,7 @@ fn Network.move_edges_into_lanes(edit self) {
   }
 
   for (from, to, lane, cost) in fitting {
-    @lanes.set_cost(from, to, lane, cost)
+    @lanes.set_cost(to, lane, cost)
     @loose.remove(from, to)
   }
 }
@@ -188,7 +189,7 @@ pub spec fn Network.is_sound(self) -> Bool {
     and (every links in @loose.links {
       every _, cost in links.outgoing { @lowest_cost <= cost <= @highest_cost }
     })
-    and every costs in @lanes.to_neighbors {
+    and every costs in @lanes.from_neighbors {
       costs.all(cost => cost == no_edge or @lowest_cost <= cost <= @highest_cost)
     }
 }

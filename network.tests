@@ -47,7 +47,7 @@ test "a grid's edges all end up in lanes, though a door was laid first" {
   expect network.loose.links.map(links => links.node).sorted() == [0, 40]
 }
 
-test "each edge is stored once at each end, as it moves in and out of lanes" (seed: u64) {
+test "each edge is found once from each end, as it moves in and out of lanes" (seed: u64) {
   var rng = random.new(seed), network = Network(9), costs = Map<(Int, Int), Int>()
   for _ in 0..rng.below(200) {
     (from, to) = (rng.below(9), rng.below(9))

@@ -21,7 +21,7 @@ import ./distances {
   unreachable,
 }
 import ./findings { Findings, group_size }
-import ./lanes { Lane, Lanes, as_row, max_lane_cost, max_vector_nodes, no_edge }
+import ./lanes { Lane, Lanes, max_lane_cost, max_vector_nodes, no_edge }
 import ./network { Edit, Network, max_nodes }
 import ./node_set { Block, NodeSet, block_size }
 import ./routes { Route, Routes, route_of }

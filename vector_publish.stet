@@ -13,7 +13,8 @@ simd fn Repair.publish_short(
   blocks: [Block],
   edit changes: List<Change>,
 ) {
-  require 0 < @estimates.short.size <= max_vector_nodes
+  require @estimates.short.size == network.lanes.node_count(),
+    0 < network.lanes.node_count() <= max_vector_nodes
 
   simd.enable_gathers()
   for index, block in blocks {
@@ -40,7 +41,7 @@ inline fn Repair.publish_if_kept(
 ) -> Change? {
   lane = try Lane.of(routes.steps.codes[node])
   next_step = node + lanes.offsets[lane]
-  cost = lanes.to_neighbors[node][lane]
+  cost = lanes.cost_out(node, lane)
   distance = short_distance_in(@estimates.short[node])
   onward = short_distance_in(@estimates.short[next_step])
   if cost == no_edge or onward + cost != distance { return none }
@@ -62,8 +63,8 @@ inline fn Repair.publish_if_in_lanes(
   if distance == 0 or distance == short_unreachable { return none }
   if routes.steps.codes[node] == loose_step or network.loose.of(node) is not none { return none }
 
-  neighbors = network.lanes.neighbors_of(node, @estimates.short.size)
-  costs = as_row(network.lanes.to_neighbors[node])
+  neighbors = network.lanes.neighbors_of(node)
+  costs = network.lanes.costs_out(node, neighbors)
   onward = row_of(k => short_distance_in(@estimates.short[neighbors[k]]))
   best_steps = row_of(k => {
     is_best = (costs[k] != no_edge) & (onward[k] + costs[k] == distance)
@@ -78,7 +79,8 @@ inline fn Repair.publish_if_in_lanes(
   change_of(node, before, Route { distance, next_step: Int(step) })
 }
 
-// Fetches what a block's nodes will need, without going beyond its first and last.
+// Fetches what a block's nodes will need. On a grid, the row after theirs is the one that no
+// earlier block has read.
 inline fn Repair.prefetch(self, lanes: Lanes, routes: Routes, block: Block) {
   (lowest, highest) = (block.lowest(), block.highest())
   routes.steps.codes.prefetch(lowest)
@@ -88,5 +90,7 @@ inline fn Repair.prefetch(self, lanes: Lanes, routes: Routes, block: Block) {
     @estimates.short.prefetch(min(lowest + at, highest) + lanes.reach)
   }
 
-  for at in 0..=block_size by 8 { lanes.to_neighbors.prefetch(min(lowest + at, highest)) }
+  for at in 0..=block_size by 8 {
+    lanes.from_neighbors.prefetch(min(lowest + at, highest) + lanes.reach)
+  }
 }

@@ -12,14 +12,15 @@ inline fn Repair.can_use_vectors(self, lanes: Lanes) -> Bool {
 
 // Does `spread` along the lanes of each node. A task that's out of date finds nothing to lower.
 simd fn Repair.spread_group(edit self, lanes: Lanes, spreads: [Spread]) {
-  require spreads.size <= group_size, 0 < @estimates.short.size <= max_vector_nodes
+  require spreads.size <= group_size
+  require @estimates.short.size == lanes.node_count(), 0 < lanes.node_count() <= max_vector_nodes
 
   simd.enable_gathers()
   edit estimates = @estimates.short[..]
   for task, spread in spreads {
     distance = short_distance_in(estimates[spread.node])
-    costs = as_row(lanes.from_neighbors[spread.node])
-    neighbors = lanes.neighbors_of(spread.node, estimates.size)
+    costs = lanes.costs_in(spread.node)
+    neighbors = lanes.neighbors_of(spread.node)
     held = row_of(k => short_distance_in(estimates[neighbors[k]]))
     offers = row_of(k => distance + costs[k])
     is_lower = mask_where(k => (costs[k] != no_edge) & (offers[k] < held[k]))
@@ -37,10 +38,12 @@ simd fn Repair.spread_group(edit self, lanes: Lanes, spreads: [Spread]) {
   })
 }
 
-// Does `settle_doubt` for each node that just gets farther, and has no loose edges. The others are
-// left in `put_off`.
+// Does `settle_doubt` for each node that gets farther, has no loose edges and has no better offer
+// for any neighbor. The few others are left in `put_off`.
 simd fn Repair.doubt_group(edit self, network: Network, doubts: [u32]) {
-  require doubts.size <= group_size, 0 < @estimates.short.size <= max_vector_nodes
+  require doubts.size <= group_size
+  require @estimates.short.size == network.lanes.node_count(),
+    0 < network.lanes.node_count() <= max_vector_nodes
 
   simd.enable_gathers()
   lanes = network.lanes
@@ -49,22 +52,20 @@ simd fn Repair.doubt_group(edit self, network: Network, doubts: [u32]) {
   for task, node in doubts {
     if estimates[node] < 0 { continue }
     was = short_distance_in(estimates[node])
-    costs_out = as_row(lanes.to_neighbors[node])
-    costs_in = as_row(lanes.from_neighbors[node])
-    neighbors = lanes.neighbors_of(node, estimates.size)
+    costs_in = lanes.costs_in(node)
+    neighbors = lanes.neighbors_of(node)
     held = row_of(k => estimates[neighbors[k]])
+    onward = row_of(k => short_distance_in(held[k]))
+    costs_out = lanes.costs_out(node, neighbors)
     by_step = row_of(k => {
-      if costs_out[k] == no_edge {
-        short_unreachable
-      } else {
-        short_distance_in(held[k]) + costs_out[k]
-      }
+      if costs_out[k] == no_edge { short_unreachable } else { onward[k] + costs_out[k] }
     })
 
     best = least_in(row_of(k => if held[k] < reached { by_step[k] } else { short_unreachable }))
-    lowered =
-      mask_where(k => (costs_in[k] != no_edge) & (best + costs_in[k] < short_distance_in(held[k])))
-    if not was < best < vector_limit or lowered != 0 or network.loose.of(node) is not none {
+    is_plainly_farther = was < best < vector_limit
+      and network.loose.of(node) is none
+      and mask_where(k => (costs_in[k] != no_edge) & (best + costs_in[k] < onward[k])) == 0
+    if not is_plainly_farther {
       @put_off.push(node)
       continue
     }
@@ -76,15 +77,15 @@ simd fn Repair.doubt_group(edit self, network: Network, doubts: [u32]) {
     @findings.add(task, neighbors, by_node, doubted)
     each_column(mask_where(k => by_step[k] < best), lane => {
       step = Int(node) + lanes.offsets[lane]
-      cost = lanes.to_neighbors[node][lane]
+      cost = lanes.cost_out(node, lane)
       @agenda.add_probe(Int(estimates[step]) + cost, Probe { node, step: u32(step), cost })
     })
   }
 
   @findings.drain((node, distance) => {
     @agenda.add_doubt(distance, u32(node))
-    lanes.from_neighbors.prefetch(node)
-    lanes.to_neighbors.prefetch(node)
+    lanes.from_neighbors.prefetch(node - 2 * lanes.reach)
+    lanes.from_neighbors.prefetch(node + 2 * lanes.reach)
     prefetch_around(estimates, node, lanes.reach)
   })
 }
