@@ -136,3 +136,10 @@ test "a map may have no nodes, and a batch no edits" {
   planner.apply([])
   expect planner.node_count() == 0
 }
+
+test "a copy of a map goes its own way" {
+  original = corridor()
+  var trial = copy original
+  trial.apply([:remove_edge(2, 1)])
+  expect distances(trial) == [0, 10, none, none] and distances(original) == [0, 10, 20, 30]
+}

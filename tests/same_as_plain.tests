@@ -116,3 +116,18 @@ test "a cheap grid that's far from its goal agrees with the plain version" (seed
 
   pair.expect_same_maps()
 }
+
+// With many goals, a bucket has more tasks than fit in one group.
+test "a map whose goals all change at once agrees with the plain version" (seed: u64) {
+  var editor = Editor(seed), pair = Pair(150), batch = List<Edit>()
+  for cell in 0..150 { editor.lay_cell(edit batch, cell, 150) }
+  for one_in in [2, 4, 2, 50] {
+    for cell in 0..150 {
+      batch.push(if editor.rng.below(one_in) == 0 { :add_goal(cell) } else { :remove_goal(cell) })
+    }
+
+    pair.apply(batch.take())
+  }
+
+  pair.expect_same_maps()
+}
