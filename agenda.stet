@@ -3,7 +3,6 @@
 // A bucket covers a range of distances that's no wider than the cheapest edge, so none of its nodes
 // can be on the best route of another, and its tasks can be done in any order. The next few buckets
 // are a ring, and tasks beyond those wait in a heap.
-import hint
 
 // A step that may bring a node closer, once the distance at its far end can be trusted.
 pub data Probe { node: u32, step: u32, cost: u32 }
@@ -100,12 +99,10 @@ inline fn Agenda.claim_slot(edit self, distance: Int) -> Int? {
 }
 
 fn Agenda.add_far(edit self, distance: Int, task: Task) {
-  hint.no_inline()
   @far.push(FarTask { distance, task }, is_sooner)
 }
 
 fn Agenda.bring_far_tasks(edit self) {
-  hint.no_inline()
   while @far.peek() is some(first) and first.distance >> @shift == @current {
     FarTask { distance, task } = @far.pop(is_sooner) else return
     match task {

@@ -1,5 +1,4 @@
 // Stores a distance for each node, in 32 bits until one of them needs more.
-import hint
 import ./network { max_cost }
 
 // The distance of a node that's cut off. It's more than any route costs, and adding an edge's cost
@@ -50,10 +49,7 @@ pub inline fn Distances.set(edit self, node: Int, estimate: Int) {
   @long[node] = estimate
 }
 
-fn Distances.lengthen(edit self) {
-  hint.no_inline()
-  @long = @short.take().map(lengthened)
-}
+fn Distances.lengthen(edit self) { @long = @short.take().map(lengthened) }
 
 inline fn lengthened(short: i32) -> Int {
   distance = short_distance_in(short)

@@ -12,7 +12,6 @@
 
 part vector_sweep, vector_publish
 
-import hint
 import cpu/simd
 import ./agenda { Agenda, Bucket, Probe, Spread }
 import ./changes { Change, change_of }
@@ -99,7 +98,6 @@ pub fn Repair.publish(edit self, network: Network, edit routes: Routes) -> List<
 }
 
 fn Repair.publish_node(edit self, network: Network, edit routes: Routes, node: Int) -> Change {
-  hint.no_inline()
   before = routes.get(network, node)
   distance = distance_in(@estimates.get(node))
   step = steadied(network, @estimates, node, routes.next_step(network, node))
