@@ -80,7 +80,19 @@ and took 30 to 50 microseconds on average. Moving the goal changed nearly every 
 to two seconds. test/large_maps.stet measures those, and its memory peaks at about 530 MB.
 
 ## What's proved
-For every map and every series of batches:
+For every call that returns:
+- **Only a bad batch is refused, and then nothing changes.** `apply` fails just when an edit has an
+  unknown node or a cost out of range.
+- **A new map has no edges and no goals,** and as many nodes as were asked for. `add_node` adds one
+  and returns its number, and a batch adds none.
+- **`path` returns none just when `distance` does.**
+
+Two more proofs cover one step each. A change's kind is right for its two routes, if they differ.
+And if each node's next step gives it its distance and no step gives it less, then no walk reaches
+a goal for less. That the repair supplies such routes is only tested.
+
+## What's only tested
+These were proved before the package was tuned, and haven't been proved of the tuned code:
 - **Distances are the shortest.** No walk along the edges reaches a goal for less than a node's
   distance, and a node is cut off only if no walk reaches one.
 - **Next steps never loop.** Following them reaches a goal, for exactly the node's distance.
@@ -88,10 +100,11 @@ For every map and every series of batches:
   takes the lowest-numbered that is.
 - **The change list is exact.** It has each node whose distance or next step changed, once and in
   order, with the right kind and the right routes, and no other node.
-- **A batch does what it says.** It's refused only if it has a bad edit, and then nothing changes.
-  Otherwise the edges and goals are just what its edits make them.
-- **Every batch ends,** and no index inside the package is ever out of range.
+- **A batch does what it says.** The edges and goals are just what its edits make them.
+- **A node that's added has no edges,** and changes no other.
+- **Every call ends,** and no index inside the package is ever out of range.
 
-That a distance fits in 64 bits follows from the limits above, but is checked at run time and not
-proved. The amount of work, `is_step_different` and what a `BadEdit` says are only tested. The tests
-also compare every batch with a fresh calculation, on generated maps.
+All but the last are `tested claim`s in reroute.stet. On generated maps, the tests also compare
+every batch with a fresh calculation, and with the package as it was before tuning
+(tests/plain.tests). The amount of work, `is_step_different` and what a `BadEdit` says are only
+tested too. Indexes, and that a distance fits in 64 bits, are checked at run time.

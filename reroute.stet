@@ -5,7 +5,6 @@ pub module
 part walks
 
 import ./changes
-import ./distances { unreachable }
 import ./network { Network, is_allowed, is_edited }
 import ./repair { Repair }
 import ./routes { Routes, are_best }
@@ -37,8 +36,8 @@ pub type Planner { network: Network, routes: Routes, repair: Repair }
 // Returns a map that has no edges and no goals yet.
 pub fn Planner.new(node_count: Int) -> Planner {
   require 0 <= node_count <= max_nodes
-  tested claim result.node_count() == node_count
-  tested claim every node in 0..node_count { result.is_bare(node) }
+  claim result.node_count() == node_count
+  claim every node in 0..node_count { result.is_bare(node) }
 
   Planner { network: Network(node_count), routes: Routes(node_count), repair: Repair(node_count) }
 }
@@ -46,9 +45,8 @@ pub fn Planner.new(node_count: Int) -> Planner {
 // Adds a node that has no edges, and returns its number.
 pub fn Planner.add_node(edit self) -> Int {
   require @node_count() < max_nodes
-  tested claim result == (old self).node_count()
-    and @node_count() == result + 1
-    and @is_bare(result)
+  claim result == (old self).node_count() and @node_count() == result + 1
+  tested claim @is_bare(result)
   tested claim every node in 0..result {
     @route(node) == (old self).route(node)
       and @is_goal(node) == (old self).is_goal(node)
@@ -65,11 +63,11 @@ pub fn Planner.add_node(edit self) -> Int {
 // next step is now different, lowest-numbered first. If any edit is bad, none is made.
 pub fn Planner.apply(edit self, batch: [Edit]) -> ignorable List<Change> fails BadEdit {
   // Only a bad batch is refused, and then nothing changes.
-  tested claim fails == batch.any(change => not is_allowed(change, (old self).node_count()))
-  tested claim if fails { identical(self, old self) }
+  claim fails == batch.any(change => not is_allowed(change, (old self).node_count()))
+  claim if fails { identical(self, old self) }
 
   // The map is what the edits say.
-  tested claim @node_count() == (old self).node_count()
+  claim @node_count() == (old self).node_count()
   tested claim if succeeds { is_edited(old @network, batch, @network) }
 
   // A node keeps its next step if that's still among the best, or else takes the lowest-numbered.
@@ -136,7 +134,7 @@ pub fn Planner.next_step(self, node: Int) -> Int? {
 // if the start is cut off.
 pub fn Planner.path(self, start: Int) -> List<Int>? {
   require 0 <= start < @node_count()
-  tested claim (result is none) == (@distance(start) is none)
+  claim (result is none) == (@distance(start) is none)
   tested claim if result is some(walk) {
     @is_walk(walk)
       and walk[0] == start
@@ -151,7 +149,7 @@ pub fn Planner.path(self, start: Int) -> List<Int>? {
     }
   }
 
-  if @routes.distances.get(start) == unreachable { return none }
+  if @distance(start) is none { return none }
   @routes.steps.follow(@network.lanes, start)
 }
 
