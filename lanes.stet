@@ -23,6 +23,7 @@ pub type Lanes {
   pub readonly offsets: [Offset; lane_count] = [0; lane_count],
   // The largest offset.
   pub readonly reach: Offset = 0,
+  // For each node, the cost of the edge from its neighbor in each lane.
   pub readonly from_neighbors: List<LaneCosts>,
   candidates: [Candidate; candidate_count] = [Candidate {}; candidate_count],
 }
@@ -47,9 +48,7 @@ pub inline fn Lanes.between(self, from: Int, to: Int) -> Lane? {
   Lane.of(mask_where(lane => @offsets[lane] == offset).trailing_zeros())
 }
 
-pub inline fn Lanes.suit_vectors(self) -> Bool {
-  @reach > 0 and @from_neighbors.size <= max_vector_nodes
-}
+pub inline fn Lanes.suit_vectors(self) -> Bool { @reach > 0 and @node_count() <= max_vector_nodes }
 
 // Returns a node's neighbor in each lane. A lane that leads off the map has no edge, and gives 0.
 pub inline fn Lanes.neighbors_of(self, node: Int) -> Row {
@@ -84,7 +83,7 @@ pub inline fn Lanes.cost_out(self, node: Int, lane: Lane) -> u8 {
   costs[lane ^ 1]
 }
 
-// Sets the cost of the edge that arrives at a node along a lane.
+// Sets the cost of the edge that arrives at a node along a lane. Opposite lanes differ in bit 0.
 pub inline fn Lanes.set_cost(edit self, to: Int, lane: Lane, cost: u8) {
   @from_neighbors[to][lane ^ 1] = cost
 }
@@ -124,7 +123,7 @@ pub spec fn Lanes.is_sound(self) -> Bool {
       and (offset == 0 or @offsets.find(offset) == lane)
       and offset <= @reach
       and every node, costs in @from_neighbors {
-        costs[lane] == no_edge or (offset != 0 and 0 <= node + offset < @from_neighbors.size)
+        costs[lane] == no_edge or (offset != 0 and 0 <= node + offset < @node_count())
       }
   }
 }

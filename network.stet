@@ -52,7 +52,7 @@ pub fn Network.add_node(edit self) {
   @lanes.add_node()
 }
 
-pub fn Network.node_count(self) -> Int { @lanes.from_neighbors.size }
+pub fn Network.node_count(self) -> Int { @lanes.node_count() }
 
 pub fn Network.has(self, node: Int) -> Bool { 0 <= node < @node_count() }
 
@@ -131,6 +131,7 @@ inline fn Network.try_to_set_in_lane(edit self, from: Int, to: Int, cost: Int) -
   true
 }
 
+// Makes any one of those.
 pub fn Network.apply(edit self, change: Edit) {
   match change {
     :set_edge(from, to, cost) => @set_edge(from, to, cost)

@@ -1,5 +1,6 @@
 // A set of nodes that's quick to add to, and to empty in order.
 
+// A block is one word of bits.
 pub const block_size = 64
 
 // Some nodes that are close together. It has the node `first + k` if bit k is set.

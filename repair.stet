@@ -9,6 +9,8 @@
 // An estimate is trusted if it's final or the sweep has revised it, since it's then the cost of a
 // real route. Estimates are only revised from trusted ones, so a ring that's cut off can't keep
 // itself alive.
+//
+// This file handles any map. Its two parts do the common cases on a grid faster.
 
 part vector_sweep, vector_publish
 
