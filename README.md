@@ -75,9 +75,35 @@ whether it has, for any kind.
 
 ## Speed
 A batch's work depends on its edits and on the edges of the nodes that change, and not on the size
-of the map. On a 1000 by 1000 grid that's a fifth walls, adding or removing a wall changed 47 nodes
-and took 30 to 50 microseconds on average. Moving the goal changed nearly every node, and took one
-to two seconds. test/large_maps.stet measures those, and its memory peaks at about 530 MB.
+of the map. The exceptions are a few batches in a map's life that also change how it's stored.
+
+test/game_map.stet plays a 1000 by 1000 map with 8 goals and 6.4 million edges. On one core of a
+shared machine, whose times vary by a third, it took:
+
+| Part | Before tuning | Now |
+|-|-|-|
+| Laying the map in one batch | 1.6 s | 0.09 s |
+| 5,000 batches of 1 to 10 cells, which change 6.7 million nodes | 5.5 s | 0.25 s |
+| 20 goal moves, which change 2.5 million | 3.2 s | 0.11 s |
+| 20,000 paths | 0.33 s | 0.03 s |
+| In all, with the caller's own work | 10.8 s | 0.53 s |
+| Peak memory | 764 MB | 226 MB |
+
+The planner holds 17 MB of that peak. The rest is the first batch and its change list.
+
+Any map gets the same answers, but it's fastest if:
+- **Its nodes are numbered row by row,** or in any way that has most edges join numbers that differ
+  by one of four amounts. Those edges take a byte each, and others are kept in hash maps.
+- **Its costs are at most 255.** A dearer edge goes in the hash maps too.
+- **Its distances stay below 2^30.** Once one hasn't, that planner uses slower 64-bit code for good.
+
+bench/odd_maps.stet times maps that break those rules, and they take about two thirds of the time
+that they did before tuning. It also times a map of four nodes, whose batches take about 0.2
+microseconds as before. Making that map and giving it two batches now takes 1.5, and took 0.7.
+test/large_maps.stet checks a chain and a hub of a million nodes, and peaks at about 450 MB.
+
+package.counts is a profile that makes the game map 4% faster. After changing the busiest code, run
+`stet build test/game_map.stet --profile --for-package -o tmp/game -- tmp/game` to take it again.
 
 ## What's proved
 For every call that returns:
