@@ -1,0 +1,61 @@
+// Checks that a small change costs no more on a large map than on a small one. It times the calls
+// that a user makes, so it fails if any part of them makes a pass over the whole map.
+import reroute { Edit, Planner }
+
+const small_size = 64
+const large_size = 1 << 20
+
+// The two take about the same time. Even a pass that reads one bit for each node exceeds this.
+const max_slowdown = 3
+
+data SlowerWhenLarge { small: Duration, large: Duration }
+data WrongChangeCount { found: Int }
+
+// Each node leads to the one before it, and 0 is the goal. The edge into the goal costs the toll.
+fn chain(node_count: Int, cost: Int, toll: Int) -> Planner {
+  var planner = Planner(node_count), batch: List<Edit> = [:add_goal(0), :set_edge(1, 0, toll)]
+  for node in 2..node_count { batch.push(:set_edge(node, node - 1, cost)) }
+  planner.apply(batch)
+  planner
+}
+
+// Makes each kind of edit near the chain's far end, and leaves the map as it was.
+fn time_small_changes(edit planner: Planner, cost: Int) -> Duration {
+  node = planner.node_count() - 4
+  edits: List<Edit> = [
+    :set_edge(node, node - 1, cost + 1),
+    :remove_edge(node, node - 1),
+    :set_edge(node, node - 1, cost),
+    :add_goal(node),
+    :remove_goal(node),
+  ]
+
+  start = Clock.monotonic()
+  for _ in 0..20 {
+    for change in edits {
+      found = planner.apply([change]).size
+      if found != 4 { fail WrongChangeCount { found } }
+    }
+  }
+
+  Clock.monotonic() - start
+}
+
+// Other work on the machine can only add time, so this takes the best of many short turns.
+fn compare(title: Str, cost: Int, toll: Int) {
+  var small_map = chain(small_size, cost, toll), large_map = chain(large_size, cost, toll)
+  var small = 1h, large = 1h
+  for _ in 0..200 {
+    small = min(small, time_small_changes(edit small_map, cost))
+    large = min(large, time_small_changes(edit large_map, cost))
+  }
+
+  Console.print("{title}: {small} on the small map, and {large} on the large one")
+  if large > small * max_slowdown { fail SlowerWhenLarge { small, large } }
+}
+
+fn main() {
+  compare("edges in lanes", cost: 10, toll: 10)
+  compare("loose edges", cost: 1000, toll: 1000)
+  compare("64-bit distances", cost: 10, toll: reroute.max_cost)
+}
