@@ -4,6 +4,7 @@
 // as 1 or the grid's width. Each such offset gets a pair of lanes, one for each direction. A lane
 // holds just a cost for each node, for the edge into it, since the offset says where that comes
 // from.
+import ./network { max_nodes }
 import ./rows { Row, mask_where, row_of, row_size }
 
 pub const lane_count = row_size
@@ -27,6 +28,15 @@ pub type Lanes {
   pub readonly from_neighbors: List<LaneCosts>,
   candidates: [Candidate; candidate_count] = [Candidate {}; candidate_count],
 }
+  claim @from_neighbors.size <= max_nodes
+  claim are_paired(@offsets)
+  // Each edge comes from another node on the map.
+  claim every node in 0..@from_neighbors.size {
+    every lane in 0..lane_count {
+      @from_neighbors[node][lane] == no_edge
+        or (@offsets[lane] != 0 and 0 <= node + @offsets[lane] < @from_neighbors.size)
+    }
+  }
 
 // An offset that might deserve a pair of lanes.
 type Candidate { offset: i32 = 0, votes: u32 = 0 }
@@ -34,15 +44,36 @@ type Candidate { offset: i32 = 0, votes: u32 = 0 }
 const candidate_count = 16
 
 pub fn Lanes.new(node_count: Size) -> Lanes {
+  proved require node_count <= max_nodes
+  claim result.node_count() == node_count and result.reach == 0
+  claim every from: Int {
+    every to: Int { result.edge(from, to) == no_edge }
+  }
+
   Lanes { from_neighbors: List.filled(node_count, [u8(no_edge); lane_count]) }
 }
 
 pub inline fn Lanes.node_count(self) -> Size { @from_neighbors.size }
 
-pub fn Lanes.add_node(edit self) { @from_neighbors.push([no_edge; lane_count]) }
+pub fn Lanes.add_node(edit self) {
+  proved require @node_count() < max_nodes
+  claim @node_count() == (old self).node_count() + 1
+  claim @offsets == old @offsets and @reach == old @reach
+  claim every from: Int {
+    every to: Int { @edge(from, to) == (old self).edge(from, to) }
+  }
+
+  @from_neighbors.push([no_edge; lane_count])
+}
 
 // Returns the lane in which one node has the other as its neighbor.
 pub inline fn Lanes.between(self, from: Int, to: Int) -> Lane? {
+  proved require 0 <= from < max_nodes and 0 <= to < max_nodes
+  claim if result is some(lane) { from != to and from + @offsets[lane] == to }
+  claim if result is none and from != to {
+    every lane in 0..lane_count { from + @offsets[lane] != to }
+  }
+
   if from == to { return none }
   offset = i32(to - from)
   Lane.of(mask_where(lane => @offsets[lane] == offset).trailing_zeros())
@@ -53,6 +84,10 @@ pub inline fn Lanes.suit_vectors(self) -> Bool { @reach > 0 and @node_count() <=
 // Returns a node's neighbor in each lane. A lane that leads off the map has no edge, and gives 0.
 pub inline fn Lanes.neighbors_of(self, node: Int) -> Row {
   require 0 <= node < @node_count() <= max_vector_nodes
+  claim every lane in 0..lane_count {
+    result[lane]
+      == if 0 <= node + @offsets[lane] < @node_count() { node + @offsets[lane] } else { 0 }
+  }
 
   row_of(k => {
     neighbor = i32(node) + @offsets[k]
@@ -61,6 +96,9 @@ pub inline fn Lanes.neighbors_of(self, node: Int) -> Row {
 }
 
 pub inline fn Lanes.costs_in(self, node: Int) -> Row {
+  proved require 0 <= node < @node_count()
+  claim every lane in 0..lane_count { result[lane] == @edge(node + @offsets[lane], node) }
+
   costs = @from_neighbors[node]
   row_of(k => costs[k])
 }
@@ -69,6 +107,8 @@ pub inline fn Lanes.costs_in(self, node: Int) -> Row {
 // the word that holds it.
 pub inline fn Lanes.costs_out(self, node: Int, neighbors: Row) -> Row {
   require 0 <= node < @node_count() <= max_vector_nodes
+  proved require neighbors == @neighbors_of(node)
+  claim every lane in 0..lane_count { result[lane] == @edge(node, node + @offsets[lane]) }
 
   words = row_of(k => i32.wrap(@from_neighbors[neighbors[k]].load_le32(k & 4)))
   row_of(k => {
@@ -79,18 +119,39 @@ pub inline fn Lanes.costs_out(self, node: Int, neighbors: Row) -> Row {
 
 // Returns the cost of the edge out of a node along a lane, which is stored at its other end.
 pub inline fn Lanes.cost_out(self, node: Int, lane: Lane) -> u8 {
+  proved require 0 <= node < @node_count()
+  claim result == @edge(node, node + @offsets[lane])
+
   costs = @from_neighbors.get(node + @offsets[lane]) else return no_edge
   costs[lane ^ 1]
 }
 
 // Sets the cost of the edge that arrives at a node along a lane. Opposite lanes differ in bit 0.
 pub inline fn Lanes.set_cost(edit self, to: Int, lane: Lane, cost: u8) {
+  spec from = to - (old @offsets)[lane]
+
+  proved require 0 <= from < @node_count() and 0 <= to < @node_count() and from != to
+  claim @node_count() == (old self).node_count()
+  claim @offsets == old @offsets and @reach == old @reach
+  claim every a: Int {
+    every b: Int {
+      @edge(a, b) == if a == from and b == to { cost } else { (old self).edge(a, b) }
+    }
+  }
+
   @from_neighbors[to][lane ^ 1] = cost
 }
 
 // Counts an edge that has no lane, and returns true if that opened one for it. Lanes stay open, so
 // it takes many edges to open one, and a few doors or stairs can't take the lanes from a floor.
 pub fn Lanes.vote(edit self, from: Int, to: Int) -> Bool {
+  proved require 0 <= from < @node_count() and 0 <= to < @node_count()
+  proved require from == to or every lane in 0..lane_count { from + @offsets[lane] != to }
+  claim @node_count() == (old self).node_count() and @extends(old self)
+  claim every a: Int {
+    every b: Int { @edge(a, b) == (old self).edge(a, b) }
+  }
+
   if from == to { return false }
   free = @offsets.find(0) else return false
   offset = Offset.of((to - from).abs()) else return false
@@ -115,15 +176,31 @@ pub fn Lanes.vote(edit self, from: Int, to: Int) -> Bool {
 
 // The rest is only for claims.
 
-// Whether the lanes come in opposite pairs that have different offsets, and each edge comes from
-// another node.
-pub spec fn Lanes.is_sound(self) -> Bool {
-  every lane, offset in @offsets {
-    Int(offset) == -Int(@offsets[lane ^ 1])
-      and (offset == 0 or @offsets.find(offset) == lane)
-      and offset <= @reach
-      and every node, costs in @from_neighbors {
-        costs[lane] == no_edge or (offset != 0 and 0 <= node + offset < @node_count())
-      }
+// Whether the lanes come in opposite pairs, and no two that are open have the same offset.
+spec fn are_paired(offsets: [Offset; lane_count]) -> Bool {
+  (every lane in 0..lane_count { Int(offsets[lane]) == -Int(offsets[lane ^ 1]) })
+    and every a in 0..lane_count {
+      every b in 0..lane_count { a == b or offsets[a] == 0 or offsets[a] != offsets[b] }
+    }
+}
+
+// The cost of the edge from one node to another, or no_edge if no lane has it.
+pub spec fn Lanes.edge(self, from: Int, to: Int) -> Int {
+  opaque
+
+  claim 0 <= result <= max_lane_cost
+  claim if result != no_edge {
+    0 <= from < @node_count() and 0 <= to < @node_count() and from != to
+  }
+
+  if not 0 <= to < @node_count() { return no_edge }
+  lane = @offsets.find_where(offset => to + offset == from) else return no_edge
+  @from_neighbors[to][lane]
+}
+
+// Whether every lane that was open still has its offset.
+pub spec fn Lanes.extends(self, earlier: Lanes) -> Bool {
+  every lane in 0..lane_count {
+    earlier.offsets[lane] == 0 or @offsets[lane] == earlier.offsets[lane]
   }
 }

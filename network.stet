@@ -39,15 +39,42 @@ pub type Network {
   pub readonly highest_cost: Int where 1 <= it <= max_cost = 1,
   pub readonly goals: Set<Int> = Set(),
 }
+  claim every goal in @goals { 0 <= goal < @lanes.node_count() }
+  claim @lanes.reach == 0 or @lowest_cost <= max_lane_cost
+  claim every from: Int {
+    every to: Int {
+      @lanes.edge(from, to) == no_edge or @lowest_cost <= @lanes.edge(from, to)
+    }
+  }
+  // A loose edge joins two nodes on the map, and isn't in a lane too.
+  claim every from: Int {
+    every to: Int {
+      if @loose.edge(from, to) is some(cost) {
+        0 <= from < @lanes.node_count()
+          and 0 <= to < @lanes.node_count()
+          and @lowest_cost <= cost
+          and @lanes.edge(from, to) == no_edge
+      }
+    }
+  }
 
 pub fn Network.new(node_count: Int) -> Network {
   require 0 <= node_count <= max_nodes
+  claim result.node_count() == node_count and result.goals.is_empty()
+  claim every from: Int {
+    every to: Int { result.edge(from, to) is none }
+  }
 
   Network { lanes: Lanes(node_count) }
 }
 
 pub fn Network.add_node(edit self) {
   require @node_count() < max_nodes
+  claim @node_count() == (old self).node_count() + 1 and @lanes.offsets == old @lanes.offsets
+  claim identical(@goals, old @goals)
+  claim every from: Int {
+    every to: Int { @edge(from, to) == (old self).edge(from, to) }
+  }
 
   @lanes.add_node()
 }
@@ -60,6 +87,7 @@ pub fn Network.is_goal(self, node: Int) -> Bool { @goals.has(node) }
 
 pub fn Network.cost(self, from: Int, to: Int) -> Int? {
   require @has(from), @has(to)
+  claim result == @edge(from, to)
 
   if @lanes.between(from, to) is some(lane) {
     cost = @lanes.cost_out(from, lane)
@@ -69,31 +97,61 @@ pub fn Network.cost(self, from: Int, to: Int) -> Int? {
   @loose.cost(from, to)
 }
 
-// Visits the node at the far end of each edge out of a node, with the edge's cost.
-pub inline fn Network.each_outgoing(self, node: Int, visit: fn(Int, Int)) {
-  for lane in 0..lane_count {
-    cost = @lanes.cost_out(node, lane)
-    if cost != no_edge { visit(node + @lanes.offsets[lane], cost) }
+// The edges out of a node are numbered by slots. Each lane has one, and the loose edges follow.
+pub inline fn Network.slots_out(self, node: Int) -> Int {
+  claim every next: Int {
+    if @edge(node, next) is not none { 0 <= @slot_out(node, next) < result }
   }
 
-  if @loose.of(node) is some(links) {
-    for next, cost in links.outgoing { visit(next, cost) }
-  }
+  lane_count + (@loose.of(node)?.outgoing.size else 0)
 }
 
-// Does the same for each edge into a node.
-pub inline fn Network.each_incoming(self, node: Int, visit: fn(Int, Int)) {
-  for lane, cost in @lanes.from_neighbors[node] {
-    if cost != no_edge { visit(node + @lanes.offsets[lane], cost) }
+// Returns the node at the far end of the edge in a slot, and its cost, or none for an empty lane.
+pub inline fn Network.edge_out(self, node: Int, slot: Int) -> (Int, Int)? {
+  proved require @has(node) and 0 <= slot < @slots_out(node)
+  claim if result is some((next, cost)) { @edge(node, next) == cost }
+  claim every next: Int {
+    if @edge(node, next) is not none and @slot_out(node, next) == slot {
+      result is some((found, _)) and found == next
+    }
   }
 
-  if @loose.of(node) is some(links) {
-    for previous, cost in links.incoming { visit(previous, cost) }
+  lane = Lane.of(slot) else return entry_at((try @loose.of(node)).outgoing, slot - lane_count)
+  cost = @lanes.cost_out(node, lane)
+  if cost == no_edge { none } else { (node + @lanes.offsets[lane], cost) }
+}
+
+// These two do the same for the edges into a node.
+pub inline fn Network.slots_in(self, node: Int) -> Int {
+  claim every previous: Int {
+    if @edge(previous, node) is not none { 0 <= @slot_in(node, previous) < result }
   }
+
+  lane_count + (@loose.of(node)?.incoming.size else 0)
+}
+
+pub inline fn Network.edge_in(self, node: Int, slot: Int) -> (Int, Int)? {
+  proved require @has(node) and 0 <= slot < @slots_in(node)
+  claim if result is some((previous, cost)) { @edge(previous, node) == cost }
+  claim every previous: Int {
+    if @edge(previous, node) is not none and @slot_in(node, previous) == slot {
+      result is some((found, _)) and found == previous
+    }
+  }
+
+  lane = Lane.of(slot) else return entry_at((try @loose.of(node)).incoming, slot - lane_count)
+  cost = @lanes.from_neighbors[node][lane]
+  if cost == no_edge { none } else { (node + @lanes.offsets[lane], cost) }
+}
+
+inline fn entry_at(costs: Map<u32, u32>, index: Int) -> (Int, Int) {
+  (costs.key_at(index), costs.value_at(index))
 }
 
 // Returns the index of the first edit that can't be made, and what's wrong with it.
 pub fn Network.first_problem(self, batch: [Edit]) -> (Int, Problem)? {
+  claim (result is none) == every change in batch { is_allowed(change, @node_count()) }
+
   for index, change in batch {
     batch.prefetch(index + edits_ahead)
     if @problem_with(change) is some(problem) { return (index, problem) }
@@ -115,7 +173,12 @@ pub inline fn Network.problem_with(self, change: Edit) -> Problem? {
 
 // Makes edits that have no problems.
 pub simd fn Network.apply_all(edit self, batch: [Edit]) {
+  proved require every change in batch { is_allowed(change, @node_count()) }
+  claim is_edited(old self, batch, self) and @lanes.extends(old @lanes)
+
   for index, change in batch {
+    invariant is_edited(old self, batch[..index], self) and @lanes.extends(old @lanes)
+
     batch.prefetch(index + edits_ahead)
     if change is :set_edge(from, to, cost) and @try_to_set_in_lane(from, to, cost) { continue }
     @apply(change)
@@ -124,6 +187,13 @@ pub simd fn Network.apply_all(edit self, batch: [Edit]) {
 
 // Does `set_edge` if that only has to write to a lane, and returns whether it did.
 inline fn Network.try_to_set_in_lane(edit self, from: Int, to: Int, cost: Int) -> Bool {
+  proved require @has(from) and @has(to)
+  claim if result {
+    @has_only_changed(old self, from, to) and @edge(from, to) == cost
+  }
+
+  claim if not result { identical(self, old self) }
+
   if not @lowest_cost <= cost <= min(@highest_cost, max_lane_cost) { return false }
   if @loose.of(to) is not none { return false }
   lane = @lanes.between(from, to) else return false
@@ -133,6 +203,9 @@ inline fn Network.try_to_set_in_lane(edit self, from: Int, to: Int, cost: Int) -
 
 // Makes any one of those.
 pub fn Network.apply(edit self, change: Edit) {
+  proved require is_allowed(change, @node_count())
+  claim is_edited(old self, [change], self) and @lanes.extends(old @lanes)
+
   match change {
     :set_edge(from, to, cost) => @set_edge(from, to, cost)
     :remove_edge(from, to) => @remove_edge(from, to)
@@ -142,6 +215,9 @@ pub fn Network.apply(edit self, change: Edit) {
 }
 
 fn Network.set_edge(edit self, from: Int, to: Int, cost: Int) {
+  proved require @has(from) and @has(to) and 1 <= cost <= max_cost
+  claim @has_only_changed(old self, from, to) and @edge(from, to) == cost
+
   @lowest_cost = min(@lowest_cost, cost)
   @highest_cost = max(@highest_cost, cost)
   lane = @lanes.between(from, to) else {
@@ -160,21 +236,39 @@ fn Network.set_edge(edit self, from: Int, to: Int, cost: Int) {
 }
 
 fn Network.remove_edge(edit self, from: Int, to: Int) {
+  proved require @has(from) and @has(to)
+  claim @has_only_changed(old self, from, to) and @edge(from, to) is none
+
   if @lanes.between(from, to) is some(lane) { @lanes.set_cost(to, lane, no_edge) }
   @loose.remove(from, to)
 }
 
 // This visits every loose edge, but only when a pair of lanes opens, which is four times at most.
 fn Network.move_edges_into_lanes(edit self) {
+  claim @node_count() == (old self).node_count() and @lanes.offsets == old @lanes.offsets
+  claim identical(@goals, old @goals)
+  claim every from: Int {
+    every to: Int { @edge(from, to) == (old self).edge(from, to) }
+  }
+
   var fitting = List<(u32, u32, Lane, u8)>()
   for links in @loose.links {
+    invariant every found in fitting { @is_fitting(found) }
+
     for to, cost in links.outgoing {
+      invariant every found in fitting { @is_fitting(found) }
+
       lane = @lanes.between(links.node, to) else continue
       if cost <= max_lane_cost { fitting.push((links.node, to, lane, u8(cost))) }
     }
   }
 
   for (from, to, lane, cost) in fitting {
+    invariant @node_count() == (old self).node_count() and @lanes.offsets == old @lanes.offsets
+    invariant every a: Int {
+      every b: Int { @edge(a, b) == (old self).edge(a, b) }
+    }
+
     @lanes.set_cost(to, lane, cost)
     @loose.remove(from, to)
   }
@@ -182,16 +276,43 @@ fn Network.move_edges_into_lanes(edit self) {
 
 // The rest is only for claims.
 
-pub spec fn Network.is_sound(self) -> Bool {
-  @lanes.is_sound()
-    and @loose.is_sound()
-    and (every links in @loose.links { @has(links.node) })
-    and (every goal in @goals { @has(goal) })
-    and (every links in @loose.links {
-      every _, cost in links.outgoing { @lowest_cost <= cost <= @highest_cost }
-    })
-    and every costs in @lanes.from_neighbors {
-      costs.all(cost => cost == no_edge or @lowest_cost <= cost <= @highest_cost)
+pub spec fn Network.edge(self, from: Int, to: Int) -> Int? {
+  opaque
+
+  claim if result is some(cost) {
+    0 <= from < @node_count() and 0 <= to < @node_count() and @lowest_cost <= cost <= max_cost
+  }
+
+  if @lanes.edge(from, to) == no_edge { @loose.edge(from, to) } else { @lanes.edge(from, to) }
+}
+
+pub spec fn Network.slot_out(self, node: Int, next: Int) -> Int {
+  opaque
+
+  if @loose.position_out(node, next) is some(position) { return lane_count + position }
+  @lanes.offsets.find_where(offset => node + offset == next) else 0
+}
+
+pub spec fn Network.slot_in(self, node: Int, previous: Int) -> Int {
+  opaque
+
+  if @loose.position_in(node, previous) is some(position) { return lane_count + position }
+  @lanes.offsets.find_where(offset => node + offset == previous) else 0
+}
+
+// Whether this is an edge, with its lane and its cost.
+spec fn Network.is_fitting(self, found: (u32, u32, Lane, u8)) -> Bool {
+  (from, to, lane, cost) = found
+  from != to and from + @lanes.offsets[lane] == to and @edge(from, to) == Int(cost)
+}
+
+// Whether the nodes and goals are the same, and so is every edge but perhaps this one.
+spec fn Network.has_only_changed(self, earlier: Network, from: Int, to: Int) -> Bool {
+  @node_count() == earlier.node_count()
+    and @lanes.extends(earlier.lanes)
+    and identical(@goals, earlier.goals)
+    and every a: Int {
+      every b: Int { (a == from and b == to) or @edge(a, b) == earlier.edge(a, b) }
     }
 }
 
@@ -210,7 +331,7 @@ pub spec fn is_edited(before: Network, batch: [Edit], after: Network) -> Bool {
   after.node_count() == before.node_count() and every node in 0..before.node_count() {
     after.is_goal(node) == is_goal_after(batch, node, before.is_goal(node))
       and every to in 0..before.node_count() {
-        after.cost(node, to) == cost_after(batch, node, to, before.cost(node, to))
+        after.edge(node, to) == cost_after(batch, node, to, before.edge(node, to))
       }
   }
 }

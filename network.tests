@@ -1,15 +1,11 @@
 import random
 
 fn Network.edges_into(self, node: Int) -> List<(Int, Int)> {
-  var edges = List<(Int, Int)>()
-  @each_incoming(node, (from, cost) => edges.push((from, cost)))
-  edges.sorted()
+  List.filled_by(@slots_in(node), slot => slot).filter_map(slot => @edge_in(node, slot)).sorted()
 }
 
 fn Network.edges_out_of(self, node: Int) -> List<(Int, Int)> {
-  var edges = List<(Int, Int)>()
-  @each_outgoing(node, (to, cost) => edges.push((to, cost)))
-  edges.sorted()
+  List.filled_by(@slots_out(node), slot => slot).filter_map(slot => @edge_out(node, slot)).sorted()
 }
 
 test "an edge goes one way, and can be repriced and removed" {

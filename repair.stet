@@ -116,12 +116,13 @@ fn steadied(network: Network, estimates: Distances, node: Int, old_step: Int?) -
   if distance == 0 or distance == unreachable { return none }
 
   var lowest = max_nodes, can_keep = false
-  network.each_outgoing(node, (next, cost) => {
+  for slot in 0..network.slots_out(node) {
+    (next, cost) = network.edge_out(node, slot) else continue
     if distance_in(estimates.get(next)) + cost == distance {
       lowest = min(lowest, next)
       can_keep = can_keep or next == old_step
     }
-  })
+  }
 
   if can_keep { old_step } else { lowest }
 }
@@ -183,7 +184,10 @@ inline fn Repair.spread_all(edit self, network: Network, spreads: [Spread]) {
 
 fn Repair.spread(edit self, network: Network, node: u32, distance: Int) {
   if @estimates.get(node) != revised(distance) { return }
-  network.each_incoming(node, (previous, cost) => @offer(u32(previous), distance + cost))
+  for slot in 0..network.slots_in(node) {
+    (previous, cost) = network.edge_in(node, slot) else continue
+    @offer(u32(previous), distance + cost)
+  }
 }
 
 inline fn Repair.settle_doubts(edit self, network: Network, routes: Routes, doubts: [u32]) {
@@ -203,9 +207,10 @@ fn Repair.settle_doubt(edit self, network: Network, routes: Routes, node: u32) {
 
   reached = @agenda.reached()
   var best = unreachable
-  network.each_outgoing(node, (next, cost) => {
+  for slot in 0..network.slots_out(node) {
+    (next, cost) = network.edge_out(node, slot) else continue
     if @estimates.get(next) < reached { best = min(best, distance_in(@estimates.get(next)) + cost) }
-  })
+  }
 
   if best < was { return @offer(node, best) }
   @revise(node, best)
@@ -213,20 +218,22 @@ fn Repair.settle_doubt(edit self, network: Network, routes: Routes, node: u32) {
 
   // Each step that might do better gets a probe. Probing only the best would mean another scan each
   // time that one was lost, which is quadratic for a node with many edges.
-  network.each_outgoing(node, (next, cost) => {
+  for slot in 0..network.slots_out(node) {
+    (next, cost) = network.edge_out(node, slot) else continue
     onward = @estimates.get(next)
     if onward >= reached and onward + cost < best {
       @agenda.add_probe(onward + cost, Probe { node, step: u32(next), cost: u32(cost) })
     }
-  })
+  }
 
-  network.each_incoming(node, (previous, cost) => {
+  for slot in 0..network.slots_in(node) {
+    (previous, cost) = network.edge_in(node, slot) else continue
     if @estimates.get(previous) == was + cost {
       @agenda.add_doubt(was + cost, u32(previous))
     } else {
       @offer(u32(previous), best + cost)
     }
-  })
+  }
 }
 
 // The rest is only for claims.

@@ -25,8 +25,13 @@ fn Bench.apply(edit self, batch: [Edit]) -> ignorable Work {
     expect is_written[node] == (@routes.get(@network, node) != old_routes.get(@network, node))
     if @routes.distances.get(node) != old_routes.distances.get(node) {
       allowance += 1
-      @network.each_outgoing(node, (_, _) => { allowance += 1 })
-      @network.each_incoming(node, (_, _) => { allowance += 2 })
+      for slot in 0..@network.slots_out(node) {
+        if @network.edge_out(node, slot) is not none { allowance += 1 }
+      }
+
+      for slot in 0..@network.slots_in(node) {
+        if @network.edge_in(node, slot) is not none { allowance += 2 }
+      }
     }
   }
 

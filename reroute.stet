@@ -29,7 +29,7 @@ BadEdit is Shown {
 // A map, with the best route from each of its nodes. Nodes are numbered from 0, and the methods
 // that read it require a node that exists, as a list requires an index that does.
 pub type Planner { network: Network, routes: Routes, repair: Repair }
-  tested claim @network.is_sound() and @repair.is_idle(@network, @routes)
+  tested claim @repair.is_idle(@network, @routes)
   // walks.stet proves from this that the distances are the shortest.
   tested claim are_best(@network, @routes)
 
