@@ -11,6 +11,10 @@ test "just the chosen neighbors are visited, in order" (generated: List<u8>) {
     }
   }
 
-  findings.drain((node, distance) => visited.extend([node, distance]))
+  for index in 0..findings.count {
+    (node, distance) = findings.get(index)
+    visited.extend([node, distance])
+  }
+
   expect visited == expected
 }

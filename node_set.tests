@@ -4,7 +4,8 @@ test "a set gives up each of its nodes once, in order" (nodes: List<u8>) {
   for node in nodes { set.add(node) }
   for block in set.take_blocks() {
     start = drained.size
-    block.each_node(node => drained.push(node))
+    var left = copy block
+    while left.take_lowest() is some(node) { drained.push(node) }
     expect block.size() == drained.size - start
     expect block.lowest() == drained[start] and block.highest() == drained.last()
   }

@@ -92,7 +92,10 @@ pub fn Repair.publish(edit self, network: Network, edit routes: Routes) -> List<
     @publish_short(network, edit routes, blocks, edit changes)
   } else {
     for block in blocks {
-      block.each_node(node => changes.push(@publish_node(network, edit routes, node)))
+      var left = copy block
+      while left.take_lowest() is some(node) {
+        changes.push(@publish_node(network, edit routes, node))
+      }
     }
   }
 

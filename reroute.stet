@@ -150,7 +150,7 @@ pub fn Planner.path(self, start: Int) -> List<Int>? {
   }
 
   if @distance(start) is none { return none }
-  @routes.steps.follow(@network.lanes, start)
+  @routes.follow(@network, start)
 }
 
 // Returns none if there's no such edge.

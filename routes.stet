@@ -27,6 +27,23 @@ pub inline fn Routes.next_step(self, network: Network, node: Int) -> Int? {
   @steps.get(network.lanes, node)
 }
 
+// Returns the nodes that the next steps lead through, from the start to one that has no step.
+pub fn Routes.follow(self, network: Network, start: Int) -> List<Int> {
+  // On a grid, this fetches the rows around the start.
+  for rows in -8..=8 { @steps.codes.prefetch(start + rows * network.lanes.reach) }
+
+  var nodes: List<Int> = [start], node = start
+  while @next_step(network, node) is some(next) {
+    // A path tends to keep its direction.
+    @steps.codes.prefetch(next + (next - node) * 4)
+    @steps.codes.prefetch(next + (next - node) * 16)
+    nodes.push(next)
+    node = next
+  }
+
+  nodes
+}
+
 pub inline fn route_of(distance: Int, next_step: Int?) -> Route? {
   if distance == unreachable { none } else { Route { distance, next_step } }
 }

@@ -19,7 +19,8 @@ simd fn Repair.publish_short(
   simd.enable_gathers()
   for index, block in blocks {
     if blocks.get(index + blocks_ahead) is some(coming) { @prefetch(network.lanes, routes, coming) }
-    block.each_node(node => {
+    var left = copy block
+    while left.take_lowest() is some(node) {
       changes.prefetch(changes.size + changes_ahead)
       if @publish_if_kept(network.lanes, edit routes, node) is some(change) {
         changes.push(change)
@@ -28,7 +29,7 @@ simd fn Repair.publish_short(
       } else {
         changes.push(@publish_node(network, edit routes, node))
       }
-    })
+    }
   }
 }
 
@@ -46,13 +47,13 @@ inline fn Repair.publish_if_kept(
   onward = short_distance_in(@estimates.short[next_step])
   if cost == no_edge or onward + cost != distance { return none }
 
-  @estimates.short[node] = distance
-  was = replace(edit routes.distances.short[node], distance)
+  was = routes.distances.short[node]
+  @estimates.set_short(node, distance)
+  routes.distances.set_short(node, distance)
   change_of(node, Route { distance: was, next_step }, Route { distance, next_step })
 }
 
 // Gives a node the lowest-numbered of its best steps, if its old step and its edges are in lanes.
-// lanes.
 inline fn Repair.publish_if_in_lanes(
   edit self,
   network: Network,
@@ -73,9 +74,9 @@ inline fn Repair.publish_if_in_lanes(
 
   step = least_in(best_steps)
   before = routes.get(network, node)
-  @estimates.short[node] = distance
-  routes.distances.short[node] = distance
-  routes.steps.codes[node] = u8(mask_where(k => best_steps[k] == step).trailing_zeros())
+  @estimates.set_short(node, distance)
+  routes.distances.set_short(node, distance)
+  routes.steps.set_lane(node, mask_where(k => best_steps[k] == step).trailing_zeros())
   change_of(node, before, Route { distance, next_step: Int(step) })
 }
 

@@ -16,26 +16,29 @@ simd fn Repair.spread_group(edit self, lanes: Lanes, spreads: [Spread]) {
   require @estimates.short.size == lanes.node_count(), 0 < lanes.node_count() <= max_vector_nodes
 
   simd.enable_gathers()
-  edit estimates = @estimates.short[..]
   for task, spread in spreads {
-    distance = short_distance_in(estimates[spread.node])
+    distance = short_distance_in(@estimates.short[spread.node])
     costs = lanes.costs_in(spread.node)
     neighbors = lanes.neighbors_of(spread.node)
-    held = row_of(k => short_distance_in(estimates[neighbors[k]]))
+    held = row_of(k => short_distance_in(@estimates.short[neighbors[k]]))
     offers = row_of(k => distance + costs[k])
     is_lower = mask_where(k => (costs[k] != no_edge) & (offers[k] < held[k]))
     @findings.add(task, neighbors, offers, is_lower)
   }
 
-  @findings.drain((node, distance) => {
+  for index in 0..@findings.count {
+    (node, distance) = @findings.get(index)
+
     // Another task in the group may have made as good an offer.
-    if distance >= short_distance_in(estimates[node]) { return }
-    estimates[node] = short_revised(distance)
+    if distance >= short_distance_in(@estimates.short[node]) { continue }
+    @estimates.set_short(node, short_revised(distance))
     @changed.add(u32(node))
     @agenda.add_spread(distance, u32(node))
     lanes.from_neighbors.prefetch(node)
-    prefetch_around(estimates, node, lanes.reach)
-  })
+    prefetch_around(@estimates.short, node, lanes.reach)
+  }
+
+  @findings.clear()
 }
 
 // Does `settle_doubt` for each node that gets farther, has no loose edges and has no better offer
@@ -48,13 +51,12 @@ simd fn Repair.doubt_group(edit self, network: Network, doubts: [u32]) {
   simd.enable_gathers()
   lanes = network.lanes
   reached = i32(@agenda.reached())
-  edit estimates = @estimates.short[..]
   for task, node in doubts {
-    if estimates[node] < 0 { continue }
-    was = short_distance_in(estimates[node])
+    if @estimates.short[node] < 0 { continue }
+    was = short_distance_in(@estimates.short[node])
     costs_in = lanes.costs_in(node)
     neighbors = lanes.neighbors_of(node)
-    held = row_of(k => estimates[neighbors[k]])
+    held = row_of(k => @estimates.short[neighbors[k]])
     onward = row_of(k => short_distance_in(held[k]))
     costs_out = lanes.costs_out(node, neighbors)
     by_step = row_of(k => {
@@ -70,7 +72,7 @@ simd fn Repair.doubt_group(edit self, network: Network, doubts: [u32]) {
       continue
     }
 
-    estimates[node] = short_revised(best)
+    @estimates.set_short(node, short_revised(best))
     @changed.add(node)
     by_node = row_of(k => was + costs_in[k])
     doubted = mask_where(k => (costs_in[k] != no_edge) & (held[k] == by_node[k]))
@@ -78,16 +80,19 @@ simd fn Repair.doubt_group(edit self, network: Network, doubts: [u32]) {
     each_column(mask_where(k => by_step[k] < best), lane => {
       step = Int(node) + lanes.offsets[lane]
       cost = lanes.cost_out(node, lane)
-      @agenda.add_probe(Int(estimates[step]) + cost, Probe { node, step: u32(step), cost })
+      @agenda.add_probe(Int(@estimates.short[step]) + cost, Probe { node, step: u32(step), cost })
     })
   }
 
-  @findings.drain((node, distance) => {
+  for index in 0..@findings.count {
+    (node, distance) = @findings.get(index)
     @agenda.add_doubt(distance, u32(node))
     lanes.from_neighbors.prefetch(node - 2 * lanes.reach)
     lanes.from_neighbors.prefetch(node + 2 * lanes.reach)
-    prefetch_around(estimates, node, lanes.reach)
-  })
+    prefetch_around(@estimates.short, node, lanes.reach)
+  }
+
+  @findings.clear()
 }
 
 // On a grid, this fetches the rows that the sweep will read after the node's own neighbors.
