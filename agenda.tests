@@ -1,12 +1,13 @@
 test "tasks come out once each, in order of their buckets" (gaps: List<u16>, width: u8) {
   lowest_cost = Int(width) + 1
-  var agenda = Agenda(), bucket = Bucket {}, due = List<Int>(), taken = 0, reached = 0
-  agenda.start(lowest_cost, each(lowest_cost, 5 * lowest_cost, 1 << 16))
+  var agenda = Agenda(), bucket = Bucket {}, times = List<Int>(), taken = 0, reached = 0
+  highest_cost = each(lowest_cost, 5 * lowest_cost, 1 << 16)
+  agenda.start(lowest_cost, highest_cost, proof_only(Distances(0)))
   loop {
-    // Tasks are added as the sweep goes, and each is numbered by its place in `due`.
-    for gap in gaps[due.size..].first_items(3) {
-      (node, distance) = (u32(due.size), reached + gap)
-      due.push(distance)
+    // Tasks are added as the sweep goes, and each is numbered by its place in `times`.
+    for gap in gaps[times.size..].first_items(3) {
+      (node, distance) = (u32(times.size), reached + gap)
+      times.push(distance)
       match gap % 3 {
         0 => agenda.add_doubt(distance, node)
         1 => agenda.add_probe(distance, Probe { node, step: 0, cost: 1 })
@@ -18,8 +19,8 @@ test "tasks come out once each, in order of their buckets" (gaps: List<u16>, wid
     expect agenda.reached() >= reached
     reached = agenda.reached()
     for node in bucket.doubts + bucket.probes.map(p => p.node) + bucket.spreads.map(s => s.node) {
-      expect reached <= due[node] < reached + lowest_cost
-      due[node] = -1
+      expect reached <= times[node] < reached + lowest_cost
+      times[node] = -1
       taken += 1
     }
 

@@ -56,7 +56,7 @@ pub fn Repair.add_node(edit self) {
 // that took. Tasks aren't withdrawn when they go out of date, so each is checked again when it
 // comes up.
 pub fn Repair.sweep(edit self, network: Network, routes: Routes, batch: [Edit]) -> ignorable Int {
-  @agenda.start(network.lowest_cost, network.highest_cost)
+  @agenda.start(network.lowest_cost, network.highest_cost, proof_only(routes.distances))
   if @had_goals {
     for change in batch { @review_edit(network, routes, change) }
   } else {
