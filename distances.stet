@@ -44,7 +44,7 @@ pub type Distances { pub readonly short: List<i32>, long: List<Int> = [] }
 
 pub fn Distances.new(node_count: Size) -> Distances {
   proved require node_count <= max_nodes
-  claim result.size() == node_count
+  claim result.size() == node_count and result.are_short()
   claim every node: Int { result.at(node) == unreachable }
 
   Distances { short: List.filled(node_count, i32(short_unreachable)) }
@@ -56,7 +56,7 @@ pub inline fn Distances.are_short(self) -> Bool { @long.is_empty() }
 
 pub fn Distances.add_node(edit self) {
   proved require @size() < max_nodes
-  claim @size() == (old self).size() + 1
+  claim @size() == (old self).size() + 1 and @are_short() == (old self).are_short()
   claim every node: Int { @at(node) == (old self).at(node) }
 
   if @are_short() { @short.push(short_unreachable) } else { @long.push(unreachable) }
@@ -111,6 +111,7 @@ inline fn lengthened(short: i32) -> Int {
 
 inline fn shortened(estimate: Int) -> i32? {
   claim if result is some(short) { is_short(short) and long_form(short) == estimate }
+  claim (result is not none) == fits_short(estimate)
 
   distance = distance_in(estimate)
   if short_unreachable <= distance and distance != unreachable { return none }
@@ -143,13 +144,22 @@ pub spec fn Distances.at(self, node: Int) -> Int {
 
   claim 0 <= unmarked(result) <= unreachable
   claim if not 0 <= node < @size() { result == unreachable }
+  claim if @are_short() { fits_short(result) }
 
   if @short.get(node) is some(short) { long_form(short) } else { @long.get(node) else unreachable }
+}
+
+// A node's distance, whether or not it's marked.
+pub spec fn Distances.of(self, node: Int) -> Int { unmarked(@at(node)) }
+
+pub spec fn fits_short(estimate: Int) -> Bool {
+  unmarked(estimate) < short_unreachable or unmarked(estimate) == unreachable
 }
 
 // Whether these are the earlier distances, but with this estimate for one node.
 pub spec fn Distances.is_set(self, earlier: Distances, node: Int, estimate: Int) -> Bool {
   @size() == earlier.size()
+    and @are_short() == (earlier.are_short() and fits_short(estimate))
     and @at(node) == estimate
     and every other: Int { other == node or @at(other) == earlier.at(other) }
 }

@@ -1,6 +1,8 @@
 // What's stored for each node between batches.
+part proofs/routes
+
 import ./distances { Distances, unreachable }
-import ./network { Network }
+import ./network { Network, max_cost, max_nodes }
 import ./steps { Steps }
 
 pub type Distance = Int where it >= 0
@@ -11,29 +13,57 @@ pub data Route { distance: Distance, next_step: Int? }
 pub data Routes { distances: Distances, steps: Steps }
 
 pub fn Routes.new(node_count: Size) -> Routes {
+  proved require node_count <= max_nodes
+  claim result.has_size(node_count) and result.distances.are_short()
+  claim every node: Int {
+    result.distances.at(node) == unreachable and result.steps.way(node) is :nowhere
+  }
+
   Routes { distances: Distances(node_count), steps: Steps(node_count) }
 }
 
 pub fn Routes.add_node(edit self) {
+  proved require @distances.size() < max_nodes
+  claim @distances.size() == (old @distances).size() + 1
+  claim @steps.codes.size == old @steps.codes.size + 1
+  claim @distances.are_short() == (old @distances).are_short()
+  claim every node: Int { @distances.at(node) == (old @distances).at(node) }
+  claim every node: Int { @steps.way(node) == (old @steps).way(node) }
+
   @distances.add_node()
   @steps.add_node()
 }
 
 pub inline fn Routes.get(self, network: Network, node: Int) -> Route? {
+  proved require @has_size(network.node_count()) and network.has(node) and @distances.at(node) >= 0
+  claim is_route(result, @distances.at(node), @step(network, node))
+
   route_of(@distances.get(node), @next_step(network, node))
 }
 
 pub inline fn Routes.next_step(self, network: Network, node: Int) -> Int? {
+  proved require @has_size(network.node_count()) and network.has(node)
+  claim result == @step(network, node)
+
   @steps.get(network.lanes, node)
 }
 
 // Returns the nodes that the next steps lead through, from the start to one that has no step.
 pub fn Routes.follow(self, network: Network, start: Int) -> List<Int> {
+  proved require are_best(network, self) and network.has(start)
+  claim terminates
+  claim @is_followed_by(network, result) and result[0] == start
+  claim @step(network, result[result.size - 1]) is none
+
   // On a grid, this fetches the rows around the start.
   for rows in -8..=8 { @steps.codes.prefetch(start + rows * network.lanes.reach) }
 
   var nodes: List<Int> = [start], node = start
   while @next_step(network, node) is some(next) {
+    decreases @distances.at(node)
+    invariant network.has(node) and nodes[0] == start and nodes[nodes.size - 1] == node
+    invariant @is_followed_by(network, nodes)
+
     // A path tends to keep its direction.
     @steps.codes.prefetch(next + (next - node) * 4)
     @steps.codes.prefetch(next + (next - node) * 16)
@@ -45,34 +75,71 @@ pub fn Routes.follow(self, network: Network, start: Int) -> List<Int> {
 }
 
 pub inline fn route_of(distance: Int, next_step: Int?) -> Route? {
+  proved require distance >= 0
+  claim is_route(result, distance, next_step)
+
   if distance == unreachable { none } else { Route { distance, next_step } }
 }
 
 // The rest is only for claims.
 
+pub spec fn Routes.has_size(self, node_count: Int) -> Bool {
+  @distances.size() == node_count and @steps.codes.size == node_count
+}
+
+pub spec fn Routes.step(self, network: Network, node: Int) -> Int? {
+  opaque
+
+  @steps.at(network.lanes, node)
+}
+
+pub spec fn is_route(route: Route?, distance: Int, next_step: Int?) -> Bool {
+  found = route else return distance == unreachable
+  distance != unreachable and found.distance == distance and found.next_step == next_step
+}
+
 // Each node's next step gives it just its distance, and no step gives it less.
 pub spec fn are_best(network: Network, routes: Routes) -> Bool {
-  routes.distances.size() == network.node_count()
-    and routes.steps.codes.size == network.node_count()
-    and every node in 0..network.node_count() {
-      is_exact(network, routes, node)
-        and is_no_better(network, routes, node, none)
-        and every next in 0..network.node_count() { is_no_better(network, routes, node, next) }
+  opaque
+
+  claim if result { routes.has_size(network.node_count()) }
+
+  routes.has_size(network.node_count())
+    and are_least(network, routes.distances)
+    and every node: Int {
+      routes.distances.at(node) >= 0
+        and is_exact(network, routes.distances, node, routes.step(network, node))
     }
 }
 
-spec fn is_exact(network: Network, routes: Routes, node: Int) -> Bool {
-  route = routes.get(network, node) else return true
-  exact_distance_by(network, routes, node, route.next_step) == route.distance
+// A goal's distance is 0, and no edge leads to a shorter way.
+pub spec fn are_least(network: Network, distances: Distances) -> Bool {
+  (every node: Int {
+    if network.is_goal(node) { distances.of(node) == 0 }
+  })
+    and every node: Int {
+      every next: Int {
+        if network.edge(node, next) is some(cost) {
+          distances.of(node) <= cost + distances.of(next)
+        }
+      }
+    }
 }
 
-spec fn is_no_better(network: Network, routes: Routes, node: Int, step: Int?) -> Bool {
-  distance = exact_distance_by(network, routes, node, step) else return true
-  routes.get(network, node) is some(route) and route.distance <= distance
+// Whether this step gives a node its distance. Only a goal or a node that's cut off has no step.
+pub spec fn is_exact(network: Network, distances: Distances, node: Int, step: Int?) -> Bool {
+  next = step else return network.is_goal(node) or distances.of(node) == unreachable
+  distances.of(node) < unreachable
+    and network.edge(node, next) is some(cost)
+    and distances.of(node) == cost + distances.of(next)
 }
 
-spec fn exact_distance_by(network: Network, routes: Routes, node: Int, step: Int?) -> Int? {
-  next = step else return if network.is_goal(node) { 0 } else { none }
-  if not network.has(node) or not network.has(next) { return none }
-  (try network.cost(node, next)) + (try routes.get(network, next)).distance
+// Whether each of these nodes is the next step of the one before, and is nearer than all of those.
+pub spec fn Routes.is_followed_by(self, network: Network, nodes: [Int]) -> Bool {
+  nodes.size > 0
+    and (every node in nodes { 0 <= node < network.node_count() })
+    and (every i in 1..nodes.size { @step(network, nodes[i - 1]) == nodes[i] })
+    and every j in 0..nodes.size {
+      every i in 0..j { @distances.at(nodes[j]) < @distances.at(nodes[i]) }
+    }
 }
