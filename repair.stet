@@ -12,10 +12,10 @@
 //
 // This file handles any map. Its two parts do the common cases on a grid faster.
 
-part vector_sweep, vector_publish
+part vector_sweep, vector_publish, proofs/sweep
 
 import cpu/simd
-import ./agenda { Agenda, Bucket, Probe, Spread }
+import ./agenda { Agenda, Bucket, Job, Probe, Spread, due }
 import ./changes { Change, change_of }
 import ./distances {
   Distances, distance_in, is_revised, revised, short_distance_in, short_revised, short_unreachable,
@@ -25,7 +25,7 @@ import ./findings { Findings, group_size }
 import ./lanes { Lane, Lanes, max_lane_cost, max_vector_nodes, no_edge }
 import ./network { Edit, Network, max_nodes }
 import ./node_set { Block, NodeSet, block_size }
-import ./routes { Route, Routes, route_of }
+import ./routes { Route, Routes, leave_room, route_of }
 import ./rows { each_column, least_in, mask_where, row_of }
 import ./steps { loose_step }
 
