@@ -114,11 +114,7 @@ pub inline fn Agenda.add_spread(edit self, distance: Int, node: u32) {
 // for an empty one. Returns false if there are no tasks.
 pub inline fn Agenda.take_next(edit self, edit empty: Bucket) -> Bool {
   proved require @is_started() and empty.is_empty()
-  claim @is_like(old self) and @front() >= (old self).front()
-  claim every job: Job { (old self).has(job) == (@has(job) or empty.has(job)) }
-  claim every job: Job {
-    if empty.has(job) { @front() <= due(job, @old_distances) < @front() + @width() }
-  }
+  claim @has_given(old self, empty)
 
   claim if result { @is_past_current() } else { @is_empty() and empty.is_empty() }
   claim if result and (old self).is_past_current() { @front() > (old self).front() }
@@ -214,6 +210,8 @@ pub spec type Job =
 
 pub spec fn Probe.job(self) -> Job { :probe(@node, @step, @cost) }
 
+pub spec fn Spread.job(self) -> Job { :spread(@node, @distance) }
+
 // The distance that a task is about.
 pub spec fn due(job: Job, old_distances: Distances) -> Int {
   match job {
@@ -277,6 +275,11 @@ pub spec fn Agenda.is_past_current(self) -> Bool {
     and every task in @far.items() { number_of(task.distance, @shift) > @current }
 }
 
+// At most how many more buckets can be taken, unless tasks are put in ones that have been.
+pub spec fn Agenda.buckets_left(self) -> Int {
+  Int.max_value() - @front() + if @is_past_current() { 0 } else { 1 }
+}
+
 // Whether two agendas belong to the same sweep.
 pub spec fn Agenda.is_like(self, other: Agenda) -> Bool {
   @shift == other.shift and @ring.size == other.ring.size and @old_distances == other.old_distances
@@ -292,4 +295,14 @@ pub spec fn Agenda.has_added(self, earlier: Agenda, added: Job) -> Bool {
     and @is_past_current()
       == (earlier.is_past_current() and due(added, @old_distances) >= @front() + @width())
     and every job: Job { @has(job) == (earlier.has(job) or job == added) }
+}
+
+// Whether an agenda is an earlier one that has moved on, and handed out its current bucket.
+pub spec fn Agenda.has_given(self, earlier: Agenda, bucket: Bucket) -> Bool {
+  @is_like(earlier)
+    and @front() >= earlier.front()
+    and (every job: Job { earlier.has(job) == (@has(job) or bucket.has(job)) })
+    and every job: Job {
+      if bucket.has(job) { @front() <= due(job, @old_distances) < @front() + @width() }
+    }
 }

@@ -12,7 +12,7 @@
 //
 // This file handles any map. Its two parts do the common cases on a grid faster.
 
-part vector_sweep, vector_publish, proofs/sweep
+part vector_sweep, vector_publish, proofs/sweep, proofs/buckets
 
 import cpu/simd
 import ./agenda { Agenda, Bucket, Job, Probe, Spread, due }
@@ -23,9 +23,9 @@ import ./distances {
 }
 import ./findings { Findings, group_size }
 import ./lanes { Lane, Lanes, max_lane_cost, max_vector_nodes, no_edge }
-import ./network { Edit, Network, max_nodes }
+import ./network { Edit, Network, is_allowed, max_nodes }
 import ./node_set { Block, NodeSet, block_size }
-import ./routes { Route, Routes, leave_room, route_of }
+import ./routes { Route, Routes, are_best_but_for, route_of, were_routes }
 import ./rows { each_column, least_in, mask_where, row_of }
 import ./steps { loose_step }
 
@@ -41,10 +41,23 @@ pub type Repair {
   findings: Findings = Findings(),
   // The doubts that the vector code has left for the plain code.
   put_off: List<u32> = [],
+  // What the latest sweep was given, so that claims can name it in any method.
+  network: ProofOnly<Network>,
+  old_routes: ProofOnly<Routes>,
 }
 
-pub fn Repair.new(node_count: Size) -> Repair {
-  Repair { estimates: Distances(node_count), changed: NodeSet(node_count) }
+// Returns a repair for a new map, in which no node has a route.
+pub fn Repair.new(network: Network, routes: Routes) -> Repair {
+  proved require routes.has_size(network.node_count()) and routes.distances.are_short()
+  proved require every node: Int { routes.distances.at(node) == unreachable }
+  claim result.is_idle(routes)
+
+  Repair {
+    estimates: Distances(network.node_count()),
+    changed: NodeSet(network.node_count()),
+    network: proof_only(network),
+    old_routes: proof_only(routes),
+  }
 }
 
 pub fn Repair.add_node(edit self) {
@@ -56,24 +69,20 @@ pub fn Repair.add_node(edit self) {
 // that took. Tasks aren't withdrawn when they go out of date, so each is checked again when it
 // comes up.
 pub fn Repair.sweep(edit self, network: Network, routes: Routes, batch: [Edit]) -> ignorable Int {
-  @agenda.start(network.lowest_cost, network.highest_cost, proof_only(routes.distances))
-  if @had_goals {
-    for change in batch { @review_edit(network, routes, change) }
-  } else {
-    // No node has a route that an edge could spoil or improve.
-    for goal in network.goals { @offer(u32(goal), 0) }
-  }
+  proved require @is_ready_for(network, routes, batch)
+  claim terminates
+  claim @has_swept(network, routes)
 
+  @start(network, routes, batch)
   @had_goals = not network.goals.is_empty()
   var tasks = 0, bucket = replace(edit @spare, Bucket {})
-  while @agenda.take_next(edit bucket) {
-    tasks += bucket.probes.size + bucket.doubts.size + bucket.spreads.size
-    for probe in bucket.probes {
-      @offer(probe.node, distance_in(@estimates.get(probe.step)) + probe.cost)
-    }
+  while @take_next(edit bucket) {
+    decreases (writes_left(@estimates), @agenda.buckets_left())
+    invariant @is_sweeping(network, routes) and @state().has_no_gaps()
+    invariant @is_tidy() and bucket.is_empty()
 
-    @settle_doubts(network, routes, bucket.doubts)
-    @spread_all(network, bucket.spreads)
+    tasks += bucket.probes.size + bucket.doubts.size + bucket.spreads.size
+    @do_tasks(network, routes, bucket)
     bucket.probes.clear()
     bucket.doubts.clear()
     bucket.spreads.clear()
@@ -81,6 +90,70 @@ pub fn Repair.sweep(edit self, network: Network, routes: Routes, batch: [Edit]) 
 
   @spare = bucket
   tasks
+}
+
+// Queues the tasks that follow from the edits themselves.
+inline fn Repair.start(edit self, network: Network, routes: Routes, batch: [Edit]) {
+  proved require @is_ready_for(network, routes, batch)
+  claim @is_sweeping(network, routes) and @state().has_no_gaps()
+
+  @network = proof_only(network)
+  @old_routes = proof_only(routes)
+  @agenda.start(network.lowest_cost, network.highest_cost, proof_only(routes.distances))
+  spec at_first = @state()
+  proof a_sweep_starts_sound(at_first, batch)
+  if @had_goals {
+    for index, change in batch {
+      invariant @state().advances(at_first)
+      invariant every i in 0..index { @state().has_reviewed(batch[i]) }
+
+      @review_edit(network, routes, change)
+    }
+
+    proof reviews_close_every_gap(at_first, @state(), batch)
+  } else {
+    // No node has a route that an edge could spoil or improve.
+    for goal in network.goals {
+      invariant @state().advances(at_first)
+      invariant every done in network.goals { _rest.has(done) or @estimates.of(done) == 0 }
+
+      @offer(u32(goal), 0)
+    }
+  }
+}
+
+inline fn Repair.take_next(edit self, edit empty: Bucket) -> Bool {
+  proved require @state().is_sound() and @state().has_no_gaps() and empty.is_empty()
+  claim @state().is_sound() and @state().has_only_gaps_for(empty)
+  claim if result { @agenda.is_past_current() } else { @agenda.is_empty() and empty.is_empty() }
+  claim if result { @agenda.buckets_left() < (old @agenda).buckets_left() }
+
+  is_taken = @agenda.take_next(edit empty)
+  proof taking_keeps_it_sound((old self).state(), @state(), empty)
+  is_taken
+}
+
+inline fn Repair.do_tasks(edit self, network: Network, routes: Routes, bucket: Bucket) {
+  proved require @is_sweeping(network, routes) and @state().has_only_gaps_for(bucket) and @is_tidy()
+  claim @advances(old self) and @state().has_no_gaps() and @is_tidy()
+
+  proof a_bucket_has_its_tasks(bucket)
+  @try_probes(bucket.probes)
+  @settle_doubts(network, routes, bucket.doubts)
+  @spread_all(network, bucket.spreads)
+  proof done_tasks_leave_no_gaps((old self).state(), @state(), bucket)
+}
+
+inline fn Repair.try_probes(edit self, probes: [Probe]) {
+  proved require @state().is_sound() and every probe in probes { @state().is_ripe(probe.job()) }
+  claim @advances(old self) and every probe in probes { @state().is_done(probe.job()) }
+
+  for index, probe in probes {
+    invariant @advances(old self) and every i in 0..index { @state().is_done(probes[i].job()) }
+
+    prove @state().is_supported(probe.node, @estimates.of(probe.step) + probe.cost)
+    @offer(probe.node, distance_in(@estimates.get(probe.step)) + probe.cost)
+  }
 }
 
 // Stores the new routes, and lists them beside the old ones.
@@ -132,53 +205,94 @@ fn steadied(network: Network, estimates: Distances, node: Int, old_step: Int?) -
 
 // Queues what follows from an edit. A later edit may have replaced it, so this goes by the network.
 inline fn Repair.review_edit(edit self, network: Network, routes: Routes, change: Edit) {
+  proved require @is_sweeping(network, routes) and is_allowed(change, network.node_count())
+  proved require @agenda.front() == 0 and not @agenda.is_past_current()
+  claim @advances(old self) and @state().has_reviewed(change)
+
   match change {
     :set_edge(from, to, _) | :remove_edge(from, to) => {
       was = routes.distances.get(from)
-      if routes.next_step(network, from) == to { @agenda.add_doubt(was, u32(from)) }
+      if routes.next_step(network, from) == to { @queue_doubt(was, u32(from)) }
       :set_edge(_, _, edited_cost) = change else return
       onward = routes.distances.get(to)
       if onward + edited_cost < was and network.cost(from, to) == edited_cost {
         probe = Probe { node: u32(from), step: u32(to), cost: u32(edited_cost) }
-        @agenda.add_probe(onward + edited_cost, probe)
+        @queue_probe(onward + edited_cost, probe)
       }
     }
     :add_goal(node) => if network.is_goal(node) { @offer(u32(node), 0) }
     :remove_goal(node) => {
       if routes.distances.get(node) == 0 and not network.is_goal(node) {
-        @agenda.add_doubt(0, u32(node))
+        @queue_doubt(0, u32(node))
       }
     }
   }
 }
 
 inline fn Repair.revise(edit self, node: u32, distance: Int) {
+  proved require @state().is_set_up() and @network.has(node) and 0 <= distance <= unreachable
+  claim @state().has_revised((old self).state(), node, distance)
+
   @estimates.set(node, revised(distance))
   @changed.add(node)
 }
 
 // Lowers a node's estimate to the cost of a route, if that's less.
 inline fn Repair.offer(edit self, node: u32, distance: Int) {
+  proved require @state().is_sound() and @network.has(node) and @state().is_fair(node, distance)
+  claim @advances(old self) and @estimates.of(node) <= distance
+
   if distance >= distance_in(@estimates.get(node)) { return }
+  proof an_offer_is_ahead(@state(), node, distance)
   @revise(node, distance)
   @agenda.add_spread(distance, node)
+  proof lowering_advances((old self).state(), @state(), node, distance)
+}
+
+inline fn Repair.queue_doubt(edit self, distance: Int, node: u32) {
+  proved require @state().can_queue(:doubt(node), distance)
+  claim @advances(old self) and @state().is_done(:doubt(node))
+
+  @agenda.add_doubt(distance, node)
+  proof queuing_advances((old self).state(), @state(), :doubt(node))
+}
+
+inline fn Repair.queue_probe(edit self, distance: Int, probe: Probe) {
+  proved require @state().can_queue(probe.job(), distance)
+  claim @advances(old self)
+  claim if @estimates.of(probe.step) == @state().was(probe.step) { @state().is_done(probe.job()) }
+
+  @agenda.add_probe(distance, probe)
+  proof queuing_advances((old self).state(), @state(), probe.job())
 }
 
 // Whether a node's old step can be trusted to give it its old distance.
 fn Repair.is_backed(self, network: Network, routes: Routes, node: u32) -> Bool {
+  proved require @is_sweeping(network, routes) and network.has(node)
+  claim result == @state().is_backed(node)
+
   step = routes.next_step(network, node) else return false
   @estimates.get(step) < @agenda.reached()
     and network.cost(node, step) == routes.distances.get(node) - distance_in(@estimates.get(step))
 }
 
 inline fn Repair.spread_all(edit self, network: Network, spreads: [Spread]) {
+  proved require @is_sweeping(network, @old_routes) and @is_tidy()
+  proved require every spread in spreads { @state().is_ripe(spread.job()) }
+  claim @advances(old self) and @is_tidy()
+  claim every spread in spreads { @state().is_done(spread.job()) }
+
   uses_vectors = @can_use_vectors(network.lanes)
   if uses_vectors {
-    for group in spreads.chunks(group_size) { @spread_group(network.lanes, group) }
+    @spread_groups(network.lanes, spreads)
     if network.loose.is_empty() { return }
   }
 
-  for spread in spreads {
+  spec after_lanes = @state()
+  for index, spread in spreads {
+    invariant @state().advances(after_lanes)
+    invariant every i in 0..index { @state().is_done(spreads[i].job()) }
+
     if not uses_vectors or network.loose.of(spread.node) is not none {
       @spread(network, spread.node, spread.distance)
     }
@@ -186,54 +300,128 @@ inline fn Repair.spread_all(edit self, network: Network, spreads: [Spread]) {
 }
 
 fn Repair.spread(edit self, network: Network, node: u32, distance: Int) {
+  proved require @is_sweeping(network, @old_routes) and @state().is_ripe(:spread(node, distance))
+  claim @advances(old self) and @state().is_done(:spread(node, distance))
+
   if @estimates.get(node) != revised(distance) { return }
   for slot in 0..network.slots_in(node) {
+    invariant @advances(old self)
+    invariant every previous: Int {
+      if @state().is_overlooked(previous, node) { network.slot_in(node, previous) >= slot }
+    }
+
     (previous, cost) = network.edge_in(node, slot) else continue
+    prove @state().is_supported(previous, distance + cost)
     @offer(u32(previous), distance + cost)
   }
 }
 
 inline fn Repair.settle_doubts(edit self, network: Network, routes: Routes, doubts: [u32]) {
+  proved require @is_sweeping(network, routes) and @is_tidy()
+  proved require every node in doubts { @state().is_ripe(:doubt(node)) }
+  claim @advances(old self) and @is_tidy()
+  claim every node in doubts { @state().is_done(:doubt(node)) }
+
   if @can_use_vectors(network.lanes) {
-    for group in doubts.chunks(group_size) { @doubt_group(network, group) }
-    while @put_off.pop() is some(node) { @settle_doubt(network, routes, node) }
+    @doubt_groups(network, doubts)
+    while @put_off.pop() is some(node) {
+      decreases @put_off.size
+      invariant @advances(old self) and every left in @put_off { doubts.has(left) }
+      invariant every doubt in doubts { @state().is_done(:doubt(doubt)) or @put_off.has(doubt) }
+
+      @settle_doubt(network, routes, node)
+    }
   } else {
-    for node in doubts { @settle_doubt(network, routes, node) }
+    for index, node in doubts {
+      invariant @advances(old self) and every i in 0..index { @state().is_done(:doubt(doubts[i])) }
+
+      @settle_doubt(network, routes, node)
+    }
   }
 }
 
 // Unless a node's old step still gives it its distance, gives it the best that can be trusted. That
 // is usually final, so most nodes that get farther need just this one task.
 fn Repair.settle_doubt(edit self, network: Network, routes: Routes, node: u32) {
+  proved require @is_sweeping(network, routes) and @state().is_ripe(:doubt(node))
+  claim @advances(old self) and @state().is_done(:doubt(node))
+
   was = @estimates.get(node)
   if is_revised(was) or @is_backed(network, routes, node) { return }
 
-  reached = @agenda.reached()
-  var best = unreachable
-  for slot in 0..network.slots_out(node) {
-    (next, cost) = network.edge_out(node, slot) else continue
-    if @estimates.get(next) < reached { best = min(best, distance_in(@estimates.get(next)) + cost) }
-  }
-
+  best = @best_trusted(network, node)
   if best < was { return @offer(node, best) }
   @revise(node, best)
+  proof giving_up_is_local((old self).state(), @state(), node, best)
   if best == was { return }
 
-  // Each step that might do better gets a probe. Probing only the best would mean another scan each
-  // time that one was lost, which is quadratic for a node with many edges.
+  spec raised = @state()
+  @probe_steps(network, node, best)
+  @pass_on_rise(network, node, was, best)
+  proof mending_around_advances((old self).state(), raised, @state(), node)
+}
+
+inline fn Repair.best_trusted(self, network: Network, node: u32) -> Int {
+  proved require @is_sweeping(network, @old_routes) and network.has(node)
+  claim @state().is_best_trusted(node, result)
+
+  var best = unreachable
   for slot in 0..network.slots_out(node) {
+    invariant 0 < best <= unreachable and (best == unreachable or @state().is_supported(node, best))
+    invariant every next: Int {
+      if network.edge(node, next) is some(cost) and network.slot_out(node, next) < slot {
+        best <= @estimates.of(next) + cost or not @state().is_trusted(next)
+      }
+    }
+
     (next, cost) = network.edge_out(node, slot) else continue
     onward = @estimates.get(next)
-    if onward >= reached and onward + cost < best {
-      @agenda.add_probe(onward + cost, Probe { node, step: u32(next), cost: u32(cost) })
-    }
+    if onward < @agenda.reached() { best = min(best, distance_in(onward) + cost) }
   }
 
+  best
+}
+
+// Each step that might do better gets a probe. Probing only the best would mean another scan each
+// time that one was lost, which is quadratic for a node with many edges.
+inline fn Repair.probe_steps(edit self, network: Network, node: u32, best: Int) {
+  proved require @is_sweeping(network, @old_routes) and network.has(node)
+  proved require @state().has_only_untrusted_shortcuts(node, best)
+  claim @advances(old self) and every next: Int { not @state().is_overlooked(node, next) }
+
+  for slot in 0..network.slots_out(node) {
+    invariant @advances(old self)
+    invariant every next: Int {
+      if @state().is_overlooked(node, next) { network.slot_out(node, next) >= slot }
+    }
+
+    (next, cost) = network.edge_out(node, slot) else continue
+    onward = @estimates.get(next)
+    if onward >= @agenda.reached() and onward + cost < best {
+      @queue_probe(onward + cost, Probe { node, step: u32(next), cost: u32(cost) })
+    }
+  }
+}
+
+// Doubts each node that may have gone by one that got farther, and offers the others its new route.
+inline fn Repair.pass_on_rise(edit self, network: Network, node: u32, was: Int, best: Int) {
+  proved require @is_sweeping(network, @old_routes) and @state().is_ripe(:doubt(node))
+  proved require was == @state().was(node) and was < best
+  proved require @state().is_revised(node) and @estimates.of(node) == best
+  claim @advances(old self)
+  claim every previous: Int { not @state().has_gap_behind(node, previous) }
+
   for slot in 0..network.slots_in(node) {
+    invariant @advances(old self)
+    invariant every previous: Int {
+      if @state().has_gap_behind(node, previous) { network.slot_in(node, previous) >= slot }
+    }
+
     (previous, cost) = network.edge_in(node, slot) else continue
     if @estimates.get(previous) == was + cost {
-      @agenda.add_doubt(was + cost, u32(previous))
+      @queue_doubt(was + cost, u32(previous))
     } else {
+      prove @state().is_supported(previous, best + cost)
       @offer(u32(previous), best + cost)
     }
   }
@@ -241,12 +429,46 @@ fn Repair.settle_doubt(edit self, network: Network, routes: Routes, node: u32) {
 
 // The rest is only for claims.
 
-pub spec fn Repair.is_idle(self, network: Network, routes: Routes) -> Bool {
-  @estimates.size() == routes.distances.size()
-    and (every node in 0..@estimates.size() { @estimates.get(node) == routes.distances.get(node) })
-    and @changed == NodeSet(@estimates.size())
-    and @spare == Bucket {}
+// Whether a repair has nothing left over from the last batch.
+pub spec fn Repair.is_idle(self, routes: Routes) -> Bool {
+  @is_clear()
+    and @estimates.size() == routes.distances.size()
+    and (if @estimates.are_short() { routes.distances.are_short() })
+    and @changed.capacity() >= @estimates.size()
+    and (every node: Int { @estimates.at(node) == routes.distances.at(node) })
+    and (every node: Int { not @changed.has(node) })
+    and (@had_goals or every node: Int { routes.distances.at(node) == unreachable })
+}
+
+spec fn Repair.is_clear(self) -> Bool { @is_tidy() and @spare.is_empty() and @agenda.is_empty() }
+
+// Whether the vector code has left nothing behind.
+spec fn Repair.is_tidy(self) -> Bool { @findings.count == 0 and @put_off.is_empty() }
+
+// Whether the routes are the best but for a batch of edits, which the network has had.
+pub spec fn Repair.is_ready_for(self, network: Network, routes: Routes, batch: [Edit]) -> Bool {
+  @is_idle(routes) and are_best_but_for(network, routes, batch)
+}
+
+spec fn Repair.state(self) -> Sweep {
+  Sweep {
+    network: @network,
+    routes: @old_routes,
+    estimates: @estimates,
+    changed: @changed,
+    agenda: @agenda,
+  }
+}
+
+spec fn Repair.is_sweeping(self, network: Network, routes: Routes) -> Bool {
+  identical(@network, network) and identical(@old_routes, routes) and @state().is_sound()
+}
+
+spec fn Repair.advances(self, earlier: Repair) -> Bool { @state().advances(earlier.state()) }
+
+pub spec fn Repair.has_swept(self, network: Network, routes: Routes) -> Bool {
+  @is_sweeping(network, routes)
+    and @state().has_no_gaps()
+    and @is_clear()
     and @had_goals == (network.goals.size > 0)
-    and @agenda.is_empty()
-    and @put_off.is_empty()
 }

@@ -6,7 +6,8 @@ type Bench { network: Network, routes: Routes, repair: Repair }
 data Work { tasks: Int, touched: Int }
 
 fn Bench.new(node_count: Int) -> Bench {
-  Bench { network: Network(node_count), routes: Routes(node_count), repair: Repair(node_count) }
+  (network, routes) = (Network(node_count), Routes(node_count))
+  Bench { repair: Repair(network, routes), network, routes }
 }
 
 // Repairs a batch, and expects only the nodes that changed to have been written, at a cost of two

@@ -29,7 +29,7 @@ BadEdit is Shown {
 // A map, with the best route from each of its nodes. Nodes are numbered from 0, and the methods
 // that read it require a node that exists, as a list requires an index that does.
 pub type Planner { network: Network, routes: Routes, repair: Repair }
-  tested claim @repair.is_idle(@network, @routes)
+  tested claim @repair.is_idle(@routes)
   // walks.stet proves from this that the distances are the shortest.
   tested claim are_best(@network, @routes)
 
@@ -39,7 +39,9 @@ pub fn Planner.new(node_count: Int) -> Planner {
   claim result.node_count() == node_count
   claim every node in 0..node_count { result.is_bare(node) }
 
-  Planner { network: Network(node_count), routes: Routes(node_count), repair: Repair(node_count) }
+  (network, routes) = (Network(node_count), Routes(node_count))
+  repair = Repair(network, routes)
+  Planner { network, routes, repair }
 }
 
 // Adds a node that has no edges, and returns its number.

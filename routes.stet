@@ -2,7 +2,10 @@
 part proofs/routes
 
 import ./distances { Distances, unreachable }
-import ./network { Network, max_cost, max_nodes }
+import ./network {
+  Edit, Network, adds_goal, is_allowed, is_edited, max_cost, max_nodes, names_edge, removes_goal,
+  sets_edge,
+}
 import ./steps { Steps }
 
 pub type Distance = Int where it >= 0

@@ -10,6 +10,15 @@ inline fn Repair.can_use_vectors(self, lanes: Lanes) -> Bool {
   lanes.suit_vectors() and @estimates.are_short() and @agenda.reached() < vector_limit
 }
 
+inline fn Repair.spread_groups(edit self, lanes: Lanes, spreads: [Spread]) {
+  proved require @is_vectored(lanes) and @findings.count == 0
+  proved require every spread in spreads { @state().is_ripe(spread.job()) }
+  claim @advances(old self) and @findings.count == 0
+  claim every spread in spreads { @state().has_spread_in_lanes(spread) }
+
+  for group in spreads.chunks(group_size) { @spread_group(lanes, group) }
+}
+
 // Does `spread` along the lanes of each node. A task that's out of date finds nothing to lower.
 simd fn Repair.spread_group(edit self, lanes: Lanes, spreads: [Spread]) {
   require spreads.size <= group_size
@@ -39,6 +48,16 @@ simd fn Repair.spread_group(edit self, lanes: Lanes, spreads: [Spread]) {
   }
 
   @findings.clear()
+}
+
+inline fn Repair.doubt_groups(edit self, network: Network, doubts: [u32]) {
+  proved require identical(@network, network) and @is_vectored(network.lanes) and @is_tidy()
+  proved require every node in doubts { @state().is_ripe(:doubt(node)) }
+  claim @advances(old self) and @findings.count == 0
+  claim every node in doubts { @state().is_revised(node) or @put_off.has(node) }
+  claim every node in @put_off { doubts.has(node) }
+
+  for group in doubts.chunks(group_size) { @doubt_group(network, group) }
 }
 
 // Does `settle_doubt` for each node that gets farther, has no loose edges and has no better offer
@@ -99,4 +118,23 @@ simd fn Repair.doubt_group(edit self, network: Network, doubts: [u32]) {
 inline fn prefetch_around(estimates: [i32], node: Int, reach: Int) {
   estimates.prefetch(node - 2 * reach)
   estimates.prefetch(node + 2 * reach)
+}
+
+// The rest is only for claims.
+
+spec fn Repair.is_vectored(self, lanes: Lanes) -> Bool {
+  identical(lanes, @network.lanes)
+    and @state().is_sound()
+    and lanes.suit_vectors()
+    and @estimates.are_short()
+    and @agenda.front() < vector_limit
+}
+
+// Whether a spread is done, as far as the edges in lanes go.
+spec fn Sweep.has_spread_in_lanes(self, spread: Spread) -> Bool {
+  every previous: Int {
+    if @is_overlooked(previous, spread.node) and @estimate(spread.node) == spread.distance {
+      @network.lanes.edge(previous, spread.node) == no_edge
+    }
+  }
 }

@@ -1,4 +1,5 @@
-// Why a distance never reaches the number that means cut off.
+// What follows from routes being the best: that a distance never reaches the number that means cut
+// off, and that a batch only leaves them wrong where it has an edit.
 part of routes
 
 // A route has an edge for at most each node that's nearer than its start.
@@ -74,4 +75,59 @@ proof fn a_node_counts(distances: Distances, node: Int, limit: Int) {
   )
   prove nodes.count(other => distances.at(other) < distances.at(node))
     <= nodes.count(other => distances.at(other) < limit and other != node)
+}
+
+// What's still true of routes that were the best before the network was edited.
+pub spec fn were_routes(network: Network, routes: Routes) -> Bool {
+  leave_room(routes.distances) and every node: Int {
+    distance = routes.distances.at(node)
+    if routes.step(network, node) is some(next) {
+      0 <= next < network.node_count() and 0 < distance < unreachable
+    } else {
+      distance == 0 or distance == unreachable
+    }
+  }
+}
+
+// Whether a batch has an edit for each thing that's wrong with the routes.
+pub spec fn are_best_but_for(network: Network, routes: Routes, batch: [Edit]) -> Bool {
+  distances = routes.distances
+  routes.has_size(network.node_count())
+    and were_routes(network, routes)
+    and (every change in batch { is_allowed(change, network.node_count()) })
+    and (every node: Int {
+      if network.is_goal(node) and distances.at(node) != 0 { adds_goal(batch, node) }
+    })
+    and (every node: Int {
+      if routes.step(network, node) is some(next) {
+        is_exact(network, distances, node, next) or names_edge(batch, node, next)
+      } else {
+        is_exact(network, distances, node, none) or removes_goal(batch, node)
+      }
+    })
+    and every node: Int {
+      every next: Int {
+        if network.edge(node, next) is some(cost)
+            and cost + distances.at(next) < distances.at(node) {
+          sets_edge(batch, node, next, cost)
+        }
+      }
+    }
+}
+
+pub proof fn edits_spoil_only_what_they_name(
+  before: Network,
+  after: Network,
+  routes: Routes,
+  batch: [Edit],
+) {
+  require are_best(before, routes),
+    is_edited(before, batch, after),
+    after.lanes.extends(before.lanes)
+  require every change in batch { is_allowed(change, before.node_count()) }
+  claim are_best_but_for(after, routes, batch)
+  claim every node: Int { routes.step(after, node) == routes.step(before, node) }
+
+  best_routes_leave_room(before, routes)
+  prove every node: Int { routes.step(after, node) == routes.step(before, node) }
 }

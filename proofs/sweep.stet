@@ -56,18 +56,6 @@ spec fn Sweep.is_set_up(self) -> Bool {
     and @agenda.width() <= @network.lowest_cost
 }
 
-// What's still true of routes that were the best before the network was edited.
-spec fn were_routes(network: Network, routes: Routes) -> Bool {
-  leave_room(routes.distances) and every node: Int {
-    distance = routes.distances.at(node)
-    if routes.step(network, node) is some(next) {
-      0 <= next < network.node_count() and 0 < distance < unreachable
-    } else {
-      distance == 0 or distance == unreachable
-    }
-  }
-}
-
 // An estimate is either the old distance, or a fair one for a node whose route has to change.
 spec fn Sweep.is_justified(self, node: Int) -> Bool {
   if not @is_revised(node) { return @estimate(node) == @was(node) }
@@ -242,11 +230,17 @@ proof fn trust_keeps_support(before: Sweep, after: Sweep) {
 
 // A sweep changes in three ways: it queues a task, lowers an estimate or gives up an old step.
 
+spec fn Sweep.can_queue(self, job: Job, distance: Int) -> Bool {
+  @is_sound()
+    and @is_apt(job)
+    and distance == due(job, @routes.distances)
+    and (distance >= @beyond() or (distance >= @agenda.front() and not @agenda.is_past_current()))
+}
+
 proof fn queuing_advances(before: Sweep, after: Sweep, job: Job) {
-  require before.is_sound(), before.is_apt(job), after.agenda.has_added(before.agenda, job)
+  require before.can_queue(job, due(job, before.routes.distances))
+  require after.agenda.has_added(before.agenda, job)
   require identical(after, Sweep { ..before, agenda: after.agenda })
-  require due(job, before.routes.distances) >= before.beyond()
-    or not before.agenda.is_past_current()
   claim after.advances(before)
 
   trust_keeps_support(before, after)
@@ -318,6 +312,7 @@ proof fn giving_up_is_local(before: Sweep, after: Sweep, node: Int, best: Int) {
   require after.has_given_up(before, node, best)
   claim after.moves_on(before) and after.is_done(:doubt(node))
   claim after.overlooks_only_around(before, node) and after.drifts_only_behind(before, node)
+  claim after.has_only_untrusted_shortcuts(node, best)
   claim if best == before.was(node) { after.advances(before) }
 
   a_write_is_used_up(before.estimates, after.estimates, node, best)
@@ -343,4 +338,28 @@ spec fn Sweep.drifts_only_behind(self, earlier: Sweep, node: Int) -> Bool {
       @network.edge(previous, node) is some(cost) and @was(previous) == @was(node) + cost
     }
   }
+}
+
+// Whether a node has this estimate, and no trusted neighbor would give it less.
+spec fn Sweep.has_only_untrusted_shortcuts(self, node: Int, best: Int) -> Bool {
+  @estimate(node) == best and every next: Int {
+    if @network.edge(node, next) is some(cost) and @is_trusted(next) {
+      best <= @estimate(next) + cost
+    }
+  }
+}
+
+// Whether a node that got farther has left a gap at this one, which has an edge to it.
+spec fn Sweep.has_gap_behind(self, node: Int, previous: Int) -> Bool {
+  @network.edge(previous, node) is some(cost)
+    and (@is_overlooked(previous, node)
+      or (@is_adrift(previous) and @was(previous) == @was(node) + cost))
+}
+
+proof fn mending_around_advances(before: Sweep, raised: Sweep, after: Sweep, node: Int) {
+  require raised.moves_on(before), after.advances(raised)
+  require raised.overlooks_only_around(before, node), raised.drifts_only_behind(before, node)
+  require every next: Int { not after.is_overlooked(node, next) }
+  require every previous: Int { not after.has_gap_behind(node, previous) }
+  claim after.advances(before)
 }
