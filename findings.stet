@@ -2,7 +2,7 @@
 //
 // How many neighbors a task chooses can't be predicted, so a loop for each task would mostly be
 // waiting on a wrong guess. One loop over the whole group's choices doesn't.
-import ./rows { Column, Row, each_column, row_size }
+import ./rows { Column, Row, row_size, take_column }
 
 // A byte can then number every neighbor in the group.
 pub const group_size = 32
@@ -23,8 +23,7 @@ pub fn Findings.new() -> Findings { Findings {} }
 // Stores a task's neighbors and a distance for each, and lists those that the mask chooses.
 pub inline fn Findings.add(edit self, task: Member, nodes: Row, distances: Row, mask: u8) {
   proved require @has_room_for(task)
-  claim @has_room_for(task + 1) and @count >= old @count
-  claim every index in 0..old @count { @at(index) == (old self).at(index) }
+  claim @has_room_for(task + 1) and @extends(old self)
   claim every index in old @count..@count {
     any k in 0..row_size { has_bit(mask, k) and @at(index) == (nodes[k], distances[k]) }
   }
@@ -95,12 +94,8 @@ const one_in_each_byte = 0x0101_0101_0101_0101
 
 // For each mask, the columns whose bits are set, in a byte each.
 const columns_in: List<u64> = List.filled_by(256, mask => {
-  var columns = u64(0), count = 0
-  each_column(u8(mask), column => {
-    columns |= u64(column) << (8 * count)
-    count += 1
-  })
-
+  var columns = u64(0), left = u8(mask)
+  for rank in 0..left.count_ones() { columns |= u64(take_column(edit left)) << (8 * rank) }
   columns
 })
 
@@ -132,6 +127,14 @@ spec fn rank_of(mask: u8, column: Column) -> Int {
   }
 
   (mask & u8((1 << column) - 1)).count_ones()
+}
+
+pub spec fn Findings.lists(self, node: Int) -> Bool {
+  any index in 0..@count { @at(index).0 == node }
+}
+
+pub spec fn Findings.extends(self, earlier: Findings) -> Bool {
+  @count >= earlier.count and every index in 0..earlier.count { @at(index) == earlier.at(index) }
 }
 
 // Whether all that's listed came from earlier tasks.

@@ -198,6 +198,10 @@ pub spec fn Lanes.edge(self, from: Int, to: Int) -> Int {
   @from_neighbors[to][lane]
 }
 
+pub spec fn Lanes.are_neighbors(self, node: Int, other: Int) -> Bool {
+  any lane in 0..lane_count { node + @offsets[lane] == other }
+}
+
 // Whether every lane that was open still has its offset.
 pub spec fn Lanes.extends(self, earlier: Lanes) -> Bool {
   every lane in 0..lane_count {

@@ -286,6 +286,33 @@ pub spec fn Network.edge(self, from: Int, to: Int) -> Int? {
   if @lanes.edge(from, to) == no_edge { @loose.edge(from, to) } else { @lanes.edge(from, to) }
 }
 
+pub spec fn Network.is_all_in_lanes(self, node: Int) -> Bool {
+  every other: Int {
+    @loose.edge(node, other) is none and @loose.edge(other, node) is none
+  }
+}
+
+// What the lanes have at a node are edges, and if it has no loose ones they're all of its edges.
+pub proof fn lanes_are_edges(network: Network, node: Int) {
+  claim every other: Int {
+    cost = network.lanes.edge(node, other)
+    if cost == no_edge {
+      network.edge(node, other) == network.loose.edge(node, other)
+    } else {
+      network.edge(node, other) == cost and network.lanes.are_neighbors(node, other)
+    }
+  }
+
+  claim every other: Int {
+    cost = network.lanes.edge(other, node)
+    if cost == no_edge {
+      network.edge(other, node) == network.loose.edge(other, node)
+    } else {
+      network.edge(other, node) == cost and network.lanes.are_neighbors(node, other)
+    }
+  }
+}
+
 pub spec fn Network.slot_out(self, node: Int, next: Int) -> Int {
   opaque
 

@@ -12,21 +12,21 @@
 //
 // This file handles any map. Its two parts do the common cases on a grid faster.
 
-part vector_sweep, vector_publish, proofs/sweep, proofs/buckets
+part vector_sweep, vector_publish, proofs/sweep, proofs/buckets, proofs/vectors
 
 import cpu/simd
 import ./agenda { Agenda, Bucket, Job, Probe, Spread, due }
 import ./changes { Change, change_of }
 import ./distances {
-  Distances, distance_in, is_revised, revised, short_distance_in, short_revised, short_unreachable,
-  unreachable,
+  Distances, distance_in, is_revised, is_short, long_form, revised, short_distance_in,
+  short_revised, short_unmarked, short_unreachable, unreachable,
 }
-import ./findings { Findings, group_size }
-import ./lanes { Lane, Lanes, max_lane_cost, max_vector_nodes, no_edge }
-import ./network { Edit, Network, is_allowed, max_nodes }
+import ./findings { Findings, Member, group_size }
+import ./lanes { Lane, Lanes, lane_count, max_lane_cost, max_vector_nodes, no_edge }
+import ./network { Edit, Network, is_allowed, lanes_are_edges, max_nodes }
 import ./node_set { Block, NodeSet, block_size }
 import ./routes { Route, Routes, are_best_but_for, route_of, were_routes }
-import ./rows { each_column, least_in, mask_where, row_of }
+import ./rows { Row, least_in, mask_where, row_of, take_column }
 import ./steps { loose_step }
 
 pub type Repair {

@@ -25,13 +25,15 @@ pub inline fn mask_where(is_chosen: fn(Column) -> Bool) -> u8 {
   u8(mask)
 }
 
-// Visits the column of each bit that's set, lowest first.
-pub inline fn each_column(mask: u8, visit: fn(Column)) {
-  var left = copy mask
-  while left != 0 {
-    visit(left.trailing_zeros())
-    left &= left - 1
-  }
+// Clears a mask's lowest bit, and returns its column.
+pub inline fn take_column(edit mask: u8) -> Column {
+  require mask != 0
+  claim has_bit(old mask, result) and mask < old mask
+  claim every k in 0..row_size { has_bit(mask, k) == (has_bit(old mask, k) and k != result) }
+
+  column = mask.trailing_zeros()
+  mask &= mask - 1
+  column
 }
 
 pub inline fn least_in(row: Row) -> i32 {
