@@ -1,5 +1,6 @@
 // Describes how a batch changed the routes.
-import ./routes { Route }
+import ./network { Network }
+import ./routes { Route, Routes, are_best, is_route, is_steady }
 
 pub type ChangeKind =
   | closer    // Its distance fell, or it had no route and now has one.
@@ -46,4 +47,36 @@ pub spec fn Change.is_true_to_kind(self) -> Bool {
       :cut_off => false
     }
   }
+}
+
+// Whether a change has a node's real routes, from before a batch and after it.
+pub spec fn is_true_change(
+  network: Network,
+  before: Routes,
+  after: Routes,
+  change: Change,
+) -> Bool {
+  node = change.node
+  network.has(node)
+    and is_route(change.before, before.distances.at(node), before.step(network, node))
+    and is_route(change.after, after.distances.at(node), after.step(network, node))
+    and change.is_true_to_kind()
+}
+
+// Whether the routes are the best again, with steady steps, and this lists how they changed.
+pub spec fn are_repaired(
+  network: Network,
+  before: Routes,
+  after: Routes,
+  changes: [Change],
+) -> Bool {
+  are_best(network, after)
+    and (every change in changes { is_true_change(network, before, after, change) })
+    and (every i in 1..changes.size { changes[i - 1].node < changes[i].node })
+    and every node: Int {
+      (old_step, step) = (before.step(network, node), after.step(network, node))
+      is_steady(network, after.distances, node, old_step, step)
+        and ((after.distances.at(node) == before.distances.at(node) and step == old_step)
+          or any change in changes { change.node == node })
+    }
 }

@@ -12,11 +12,11 @@
 //
 // This file handles any map. Its two parts do the common cases on a grid faster.
 
-part vector_sweep, vector_publish, proofs/sweep, proofs/buckets, proofs/vectors
+part vector_sweep, vector_publish, proofs/sweep, proofs/buckets, proofs/vectors, proofs/publishing
 
 import cpu/simd
 import ./agenda { Agenda, Bucket, Job, Probe, Spread, due }
-import ./changes { Change, change_of }
+import ./changes { Change, are_repaired, change_of, is_true_change }
 import ./distances {
   Distances, distance_in, is_revised, is_short, long_form, revised, short_distance_in,
   short_revised, short_unmarked, short_unreachable, unreachable,
@@ -24,8 +24,11 @@ import ./distances {
 import ./findings { Findings, Member, group_size }
 import ./lanes { Lane, Lanes, lane_count, max_lane_cost, max_vector_nodes, no_edge }
 import ./network { Edit, Network, is_allowed, lanes_are_edges, max_nodes }
-import ./node_set { Block, NodeSet, block_size }
-import ./routes { Route, Routes, are_best_but_for, route_of, were_routes }
+import ./node_set { Block, NodeSet, are_in_order, block_size, is_in }
+import ./routes {
+  Route, Routes, a_route_is_bounded, are_best, are_best_but_for, are_least, is_exact, is_route,
+  is_steady, route_of, were_routes,
+}
 import ./rows { Row, least_in, mask_where, row_of, take_column }
 import ./steps { loose_step }
 
@@ -41,9 +44,10 @@ pub type Repair {
   findings: Findings = Findings(),
   // The doubts that the vector code has left for the plain code.
   put_off: List<u32> = [],
-  // What the latest sweep was given, so that claims can name it in any method.
+  // What the latest sweep was given and what it found, so that claims can name it in any method.
   network: ProofOnly<Network>,
   old_routes: ProofOnly<Routes>,
+  finals: ProofOnly<Distances>,
 }
 
 // Returns a repair for a new map, in which no node has a route.
@@ -57,6 +61,7 @@ pub fn Repair.new(network: Network, routes: Routes) -> Repair {
     changed: NodeSet(network.node_count()),
     network: proof_only(network),
     old_routes: proof_only(routes),
+    finals: proof_only(routes.distances),
   }
 }
 
@@ -158,24 +163,57 @@ inline fn Repair.try_probes(edit self, probes: [Probe]) {
 
 // Stores the new routes, and lists them beside the old ones.
 pub fn Repair.publish(edit self, network: Network, edit routes: Routes) -> List<Change> {
+  proved require @has_swept(network, routes)
+  claim terminates
+  claim are_repaired(network, old routes, routes, result) and @is_idle(routes)
+
+  proof a_finished_sweep_is_final(@state())
+  @finals = proof_only(@estimates)
   blocks = @changed.take_blocks()
   var changes = List<Change>()
   changes.reserve_exact(blocks.sum(block => block.size()))
+  prove @is_publishing(network, routes, changes) and @has_pending(blocks, 0)
   if network.lanes.suit_vectors() and @estimates.are_short() {
     @publish_short(network, edit routes, blocks, edit changes)
   } else {
-    for block in blocks {
-      var left = copy block
-      while left.take_lowest() is some(node) {
-        changes.push(@publish_node(network, edit routes, node))
-      }
-    }
+    @publish_plainly(network, edit routes, blocks, edit changes)
   }
 
+  proof all_is_published(@publication(routes), changes)
   changes
 }
 
+inline fn Repair.publish_plainly(
+  edit self,
+  network: Network,
+  edit routes: Routes,
+  blocks: [Block],
+  edit changes: List<Change>,
+) {
+  proved require @is_publishing(network, routes, changes) and @has_pending(blocks, 0)
+  claim @is_publishing(network, routes, changes) and @has_pending(blocks, blocks.size)
+
+  for index, block in blocks {
+    invariant @is_publishing(network, routes, changes) and @has_pending(blocks, index)
+
+    var left = copy block
+    while left.take_lowest() is some(node) {
+      decreases left.bits
+      invariant @is_publishing(network, routes, changes) and @is_partway(blocks, index, left)
+
+      spec before = @publication(routes)
+      spec listed = changes
+      proof a_pending_node_can_be_published(before, node)
+      changes.push(@publish_node(network, edit routes, node))
+      proof publishing_goes_on(before, @publication(routes), node, listed, changes)
+    }
+  }
+}
+
 fn Repair.publish_node(edit self, network: Network, edit routes: Routes, node: Int) -> Change {
+  proved require identical(@network, network) and @publication(routes).can_publish(node)
+  claim @publication(routes).has_published((old self).publication(old routes), node, result)
+
   before = routes.get(network, node)
   distance = distance_in(@estimates.get(node))
   step = steadied(network, @estimates, node, routes.next_step(network, node))
@@ -188,11 +226,26 @@ fn Repair.publish_node(edit self, network: Network, edit routes: Routes, node: I
 // Breaks a tie between best steps. The old step wins, so that routes don't flicker. Otherwise the
 // lowest-numbered one does, so that the choice doesn't depend on the order of the edits.
 fn steadied(network: Network, estimates: Distances, node: Int, old_step: Int?) -> Int? {
+  proved require network.has(node) and estimates.size() == network.node_count()
+  proved require are_least(network, estimates) and has_a_way(network, estimates, node)
+  claim is_steady(network, estimates, node, old_step, result)
+
   distance = distance_in(estimates.get(node))
   if distance == 0 or distance == unreachable { return none }
 
   var lowest = max_nodes, can_keep = false
   for slot in 0..network.slots_out(node) {
+    invariant lowest == max_nodes or is_exact(network, estimates, node, lowest)
+    invariant if can_keep {
+      old_step is some(kept) and is_exact(network, estimates, node, kept)
+    }
+
+    invariant every next: Int {
+      if is_exact(network, estimates, node, next) and network.slot_out(node, next) < slot {
+        lowest <= next and (can_keep or next != old_step)
+      }
+    }
+
     (next, cost) = network.edge_out(node, slot) else continue
     if distance_in(estimates.get(next)) + cost == distance {
       lowest = min(lowest, next)

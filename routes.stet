@@ -137,6 +137,20 @@ pub spec fn is_exact(network: Network, distances: Distances, node: Int, step: In
     and distances.of(node) == cost + distances.of(next)
 }
 
+// Whether a node has its old step if that's among the best, and else the lowest-numbered that is.
+pub spec fn is_steady(
+  network: Network,
+  distances: Distances,
+  node: Int,
+  old_step: Int?,
+  step: Int?,
+) -> Bool {
+  if is_exact(network, distances, node, old_step) { return step == old_step }
+  is_exact(network, distances, node, step) and every next: Int {
+    if is_exact(network, distances, node, next) { step is some(chosen) and chosen <= next }
+  }
+}
+
 // Whether each of these nodes is the next step of the one before, and is nearer than all of those.
 pub spec fn Routes.is_followed_by(self, network: Network, nodes: [Int]) -> Bool {
   nodes.size > 0
