@@ -66,6 +66,13 @@ pub fn Repair.new(network: Network, routes: Routes) -> Repair {
 }
 
 pub fn Repair.add_node(edit self) {
+  proved require @estimates.size() < max_nodes
+  claim @estimates.size() == (old @estimates).size() + 1
+    and @changed.capacity() >= @estimates.size()
+  claim @estimates.are_short() == (old @estimates).are_short()
+  claim every node: Int { @estimates.at(node) == (old @estimates).at(node) }
+  claim every node: Int { @changed.has(node) == (old @changed).has(node) }
+
   @estimates.add_node()
   @changed.grow_to(@estimates.size())
 }

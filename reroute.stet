@@ -7,7 +7,10 @@ part walks
 import ./changes
 import ./network { Network, is_allowed, is_edited }
 import ./repair { Repair }
-import ./routes { Routes, are_best }
+import ./routes {
+  Routes, a_bare_node_spoils_nothing, are_best, best_routes_leave_room,
+  edits_spoil_only_what_they_name, no_route_is_too_long,
+}
 
 pub const max_cost = network.max_cost
 pub const max_nodes = network.max_nodes
@@ -29,9 +32,9 @@ BadEdit is Shown {
 // A map, with the best route from each of its nodes. Nodes are numbered from 0, and the methods
 // that read it require a node that exists, as a list requires an index that does.
 pub type Planner { network: Network, routes: Routes, repair: Repair }
-  tested claim @repair.is_idle(@routes)
+  claim @repair.is_idle(@routes)
   // walks.stet proves from this that the distances are the shortest.
-  tested claim are_best(@network, @routes)
+  claim are_best(@network, @routes)
 
 // Returns a map that has no edges and no goals yet.
 pub fn Planner.new(node_count: Int) -> Planner {
@@ -48,8 +51,8 @@ pub fn Planner.new(node_count: Int) -> Planner {
 pub fn Planner.add_node(edit self) -> Int {
   require @node_count() < max_nodes
   claim result == (old self).node_count() and @node_count() == result + 1
-  tested claim @is_bare(result)
-  tested claim every node in 0..result {
+  claim @is_bare(result)
+  claim every node in 0..result {
     @route(node) == (old self).route(node)
       and @is_goal(node) == (old self).is_goal(node)
       and every to in 0..result { @cost(node, to) == (old self).cost(node, to) }
@@ -58,22 +61,25 @@ pub fn Planner.add_node(edit self) -> Int {
   @network.add_node()
   @routes.add_node()
   @repair.add_node()
+  proof a_bare_node_spoils_nothing(old @network, old @routes, @network, @routes)
   @node_count() - 1
 }
 
 // Makes a batch of edits, in order, and repairs the routes. Returns the nodes whose distance or
 // next step is now different, lowest-numbered first. If any edit is bad, none is made.
 pub fn Planner.apply(edit self, batch: [Edit]) -> ignorable List<Change> fails BadEdit {
+  claim terminates
+
   // Only a bad batch is refused, and then nothing changes.
   claim fails == batch.any(change => not is_allowed(change, (old self).node_count()))
   claim if fails { identical(self, old self) }
 
   // The map is what the edits say.
   claim @node_count() == (old self).node_count()
-  tested claim if succeeds { is_edited(old @network, batch, @network) }
+  claim if succeeds { is_edited(old @network, batch, @network) }
 
   // A node keeps its next step if that's still among the best, or else takes the lowest-numbered.
-  tested claim every node in 0..@node_count() {
+  claim every node in 0..@node_count() {
     if (old self).next_step(node) is some(step) and @is_best_step(node, step) {
       @next_step(node) == step
     } else {
@@ -84,13 +90,13 @@ pub fn Planner.apply(edit self, batch: [Edit]) -> ignorable List<Change> fails B
   }
 
   // The list names each node that changed, once, with how it changed, and names no other.
-  tested claim if succeeds {
+  claim if succeeds {
     every node in 0..@node_count() {
       (@route(node) != (old self).route(node)) == any change in result { change.node == node }
     }
   }
 
-  tested claim if succeeds {
+  claim if succeeds {
     every change in result {
       0 <= change.node < @node_count()
         and change.before == (old self).route(change.node)
@@ -99,12 +105,13 @@ pub fn Planner.apply(edit self, batch: [Edit]) -> ignorable List<Change> fails B
     }
   }
 
-  tested claim if succeeds {
+  claim if succeeds {
     every i in 1..result.size { result[i - 1].node < result[i].node }
   }
 
   if @network.first_problem(batch) is some((index, problem)) { fail BadEdit { index, problem } }
   @network.apply_all(batch)
+  proof edits_spoil_only_what_they_name(old @network, @network, @routes, batch)
   @repair.sweep(@network, @routes, batch)
   @repair.publish(@network, edit @routes)
 }
@@ -136,8 +143,9 @@ pub fn Planner.next_step(self, node: Int) -> Int? {
 // if the start is cut off.
 pub fn Planner.path(self, start: Int) -> List<Int>? {
   require 0 <= start < @node_count()
+  claim terminates
   claim (result is none) == (@distance(start) is none)
-  tested claim if result is some(walk) {
+  claim if result is some(walk) {
     @is_walk(walk)
       and walk[0] == start
       and @is_goal(walk[walk.size - 1])
@@ -145,14 +153,16 @@ pub fn Planner.path(self, start: Int) -> List<Int>? {
   }
 
   // It goes by the next steps, and never comes back to a node.
-  tested claim if result is some(walk) {
+  claim if result is some(walk) {
     every i in 1..walk.size {
       @next_step(walk[i - 1]) == walk[i] and not walk[..i].has(walk[i])
     }
   }
 
   if @distance(start) is none { return none }
-  @routes.follow(@network, start)
+  nodes = @routes.follow(@network, start)
+  proof steps_cost_their_distance(self, nodes)
+  nodes
 }
 
 // Returns none if there's no such edge.

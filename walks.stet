@@ -34,19 +34,39 @@ pub spec fn Planner.is_best_step(self, node: Int, step: Int) -> Bool {
 // No walk to a goal costs less than the distance of its start, and so a node that has a walk to a
 // goal is never cut off. `Planner.path` claims the other half, that some walk costs just that much.
 pub proof fn no_walk_is_shorter(planner: Planner, walk: [Int]) {
-  require are_best(planner.network, planner.routes),
-    planner.is_walk(walk),
-    planner.is_goal(walk[walk.size - 1])
+  require planner.is_walk(walk), planner.is_goal(walk[walk.size - 1])
   claim planner.distance(walk[0]) is some(distance) and distance <= planner.walk_cost(walk)
 
   start_is_within_reach(planner, walk)
 }
 
 proof fn start_is_within_reach(planner: Planner, walk: [Int]) {
-  require are_best(planner.network, planner.routes), planner.is_walk(walk)
+  require planner.is_walk(walk)
   claim if planner.distance(walk[walk.size - 1]) is some(left) {
     planner.distance(walk[0]) is some(distance) and distance <= planner.walk_cost(walk) + left
   }
 
+  best_routes_leave_room(planner.network, planner.routes)
   if walk.size > 1 { start_is_within_reach(planner, walk[..walk.size - 1]) }
+}
+
+// A distance is at most that of the dearest edges through every node, so it fits in an Int.
+pub proof fn distances_are_bounded(planner: Planner, node: Int) {
+  require 0 <= node < planner.node_count()
+  claim if planner.distance(node) is some(distance) {
+    0 <= distance <= max_cost * (planner.node_count() - 1)
+  }
+
+  if planner.distance(node) is not none {
+    no_route_is_too_long(planner.network, planner.routes, node)
+  }
+}
+
+proof fn steps_cost_their_distance(planner: Planner, walk: [Int]) {
+  require planner.routes.is_followed_by(planner.network, walk)
+  claim planner.is_walk(walk)
+  claim planner.routes.distances.at(walk[0])
+    == planner.walk_cost(walk) + planner.routes.distances.at(walk[walk.size - 1])
+
+  if walk.size > 1 { steps_cost_their_distance(planner, walk[..walk.size - 1]) }
 }

@@ -131,3 +131,28 @@ pub proof fn edits_spoil_only_what_they_name(
   best_routes_leave_room(before, routes)
   prove every node: Int { routes.step(after, node) == routes.step(before, node) }
 }
+
+pub proof fn a_bare_node_spoils_nothing(
+  old_network: Network,
+  old_routes: Routes,
+  network: Network,
+  routes: Routes,
+) {
+  require are_best(old_network, old_routes), routes.has_size(network.node_count())
+  require network.lanes.offsets == old_network.lanes.offsets,
+    identical(network.goals, old_network.goals)
+  require every from: Int {
+    every to: Int { network.edge(from, to) == old_network.edge(from, to) }
+  }
+
+  require every node: Int { routes.distances.at(node) == old_routes.distances.at(node) }
+  require every node: Int { routes.steps.way(node) == old_routes.steps.way(node) }
+  claim are_best(network, routes)
+  claim every node: Int {
+    routes.step(network, node) == old_routes.step(old_network, node)
+  }
+
+  prove every node: Int {
+    routes.step(network, node) == old_routes.step(old_network, node)
+  }
+}
