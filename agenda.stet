@@ -21,6 +21,8 @@ pub data Bucket {
   spreads: List<Spread> = [],
 }
 
+pub fn Bucket.size(self) -> Size { @doubts.size + @probes.size + @spreads.size }
+
 type Task = doubt(u32) | probe(Probe) | spread(u32)
 
 data FarTask { distance: Int, task: Task }

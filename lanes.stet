@@ -29,7 +29,10 @@ pub type Lanes {
   candidates: [Candidate; candidate_count] = [Candidate {}; candidate_count],
 }
   claim @from_neighbors.size <= max_nodes
+  claim @reach == 0 or 0 < @reach < @from_neighbors.size
   claim are_paired(@offsets)
+  // Fewer votes than this open a lane on the largest map.
+  claim every candidate in @candidates { candidate.votes < 1 << 16 }
   // Each edge comes from another node on the map.
   claim every node in 0..@from_neighbors.size {
     every lane in 0..lane_count {
@@ -84,10 +87,7 @@ pub inline fn Lanes.suit_vectors(self) -> Bool { @reach > 0 and @node_count() <=
 // Returns a node's neighbor in each lane. A lane that leads off the map has no edge, and gives 0.
 pub inline fn Lanes.neighbors_of(self, node: Int) -> Row {
   require 0 <= node < @node_count() <= max_vector_nodes
-  claim every lane in 0..lane_count {
-    result[lane]
-      == if 0 <= node + @offsets[lane] < @node_count() { node + @offsets[lane] } else { 0 }
-  }
+  claim @are_neighbors_of(node, result)
 
   row_of(k => {
     neighbor = i32(node) + @offsets[k]
@@ -107,10 +107,14 @@ pub inline fn Lanes.costs_in(self, node: Int) -> Row {
 // the word that holds it.
 pub inline fn Lanes.costs_out(self, node: Int, neighbors: Row) -> Row {
   require 0 <= node < @node_count() <= max_vector_nodes
-  proved require neighbors == @neighbors_of(node)
+  proved require @are_neighbors_of(node, neighbors)
   claim every lane in 0..lane_count { result[lane] == @edge(node, node + @offsets[lane]) }
 
-  words = row_of(k => i32.wrap(@from_neighbors[neighbors[k]].load_le32(k & 4)))
+  var words: Row = [0; lane_count]
+  for k in 0..lane_count {
+    words[k] = i32.wrap(@from_neighbors[neighbors[k]].load_le32(k & 4))
+  }
+
   row_of(k => {
     cost = (words[k] >> (8 * ((k ^ 1) & 3))) & 255
     if neighbors[k] == i32(node) + @offsets[k] { cost } else { no_edge }
@@ -198,7 +202,14 @@ pub spec fn Lanes.edge(self, from: Int, to: Int) -> Int {
   @from_neighbors[to][lane]
 }
 
-pub spec fn Lanes.are_neighbors(self, node: Int, other: Int) -> Bool {
+spec fn Lanes.are_neighbors_of(self, node: Int, neighbors: Row) -> Bool {
+  every lane in 0..lane_count {
+    neighbor = node + @offsets[lane]
+    neighbors[lane] == if 0 <= neighbor < @node_count() { neighbor } else { 0 }
+  }
+}
+
+pub spec fn Lanes.has_lane(self, node: Int, other: Int) -> Bool {
   any lane in 0..lane_count { node + @offsets[lane] == other }
 }
 

@@ -80,6 +80,7 @@ fn LooseEdges.index_or_add(edit self, node: Int) -> Int {
 
   if @index_of(node) is some(index) { return index }
   if node >= @places.size { @places.grow_to(node + 1, 0) }
+  proof pigeonhole_in_range(@links, links => links.node, 0, @places.size)
   @links.push(Links { node: u32(node) })
   @places[node] = u32(@links.size)
   @links.size - 1

@@ -299,7 +299,7 @@ pub proof fn lanes_are_edges(network: Network, node: Int) {
     if cost == no_edge {
       network.edge(node, other) == network.loose.edge(node, other)
     } else {
-      network.edge(node, other) == cost and network.lanes.are_neighbors(node, other)
+      network.edge(node, other) == cost and network.lanes.has_lane(node, other)
     }
   }
 
@@ -308,7 +308,7 @@ pub proof fn lanes_are_edges(network: Network, node: Int) {
     if cost == no_edge {
       network.edge(other, node) == network.loose.edge(other, node)
     } else {
-      network.edge(other, node) == cost and network.lanes.are_neighbors(node, other)
+      network.edge(other, node) == cost and network.lanes.has_lane(node, other)
     }
   }
 }

@@ -93,7 +93,8 @@ pub fn Repair.sweep(edit self, network: Network, routes: Routes, batch: [Edit]) 
     invariant @is_sweeping(network, routes) and @state().has_no_gaps()
     invariant @is_tidy() and bucket.is_empty()
 
-    tasks += bucket.probes.size + bucket.doubts.size + bucket.spreads.size
+    // The count is only a measure of work, so it mustn't be able to stop a repair.
+    tasks = tasks.saturating_add(bucket.size())
     @do_tasks(network, routes, bucket)
     bucket.probes.clear()
     bucket.doubts.clear()
@@ -181,6 +182,7 @@ pub fn Repair.publish(edit self, network: Network, edit routes: Routes) -> List<
   changes.reserve_exact(blocks.sum(block => block.size()))
   prove @is_publishing(network, routes, changes) and @has_pending(blocks, 0)
   if network.lanes.suit_vectors() and @estimates.are_short() {
+    prove @estimates.short.size == network.node_count()
     @publish_short(network, edit routes, blocks, edit changes)
   } else {
     @publish_plainly(network, edit routes, blocks, edit changes)

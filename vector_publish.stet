@@ -133,7 +133,8 @@ inline fn lowest_best_step(
 
   neighbors = network.lanes.neighbors_of(node)
   costs = network.lanes.costs_out(node, neighbors)
-  onward = row_of(k => short_distance_in(estimates.short[neighbors[k]]))
+  var onward: Row = [0; lane_count]
+  for k in 0..lane_count { onward[k] = short_distance_in(estimates.short[neighbors[k]]) }
   best_steps = row_of(k => {
     is_best = (costs[k] != no_edge) & (onward[k] + costs[k] == distance)
     if is_best { neighbors[k] } else { i32.max_value() }
