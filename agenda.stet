@@ -21,7 +21,7 @@ pub data Bucket {
   spreads: List<Spread> = [],
 }
 
-pub fn Bucket.size(self) -> Size { @doubts.size + @probes.size + @spreads.size }
+pub inline fn Bucket.size(self) -> Size { @doubts.size + @probes.size + @spreads.size }
 
 type Task = doubt(u32) | probe(Probe) | spread(u32)
 

@@ -13,7 +13,15 @@ pub data Change { node: Int, kind: ChangeKind, before: Route?, after: Route? }
 
 // Whether whoever is at this node has to do something different now. A node that got closer or
 // farther may or may not have a new step.
-pub fn Change.is_step_different(self) -> Bool { step_of(@before) != step_of(@after) }
+pub fn Change.is_step_different(self) -> Bool {
+  claim result == match (@before, @after) {
+    (none, none) => false
+    (none, some(route)) | (some(route), none) => route.next_step is not none
+    (some(was), some(now)) => was.next_step != now.next_step
+  }
+
+  step_of(@before) != step_of(@after)
+}
 
 fn step_of(route: Route?) -> Int? { (try route).next_step }
 

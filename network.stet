@@ -151,6 +151,9 @@ inline fn entry_at(costs: Map<u32, u32>, index: Int) -> (Int, Int) {
 // Returns the index of the first edit that can't be made, and what's wrong with it.
 pub fn Network.first_problem(self, batch: [Edit]) -> (Int, Problem)? {
   claim (result is none) == every change in batch { is_allowed(change, @node_count()) }
+  claim if result is some((index, problem)) {
+    is_first_problem(batch, @node_count(), index, problem)
+  }
 
   for index, change in batch {
     batch.prefetch(index + edits_ahead)
@@ -350,6 +353,19 @@ pub spec fn is_allowed(change: Edit, node_count: Int) -> Bool {
     }
     :remove_edge(from, to) => 0 <= from < node_count and 0 <= to < node_count
     :add_goal(node) | :remove_goal(node) => 0 <= node < node_count
+  }
+}
+
+// Whether the edits before this index are allowed, and the one there really has this problem.
+pub spec fn is_first_problem(batch: [Edit], node_count: Int, index: Int, problem: Problem) -> Bool {
+  if not 0 <= index < batch.size { return false }
+  (every i in 0..index { is_allowed(batch[i], node_count) }) and match problem {
+    :unknown_node(node) => not 0 <= node < node_count and match batch[index] {
+      :set_edge(from, to, _) | :remove_edge(from, to) => node == from or node == to
+      :add_goal(named) | :remove_goal(named) => node == named
+    }
+    :cost_out_of_range(cost) =>
+      not 0 < cost < 1 << 32 and batch[index] is :set_edge(_, _, given) and given == cost
   }
 }
 

@@ -7,7 +7,7 @@ must only panic explicitly
 part walks
 
 import ./changes
-import ./network { Network, is_allowed, is_edited }
+import ./network { Network, is_allowed, is_edited, is_first_problem }
 import ./repair { Repair }
 import ./routes {
   Routes, a_bare_node_spoils_nothing, are_best, best_routes_leave_room,
@@ -75,6 +75,9 @@ pub fn Planner.apply(edit self, batch: [Edit]) -> ignorable List<Change> fails B
   // Only a bad batch is refused, and then nothing changes.
   claim fails == batch.any(change => not is_allowed(change, (old self).node_count()))
   claim if fails { identical(self, old self) }
+  claim if fails BadEdit { index, problem } {
+    is_first_problem(batch, @node_count(), index, problem)
+  }
 
   // The map is what the edits say.
   claim @node_count() == (old self).node_count()

@@ -1,4 +1,4 @@
-// The terms that the Planner's claims use, and the proof that its distances are the shortest.
+// The terms that the Planner's claims use, and what's proved of the routes of any Planner.
 part of reroute
 
 // A walk is one node or more, with an edge from each to the next.
@@ -48,6 +48,14 @@ proof fn start_is_within_reach(planner: Planner, walk: [Int]) {
 
   best_routes_leave_room(planner.network, planner.routes)
   if walk.size > 1 { start_is_within_reach(planner, walk[..walk.size - 1]) }
+}
+
+// Nobody is sent the long way round, left without a step short of a goal, or sent on from one.
+pub proof fn next_steps_are_best(planner: Planner, node: Int) {
+  require 0 <= node < planner.node_count()
+  claim if planner.next_step(node) is some(step) { planner.is_best_step(node, step) }
+  claim (planner.next_step(node) is none)
+    == (planner.is_goal(node) or planner.distance(node) is none)
 }
 
 // A distance is at most that of the dearest edges through every node, so it fits in an Int.
