@@ -190,7 +190,6 @@ fn Agenda.bring_far_tasks(edit self) {
 
   while @far.peek() is some(first) and first.distance >> @shift == @current {
     decreases @far.size
-    invariant @is_like(old self) and @current == old @current
     invariant every job: Job { @has(job) == (old self).has(job) }
 
     FarTask { distance, task } = @far.pop(is_sooner) else return

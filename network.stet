@@ -259,15 +259,12 @@ fn Network.move_edges_into_lanes(edit self) {
     invariant every found in fitting { @is_fitting(found) }
 
     for to, cost in links.outgoing {
-      invariant every found in fitting { @is_fitting(found) }
-
       lane = @lanes.between(links.node, to) else continue
       if cost <= max_lane_cost { fitting.push((links.node, to, lane, u8(cost))) }
     }
   }
 
   for (from, to, lane, cost) in fitting {
-    invariant @node_count() == (old self).node_count() and @lanes.offsets == old @lanes.offsets
     invariant every a: Int {
       every b: Int { @edge(a, b) == (old self).edge(a, b) }
     }

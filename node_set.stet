@@ -69,15 +69,11 @@ pub fn NodeSet.take_blocks(edit self) -> List<Block> {
 
   @used.sort_by_int(index => index)
   blocks = @used.map(index => Block { first: index * block_size, bits: @words[index] })
-  prove blocks.size == @used.size and every i, index in @used {
-    blocks[i].first == index * block_size and blocks[i].bits == (old @words)[index]
-  }
 
   prove every node: Int {
     if (old self).has(node) { @used.has(u32(node / block_size)) }
   }
 
-  prove every node: Int { (old self).has(node) == is_in(blocks, 0, node) }
   for index in @used { @words[index] = 0 }
   @used.clear()
   blocks

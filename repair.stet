@@ -10,7 +10,8 @@
 // real route. Estimates are only revised from trusted ones, so a ring that's cut off can't keep
 // itself alive.
 //
-// This file handles any map. Its two parts do the common cases on a grid faster.
+// This file handles any map, and its two vector parts do the common cases on a grid faster. The
+// argument that they're right starts in proofs/sweep.stet.
 
 part vector_sweep, vector_publish, proofs/sweep, proofs/buckets, proofs/vectors, proofs/publishing
 
@@ -91,7 +92,6 @@ pub fn Repair.sweep(edit self, network: Network, routes: Routes, batch: [Edit]) 
   while @take_next(edit bucket) {
     decreases (writes_left(@estimates), @agenda.buckets_left())
     invariant @is_sweeping(network, routes) and @state().has_no_gaps()
-    invariant @is_tidy() and bucket.is_empty()
 
     // The count is only a measure of work, so it mustn't be able to stop a repair.
     tasks = tasks.saturating_add(bucket.size())
@@ -180,9 +180,7 @@ pub fn Repair.publish(edit self, network: Network, edit routes: Routes) -> List<
   blocks = @changed.take_blocks()
   var changes = List<Change>()
   changes.reserve_exact(blocks.sum(block => block.size()))
-  prove @is_publishing(network, routes, changes) and @has_pending(blocks, 0)
   if network.lanes.suit_vectors() and @estimates.are_short() {
-    prove @estimates.short.size == network.node_count()
     @publish_short(network, edit routes, blocks, edit changes)
   } else {
     @publish_plainly(network, edit routes, blocks, edit changes)

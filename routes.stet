@@ -65,6 +65,8 @@ pub fn Routes.follow(self, network: Network, start: Int) -> List<Int> {
   while @next_step(network, node) is some(next) {
     decreases @distances.at(node)
     invariant network.has(node) and nodes[0] == start and nodes[nodes.size - 1] == node
+
+    // Each node is nearer than all before it, so none comes twice.
     invariant @is_followed_by(network, nodes)
 
     // A path tends to keep its direction.

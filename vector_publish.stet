@@ -21,7 +21,6 @@ simd fn Repair.publish_short(
   simd.enable_gathers()
   for index, block in blocks {
     invariant @is_publishing(network, routes, changes) and @has_pending(blocks, index)
-    invariant @estimates.are_short()
 
     if blocks.get(index + blocks_ahead) is some(coming) { @prefetch(network.lanes, routes, coming) }
     var left = copy block

@@ -40,6 +40,8 @@ simd fn Repair.spread_group(edit self, lanes: Lanes, spreads: [Spread]) {
   simd.enable_gathers()
   for task, spread in spreads {
     invariant @findings.has_room_for(task) and @state().are_fair_offers(@findings)
+
+    // No offer is made yet, but none is missing from the list.
     invariant every i in 0..task { @state().has_offers_from(spreads[i].node, @findings) }
 
     @find_offers(lanes, task, spread.node)
@@ -156,6 +158,8 @@ simd fn Repair.doubt_group(edit self, network: Network, doubts: [u32]) {
   reached = i32(@agenda.reached())
   for task, node in doubts {
     invariant @advances_but_for_findings(old self) and @findings.has_room_for(task)
+
+    // No doubt is dropped: each is either settled or put off.
     invariant (every i in 0..task { @is_seen_to(doubts[i]) }) and @only_puts_off(old self, doubts)
 
     @try_doubt(network, reached, task, node)
@@ -217,7 +221,6 @@ inline fn Repair.rise_in_lanes(
   }
 
   @probe_lanes(lanes, node, mask_where(k => around.by_step[k] < best))
-  prove every next: Int { not @state().is_overlooked(node, next) }
   proof mending_in_lanes_moves_on((old self).state(), raised, @state(), node)
 }
 

@@ -24,8 +24,6 @@ proof fn buckets_are_in_order(number: Int, distance: Int, shift: Shift) {
   claim (start_of(number, shift) <= distance) == (number <= number_of(distance, shift))
   claim (distance < start_of(number, shift) + start_of(1, shift))
     == (number_of(distance, shift) <= number)
-
-  cases shift
 }
 
 // Whether the bucket with this number is in this slot of the ring, and is marked as busy.
@@ -39,8 +37,6 @@ spec fn slot_of(number: Int, ring_size: Int) -> Int { number & (ring_size - 1) }
 proof fn slots_differ(a: Int, b: Int, ring_size: Int) {
   require ring_size is 2 | 4 | 8 | 16 | 32 | 64
   claim if 0 <= a < b < a + ring_size { slot_of(a, ring_size) != slot_of(b, ring_size) }
-
-  cases ring_size
 }
 
 spec fn Agenda.is_ring_sound(self) -> Bool {

@@ -20,14 +20,6 @@ proof fn a_finished_sweep_is_final(sweep: Sweep) {
   require sweep.is_sound(), sweep.has_no_gaps(), sweep.agenda.is_empty()
   claim are_final(sweep.network, sweep.routes, sweep.estimates)
 
-  prove every node: Int {
-    every next: Int {
-      if sweep.network.edge(node, next) is some(cost) and not sweep.is_overlooked(node, next) {
-        sweep.estimate(node) <= cost + sweep.estimate(next)
-      }
-    }
-  }
-
   prove are_least(sweep.network, sweep.estimates)
   prove every node: Int {
     if not sweep.is_revised(node) and not sweep.is_adrift(node) {

@@ -73,8 +73,6 @@ proof fn a_node_counts(distances: Distances, node: Int, limit: Int) {
     other => distances.at(other) < limit,
     other => distances.at(other) < limit and other != node,
   )
-  prove nodes.count(other => distances.at(other) < distances.at(node))
-    <= nodes.count(other => distances.at(other) < limit and other != node)
 }
 
 // What's still true of routes that were the best before the network was edited.
