@@ -30,6 +30,7 @@ pub type Lanes {
 }
   claim @from_neighbors.size <= max_nodes
   claim @reach == 0 or 0 < @reach < @from_neighbors.size
+  claim @reach > 0 or every offset in @offsets { offset == 0 }
   claim are_paired(@offsets)
   // Fewer votes than this open a lane on the largest map.
   claim every candidate in @candidates { candidate.votes < 1 << 16 }

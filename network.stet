@@ -100,10 +100,15 @@ pub fn Network.cost(self, from: Int, to: Int) -> Int? {
 // The edges out of a node are numbered by slots. Each lane has one, and the loose edges follow.
 pub inline fn Network.slots_out(self, node: Int) -> Int {
   claim every next: Int {
-    if @edge(node, next) is not none { 0 <= @slot_out(node, next) < result }
+    if @edge(node, next) is not none { @first_slot() <= @slot_out(node, next) < result }
   }
 
   lane_count + (@loose.of(node)?.outgoing.size else 0)
+}
+
+// The lanes' slots can be skipped until one of them is open.
+pub inline fn Network.first_slot(self) -> Int {
+  if @lanes.reach == 0 { lane_count } else { 0 }
 }
 
 // Returns the node at the far end of the edge in a slot, and its cost, or none for an empty lane.
@@ -124,7 +129,7 @@ pub inline fn Network.edge_out(self, node: Int, slot: Int) -> (Int, Int)? {
 // These two do the same for the edges into a node.
 pub inline fn Network.slots_in(self, node: Int) -> Int {
   claim every previous: Int {
-    if @edge(previous, node) is not none { 0 <= @slot_in(node, previous) < result }
+    if @edge(previous, node) is not none { @first_slot() <= @slot_in(node, previous) < result }
   }
 
   lane_count + (@loose.of(node)?.incoming.size else 0)

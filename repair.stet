@@ -241,7 +241,7 @@ fn steadied(network: Network, estimates: Distances, node: Int, old_step: Int?) -
   if distance == 0 or distance == unreachable { return none }
 
   var lowest = max_nodes, can_keep = false
-  for slot in 0..network.slots_out(node) {
+  for slot in network.first_slot()..network.slots_out(node) {
     invariant lowest == max_nodes or is_exact(network, estimates, node, lowest)
     invariant if can_keep {
       old_step is some(kept) and is_exact(network, estimates, node, kept)
@@ -364,7 +364,7 @@ fn Repair.spread(edit self, network: Network, node: u32, distance: Int) {
   claim @advances(old self) and @state().is_done(:spread(node, distance))
 
   if @estimates.get(node) != revised(distance) { return }
-  for slot in 0..network.slots_in(node) {
+  for slot in network.first_slot()..network.slots_in(node) {
     invariant @advances(old self)
     invariant every previous: Int {
       if @state().is_overlooked(previous, node) { network.slot_in(node, previous) >= slot }
@@ -426,7 +426,7 @@ inline fn Repair.best_trusted(self, network: Network, node: u32) -> Int {
   claim @state().is_best_trusted(node, result)
 
   var best = unreachable
-  for slot in 0..network.slots_out(node) {
+  for slot in network.first_slot()..network.slots_out(node) {
     invariant 0 < best <= unreachable and (best == unreachable or @state().is_supported(node, best))
     invariant every next: Int {
       if network.edge(node, next) is some(cost) and network.slot_out(node, next) < slot {
@@ -449,7 +449,7 @@ inline fn Repair.probe_steps(edit self, network: Network, node: u32, best: Int) 
   proved require @state().has_only_untrusted_shortcuts(node, best)
   claim @advances(old self) and every next: Int { not @state().is_overlooked(node, next) }
 
-  for slot in 0..network.slots_out(node) {
+  for slot in network.first_slot()..network.slots_out(node) {
     invariant @advances(old self)
     invariant every next: Int {
       if @state().is_overlooked(node, next) { network.slot_out(node, next) >= slot }
@@ -471,7 +471,7 @@ inline fn Repair.pass_on_rise(edit self, network: Network, node: u32, was: Int, 
   claim @advances(old self)
   claim every previous: Int { not @state().has_gap_behind(node, previous) }
 
-  for slot in 0..network.slots_in(node) {
+  for slot in network.first_slot()..network.slots_in(node) {
     invariant @advances(old self)
     invariant every previous: Int {
       if @state().has_gap_behind(node, previous) { network.slot_in(node, previous) >= slot }
