@@ -106,31 +106,45 @@ package.counts is a profile that makes the game map 4% faster. After changing th
 `stet build test/game_map.stet --profile --for-package -o tmp/game -- tmp/game` to take it again.
 
 ## What's proved
-For every call that returns:
-- **Only a bad batch is refused, and then nothing changes.** `apply` fails just when an edit has an
-  unknown node or a cost out of range.
-- **A new map has no edges and no goals,** and as many nodes as were asked for. `add_node` adds one
-  and returns its number, and a batch adds none.
-- **`path` returns none just when `distance` does.**
-
-Two more proofs cover one step each. A change's kind is right for its two routes, if they differ.
-And if each node's next step gives it its distance and no step gives it less, then no walk reaches
-a goal for less. That the repair supplies such routes is only tested.
-
-## What's only tested
-These were proved before the package was tuned, and haven't been proved of the tuned code:
+These hold for every map and every series of calls, in the vector code and the plain code alike.
+The claims are in reroute.stet and walks.stet.
 - **Distances are the shortest.** No walk along the edges reaches a goal for less than a node's
   distance, and a node is cut off only if no walk reaches one.
-- **Next steps never loop.** Following them reaches a goal, for exactly the node's distance.
+- **Next steps never loop.** Following them reaches a goal, for exactly the node's distance, and
+  `path` returns that walk. Just the goals and the nodes that are cut off have no next step.
 - **Routes don't flicker.** A node keeps its next step if that's still among the best, and otherwise
   takes the lowest-numbered that is.
 - **The change list is exact.** It has each node whose distance or next step changed, once and in
-  order, with the right kind and the right routes, and no other node.
-- **A batch does what it says.** The edges and goals are just what its edits make them.
-- **A node that's added has no edges,** and changes no other.
-- **Every call ends,** and no index inside the package is ever out of range.
+  order, with the right kind and the right routes, and no other node. `is_step_different` is right
+  too.
+- **A batch does what it says.** The edges and goals are just what its edits make them, and it adds
+  no node.
+- **Only a bad batch is refused, and then nothing changes.** `apply` fails just when an edit has an
+  unknown node or a cost out of range. The `BadEdit` has the first such edit, and a problem that it
+  really has.
+- **A new map has no edges and no goals,** and as many nodes as were asked for. `add_node` adds one
+  that has no edges and isn't a goal, returns its number, and changes no other.
+- **Distances are exact in 64 bits.** None is more than `max_cost` times one less than the number of
+  nodes, and none is ever mistaken for being cut off.
+- **`apply` and `path` always end,** and no index, sum or conversion inside the package can fail.
 
-All but the last are `tested claim`s in reroute.stet. On generated maps, the tests also compare
-every batch with a fresh calculation, and with the package as it was before tuning
-(tests/plain.tests). The amount of work, `is_step_different` and what a `BadEdit` says are only
-tested too. Indexes, and that a distance fits in 64 bits, are checked at run time.
+The proofs stop here:
+- They say nothing about time or memory, and a call can still run out of memory.
+- That a node you read exists, and that a map has from 0 to 2^31 nodes, is up to the caller. Those
+  are checked at run time, and panic.
+- They assume the claims of Stet's standard library, such as those on its heap and its sort.
+
+`stet add` proves the package's guards again, which takes about two minutes on four cores, and your
+first `stet prove` takes about one more. `stet add` also counts three loops that may not end, since
+it doesn't try the claims that they do. `stet prove deps` proves those.
+
+## What's only tested
+- **A small change is cheap on a large map.** repair.tests counts the sweep's tasks and writes, and
+  allows just so many for each node that changed. test/small_changes.stet times `apply` on maps of
+  64 nodes and of a million, and fails if the large one is three times slower.
+- **A grid's edges end up in lanes,** which only matters for speed.
+- **The words that a `BadEdit` prints.**
+
+On generated maps, the tests also compare every batch with a fresh calculation (tests/model.tests),
+and with the package as it was before tuning (tests/plain.tests). Neither uses the claims' terms, so
+they could catch a claim that says the wrong thing.
