@@ -1,4 +1,5 @@
 // Checks that the memory that a map needs depends on its size, and not on how long it's been used.
+import random
 import reroute { Edit, Planner }
 import tasks
 
@@ -19,5 +20,37 @@ test "a hub whose way out keeps getting cheaper doesn't use up the memory" {
     for cost in reverse 1..100 {
       expect planner.apply([:set_edge(1, 0, cost)]).size == 1 + crowd
     }
+  })
+}
+
+// The ways to change the whole crowd's routes at once.
+type Upset = reprice_hub | reprice_crowd | cut_and_mend | move_goal
+
+fn upset_crowd(edit planner: Planner, upset: Upset, cost: Int) {
+  match upset {
+    :reprice_hub => planner.apply([:set_edge(1, 0, cost)])
+    :reprice_crowd => planner.apply(crowd_edges(cost))
+    :cut_and_mend => {
+      planner.apply([:remove_edge(1, 0)])
+      planner.apply([:set_edge(1, 0, cost)])
+    }
+    :move_goal => {
+      planner.apply([:remove_goal(0), :add_goal(1), :set_edge(1, 0, cost)])
+      planner.apply([:remove_goal(1), :add_goal(0)])
+    }
+  }
+}
+
+test "no run of batches needs more memory than the map's size allows" (upset: Upset, seed: u64) {
+  tasks.isolated(limits: allowance, () => {
+    var rng = random.new(seed), planner = Planner(2 + crowd)
+    lowest = [1, 10, 1 << 24][rng.below(3)]
+    spread = [64, 200][rng.below(2)]
+    planner.apply(crowd_edges(lowest) + [Edit.add_goal(0), Edit.set_edge(1, 0, lowest)])
+    for _ in 0..100 {
+      upset_crowd(edit planner, upset, lowest * (1 + rng.below(spread)))
+    }
+
+    expect planner.distance(1 + crowd) is not none
   })
 }
