@@ -23,6 +23,22 @@ pub data Bucket {
 
 pub inline fn Bucket.size(self) -> Size { @doubts.size + @probes.size + @spreads.size }
 
+// Buckets are used again, and take turns in every slot of the ring. If large ones kept their room,
+// each slot would end up with as much as the largest.
+const max_kept_tasks = 1024
+
+pub inline fn Bucket.clear(edit self) {
+  claim @is_empty()
+
+  if @size() > max_kept_tasks {
+    self = Bucket {}
+  } else {
+    @doubts.clear()
+    @probes.clear()
+    @spreads.clear()
+  }
+}
+
 type Task = doubt(u32) | probe(Probe) | spread(u32)
 
 data FarTask { distance: Int, task: Task }

@@ -96,9 +96,7 @@ pub fn Repair.sweep(edit self, network: Network, routes: Routes, batch: [Edit]) 
     // The count is only a measure of work, so it mustn't be able to stop a repair.
     tasks = tasks.saturating_add(bucket.size())
     @do_tasks(network, routes, bucket)
-    bucket.probes.clear()
-    bucket.doubts.clear()
-    bucket.spreads.clear()
+    bucket.clear()
   }
 
   @spare = bucket
