@@ -28,18 +28,30 @@ test "goals come and go" {
   expect network == Network(2)
 }
 
+// Joins each cell to its eight neighbors.
+fn Network.lay_grid(edit self, width: Int) {
+  for cell in 0..@node_count() {
+    for offset in [1, width - 1, width, width + 1] {
+      if not @has(cell + offset) { continue }
+      @apply(:set_edge(cell, cell + offset, 10))
+      @apply(:set_edge(cell + offset, cell, 14))
+    }
+  }
+}
+
 test "a grid's edges all end up in lanes, though a door was laid first" {
   width = each(5, 31, 32)
   var network = Network(width * 9)
   network.apply(:set_edge(0, 40, 1))
-  for cell in 0..network.node_count() {
-    for offset in [1, width - 1, width, width + 1] {
-      if not network.has(cell + offset) { continue }
-      network.apply(:set_edge(cell, cell + offset, 10))
-      network.apply(:set_edge(cell + offset, cell, 14))
-    }
-  }
+  network.lay_grid(width)
+  expect network.loose.links.map(links => links.node).sorted() == [0, 40]
+}
 
+test "a door that's busy before the grid is laid doesn't take its lanes" {
+  shut: Edit = each(:remove_edge(0, 40), :set_edge(0, 40, 2), :set_edge(0, 40, max_cost))
+  var network = Network(100)
+  for _ in 0..100 { network.apply_all([shut, :set_edge(0, 40, 1)]) }
+  network.lay_grid(10)
   expect network.loose.links.map(links => links.node).sorted() == [0, 40]
 }
 
