@@ -55,6 +55,38 @@ test "a door that's busy before the grid is laid doesn't take its lanes" {
   expect network.loose.links.map(links => links.node).sorted() == [0, 40]
 }
 
+// Counts the edges that would go in the lanes for an offset.
+fn Network.count_fitting(self, offset: Int) -> Int {
+  var count = 0
+  for node in 0..@node_count() {
+    count += @edges_out_of(node)
+      .count(((next, cost)) => (next - node).abs() == offset and cost <= max_lane_cost)
+  }
+
+  count
+}
+
+test "lanes go by the edges that a map has, and not by the edits that it's had" (seed: u64) {
+  var rng = random.new(seed), network = Network(16)
+  for _ in 0..100 {
+    (from, to) = (rng.below(7), rng.below(7))
+    (earlier, offset) = (network.lanes.offsets, (to - from).abs())
+    cost = [1, max_lane_cost, max_lane_cost + 1][rng.below(3)]
+    change: Edit = if rng.below(3) == 0 {
+      :remove_edge(from, to)
+    } else {
+      :set_edge(from, to, cost)
+    }
+
+    network.apply_all([change])
+
+    // With 16 nodes, it takes four edges.
+    deserves_lanes = offset > 0 and network.count_fitting(offset) >= 4
+    is_waiting = earlier.has(0) and not earlier.has(i32(offset))
+    expect (network.lanes.offsets != earlier) == (deserves_lanes and is_waiting)
+  }
+}
+
 test "each edge is found once from each end, as it moves in and out of lanes" (seed: u64) {
   var rng = random.new(seed), network = Network(9), costs = Map<(Int, Int), Int>()
   for _ in 0..rng.below(200) {
