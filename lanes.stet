@@ -148,7 +148,8 @@ pub inline fn Lanes.set_cost(edit self, to: Int, lane: Lane, cost: u8) {
 }
 
 // Counts an edge that has no lane, and returns true if that opened one for it. Lanes stay open, so
-// it takes many edges to open one, and a few doors or stairs can't take the lanes from a floor.
+// it takes as many edges as the square root of the number of nodes to open one, and a few doors or
+// stairs can't take the lanes from a floor.
 pub fn Lanes.vote(edit self, from: Int, to: Int) -> Bool {
   proved require 0 <= from < @node_count() and 0 <= to < @node_count()
   proved require from == to or every lane in 0..lane_count { from + @offsets[lane] != to }
@@ -177,6 +178,20 @@ pub fn Lanes.vote(edit self, from: Int, to: Int) -> Bool {
   @offsets[free + 1] = -offset
   @reach = max(@reach, offset)
   true
+}
+
+// Stops counting an edge, so that one that's set again and again only counts once.
+pub fn Lanes.withdraw_vote(edit self, from: Int, to: Int) {
+  proved require 0 <= from < @node_count() and 0 <= to < @node_count()
+  claim @node_count() == (old self).node_count() and @offsets == old @offsets
+  claim every a: Int {
+    every b: Int { @edge(a, b) == (old self).edge(a, b) }
+  }
+
+  // The count may already have let this vote go, to make room for other offsets.
+  offset = (to - from).abs()
+  slot = @candidates.find_where(candidate => candidate.offset == offset) else return
+  if @candidates[slot].votes > 0 { @candidates[slot].votes -= 1 }
 }
 
 // The rest is only for claims.

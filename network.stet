@@ -229,6 +229,7 @@ fn Network.set_edge(edit self, from: Int, to: Int, cost: Int) {
   @lowest_cost = min(@lowest_cost, cost)
   @highest_cost = max(@highest_cost, cost)
   lane = @lanes.between(from, to) else {
+    if @has_voted(from, to) { @lanes.withdraw_vote(from, to) }
     @loose.set(from, to, cost)
     if cost <= max_lane_cost and @lanes.vote(from, to) { @move_edges_into_lanes() }
     return
@@ -247,8 +248,20 @@ fn Network.remove_edge(edit self, from: Int, to: Int) {
   proved require @has(from) and @has(to)
   claim @has_only_changed(old self, from, to) and @edge(from, to) is none
 
-  if @lanes.between(from, to) is some(lane) { @lanes.set_cost(to, lane, no_edge) }
+  if @lanes.between(from, to) is some(lane) {
+    @lanes.set_cost(to, lane, no_edge)
+  } else if @has_voted(from, to) {
+    @lanes.withdraw_vote(from, to)
+  }
+
   @loose.remove(from, to)
+}
+
+// An edge that has no lane votes for one, for as long as its cost would fit there.
+inline fn Network.has_voted(self, from: Int, to: Int) -> Bool {
+  proved require @has(to)
+
+  @loose.cost(from, to) is some(cost) and cost <= max_lane_cost
 }
 
 // This visits every loose edge, but only when a pair of lanes opens, which is four times at most.
