@@ -395,7 +395,7 @@ pub spec fn is_edited(before: Network, batch: [Edit], after: Network) -> Bool {
 }
 
 // An edge's cost after a batch is what the last edit that names it says.
-spec fn cost_after(batch: [Edit], from: Int, to: Int, at_first: Int?) -> Int? {
+pub spec fn cost_after(batch: [Edit], from: Int, to: Int, at_first: Int?) -> Int? {
   claim result == at_first or names_edge(batch, from, to)
   claim if result is some(cost) and result != at_first { sets_edge(batch, from, to, cost) }
 
@@ -407,7 +407,7 @@ spec fn cost_after(batch: [Edit], from: Int, to: Int, at_first: Int?) -> Int? {
   }
 }
 
-spec fn is_goal_after(batch: [Edit], node: Int, at_first: Bool) -> Bool {
+pub spec fn is_goal_after(batch: [Edit], node: Int, at_first: Bool) -> Bool {
   claim if result and not at_first { adds_goal(batch, node) }
   claim if at_first and not result { removes_goal(batch, node) }
 

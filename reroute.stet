@@ -7,7 +7,7 @@ must only panic explicitly
 part walks
 
 import ./changes
-import ./network { Network, is_allowed, is_edited, is_first_problem }
+import ./network { Network, cost_after, is_allowed, is_first_problem, is_goal_after }
 import ./repair { Repair }
 import ./routes {
   Routes, a_bare_node_spoils_nothing, are_best, best_routes_leave_room,
@@ -79,9 +79,16 @@ pub fn Planner.apply(edit self, batch: [Edit]) -> ignorable List<Change> fails B
     is_first_problem(batch, @node_count(), index, problem)
   }
 
-  // The map is what the edits say.
+  // The map that's read back is what the edits say.
   claim @node_count() == (old self).node_count()
-  claim if succeeds { is_edited(old @network, batch, @network) }
+  claim if succeeds {
+    every node in 0..@node_count() {
+      @is_goal(node) == is_goal_after(batch, node, (old self).is_goal(node))
+        and every to in 0..@node_count() {
+          @cost(node, to) == cost_after(batch, node, to, (old self).cost(node, to))
+        }
+    }
+  }
 
   // A node keeps its next step if that's still among the best, or else takes the lowest-numbered.
   claim every node in 0..@node_count() {
