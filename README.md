@@ -62,7 +62,8 @@ A `Change` has the `node`, its route `before` and `after`, and a `kind`:
 | `:cut_off` | It had a route, and now has none. |
 
 A node that got closer or farther may have a new next step too. `change.is_step_different()` says
-whether it has, for any kind.
+whether it has, for any kind. It's false for a goal that's now cut off, and the other way round,
+since neither has a next step.
 
 - Only a batch's net effect counts, so an edge that's removed and put back changes nobody.
 - When steps tie, a node keeps the one that it had. Failing that, it takes the lowest-numbered.
@@ -75,7 +76,9 @@ whether it has, for any kind.
 
 ## Speed
 A batch's work depends on its edits and on the edges of the nodes that change, and not on the size
-of the map. The exceptions are a few batches in a map's life that also change how it's stored.
+of the map. The exceptions are a few batches in a map's life that also change how it's stored. On a
+million nodes, one of those takes a few milliseconds, or up to about 60 if millions of edges are in
+the hash maps described below.
 
 test/game_map.stet plays a 1000 by 1000 map with 8 goals and 6.4 million edges. On one core of a
 shared machine, whose times vary by a third, it took:
@@ -94,8 +97,13 @@ The planner holds 17 MB of that peak. The rest is the first batch and its change
 Any map gets the same answers, but it's fastest if:
 - **Its nodes are numbered row by row,** or in any way that has most edges join numbers that differ
   by one of four amounts. Those edges take a byte each, and others are kept in hash maps.
+- **Its common edges are laid first.** The four amounts are chosen for good, and are the first to
+  have about as many edges as the square root of the number of nodes. A 1000 by 1000 map that wraps
+  round is over ten times slower if it's laid row by row, so lay the edges that wrap last.
 - **Its costs are at most 255.** A dearer edge goes in the hash maps too.
-- **Its distances stay below 2^30.** Once one hasn't, that planner uses slower 64-bit code for good.
+- **No route costs 2^30 - 1 or more,** even one that the repair only tries. Once one has, that
+  planner uses 64-bit code for good, which is about five times slower on a grid. A single edge of
+  `max_cost` can do it, so to block an edge, remove it.
 
 bench/odd_maps.stet times maps that break those rules, and they take about two thirds of the time
 that they did before tuning. It also times a map of four nodes, whose batches take about 0.2
@@ -117,8 +125,8 @@ The claims are in reroute.stet and walks.stet.
 - **The change list is exact.** It has each node whose distance or next step changed, once and in
   order, with the right kind and the right routes, and no other node. `is_step_different` is right
   too.
-- **A batch does what it says.** The edges and goals are just what its edits make them, and it adds
-  no node.
+- **A batch does what it says.** The edges and goals that `cost` and `is_goal` read back are just
+  what its edits make them, and it adds no node.
 - **Only a bad batch is refused, and then nothing changes.** `apply` fails just when an edit has an
   unknown node or a cost out of range. The `BadEdit` has the first such edit, and a problem that it
   really has.
@@ -141,8 +149,12 @@ it doesn't try the claims that they do. `stet prove deps` proves those.
 ## What's only tested
 - **A small change is cheap on a large map.** repair.tests counts the sweep's tasks and writes, and
   allows just so many for each node that changed. test/small_changes.stet times `apply` on maps of
-  64 nodes and of a million, and fails if the large one is three times slower.
-- **A grid's edges end up in lanes,** which only matters for speed.
+  64 nodes and of a million, and fails if the large one is three times slower. It takes the best of
+  many turns, so it wouldn't see a pause that only comes now and then.
+- **Memory doesn't pile up as a map is used.** tests/memory.tests holds long runs of large batches
+  to an allowance for each node.
+- **A grid's edges end up in lanes,** the store that takes a byte for each, and a door that keeps
+  changing doesn't. That only matters for speed.
 - **The words that a `BadEdit` prints.**
 
 On generated maps, the tests also compare every batch with a fresh calculation (tests/model.tests),

@@ -11,8 +11,9 @@ pub type ChangeKind =
 // What happened to one node. A route of none means that no goal could be reached.
 pub data Change { node: Int, kind: ChangeKind, before: Route?, after: Route? }
 
-// Whether whoever is at this node has to do something different now. A node that got closer or
-// farther may or may not have a new step.
+// Whether the node's next step is different now. A node that got closer or farther may or may not
+// have a new step. A goal and a node that's cut off both have none, so going from one to the other
+// isn't a different step.
 pub fn Change.is_step_different(self) -> Bool {
   claim result == match (@before, @after) {
     (none, none) => false
