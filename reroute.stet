@@ -11,7 +11,7 @@ import ./network { Network, cost_after, is_allowed, is_first_problem, is_goal_af
 import ./repair { Repair }
 import ./routes {
   Routes, a_bare_node_spoils_nothing, are_best, best_routes_leave_room,
-  edits_spoil_only_what_they_name, no_route_is_too_long,
+  edits_spoil_only_what_they_name, is_exact, no_route_is_too_long,
 }
 
 pub const max_cost = network.max_cost
@@ -125,7 +125,9 @@ pub fn Planner.apply(edit self, batch: [Edit]) -> ignorable List<Change> fails B
   @network.apply_all(batch)
   proof edits_spoil_only_what_they_name(old @network, @network, @routes, batch)
   @repair.sweep(@network, @routes, batch)
-  @repair.publish(@network, edit @routes)
+  listed = @repair.publish(@network, edit @routes)
+  proof best_steps_are_exact(self)
+  listed
 }
 
 pub fn Planner.node_count(self) -> Int { @network.node_count() }

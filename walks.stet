@@ -31,6 +31,16 @@ pub spec fn Planner.is_best_step(self, node: Int, step: Int) -> Bool {
     and @distance(node) == cost + onward
 }
 
+// The repair's term for a best step means the same as the Planner's.
+proof fn best_steps_are_exact(planner: Planner) {
+  claim every node in 0..planner.node_count() {
+    every step: Int {
+      planner.is_best_step(node, step)
+        == is_exact(planner.network, planner.routes.distances, node, step)
+    }
+  }
+}
+
 // No walk to a goal costs less than the distance of its start, and so a node that has a walk to a
 // goal is never cut off. `Planner.path` claims the other half, that some walk costs just that much.
 pub proof fn no_walk_is_shorter(planner: Planner, walk: [Int]) {
