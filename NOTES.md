@@ -1,28 +1,29 @@
 # Notes
 
 ## Open questions about the spec
-- Can the goals change? The spec only changes edges. Here a batch can add and remove goals too.
-- Is a node that had no route, and now has one, a fifth kind of change? The spec names four, so it
-  counts as having got closer.
-- Is it a mistake to add an edge that's there, or to remove one that isn't? Here it isn't. The first
-  reprices the edge and the second does nothing, so two walls can both remove the edge between them.
-- May a small batch ever pause for the whole map? The spec says that only the affected region is
-  repaired. Here a few batches in a map's life also change how it's stored, which can take tens of
-  milliseconds on a million nodes. The alternative is to have the caller choose the storage in
-  `Planner(…)`. That would also cure the two slow cases in the README: a map that wraps round, and
-  one with a single very dear edge.
+None.
 
 ## Rules that must always hold
 1. After every batch, each node's distance is what a fresh calculation would give.
-2. My route doesn't flicker: a node keeps its next step whenever that step is still among the best.
+2. My route doesn't flicker: in a batch, a node keeps its next step whenever that step is still
+   among the best. An undo brings back the old step, even if the present one ties with it.
 3. Following next steps never loops, and reaches a goal for just the distance that was promised.
-4. The change list names every node that changed, once, says how it changed, and names no other.
-5. A batch that's refused changes nothing.
-6. A small change is cheap on a large map: only the affected region is repaired.
-7. A map's memory depends on its size, and not on how long it's been used.
+4. The change list from a batch, a preview, an undo or a keep names every node that differs, once
+   and in order, says how it changed, and names no other.
+5. A batch that's refused changes nothing, and leaves any trial open. Nor does an undo or a keep
+   change anything when no trial is open.
+6. A small change is cheap on a large map: only the affected region is repaired. So is previewing,
+   undoing or keeping one, and beginning a trial takes the same short time on any map.
+7. A map's memory depends on its size, and not on how long it's been used. An open trial's depends
+   on how many different edges, goals and nodes it has touched, and not on how many batches it's had.
+8. After an undo or a preview, it's as if I had never asked: but for added nodes, every read and
+   every later batch gives just the answer that it would have.
+9. A preview gives just the list, or the refusal, that submitting the batch would.
+10. Inside a trial, every call answers as it would outside, and all of these rules hold.
 
 ## Other rules that a user would notice
 - A pair of nodes has at most one edge in each direction.
 - An edge from a node to itself is allowed, and is never a next step.
-- Nodes can't be removed. To take one out of use, remove its edges.
+- Nodes can't be removed, even by an undo. To take one out of use, remove its edges.
 - A bad edit refuses its batch even if a later edit in the batch would have replaced it.
+- A copy of a planner has the same trials open, and ends them on its own.
