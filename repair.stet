@@ -78,6 +78,18 @@ pub fn Repair.add_node(edit self) {
   @changed.grow_to(@estimates.size())
 }
 
+// Gives these nodes the routes that they had before, once the network is again as it was then.
+pub fn Repair.restore(edit self, network: Network, edit routes: Routes, earlier: Map<Int, Route?>) {
+  for node, route in earlier {
+    distance = route?.distance else unreachable
+    @estimates.set(node, distance)
+    routes.distances.set(node, distance)
+    routes.steps.set(network.lanes, node, route?.next_step)
+  }
+
+  @had_goals = not network.goals.is_empty()
+}
+
 // Makes every estimate final after the network has had a batch of edits, and returns how many tasks
 // that took. Tasks aren't withdrawn when they go out of date, so each is checked again when it
 // comes up.

@@ -13,6 +13,7 @@ import ./routes {
   Routes, a_bare_node_spoils_nothing, are_best, best_routes_leave_room,
   edits_spoil_only_what_they_name, is_exact, no_route_is_too_long,
 }
+import ./trials { Trial }
 
 pub const max_cost = network.max_cost
 pub const max_nodes = network.max_nodes
@@ -31,9 +32,22 @@ BadEdit is Shown {
   fn text(self) -> Text { "edit {@index} of the batch was refused: {@problem}" }
 }
 
+// There was no trial to end.
+pub data NoTrial {}
+
+NoTrial is Shown {
+  fn text(self) -> Text { "no trial is open" }
+}
+
 // A map, with the best route from each of its nodes. Nodes are numbered from 0, and the methods
 // that read it require a node that exists, as a list requires an index that does.
-pub type Planner { network: Network, routes: Routes, repair: Repair }
+pub type Planner {
+  network: Network,
+  routes: Routes,
+  repair: Repair,
+  // The open trials, oldest first.
+  trials: List<Trial> = [],
+}
   claim @repair.is_idle(@routes)
   // walks.stet proves from this that the distances are the shortest.
   claim are_best(@network, @routes)
@@ -122,13 +136,30 @@ pub fn Planner.apply(edit self, batch: [Edit]) -> ignorable List<Change> fails B
   }
 
   if @network.first_problem(batch) is some((index, problem)) { fail BadEdit { index, problem } }
+  if edit @trials.last() is some(trial) { trial.note_edits(@network, batch) }
   @network.apply_all(batch)
   proof edits_spoil_only_what_they_name(old @network, @network, @routes, batch)
   @repair.sweep(@network, @routes, batch)
   listed = @repair.publish(@network, edit @routes)
+  if edit @trials.last() is some(trial) { trial.note_changes(listed) }
   proof best_steps_are_exact(self)
   listed
 }
+
+// Begins a trial, whose batches can be taken back. It may be inside another.
+pub fn Planner.begin_trial(edit self) { @trials.push(Trial()) }
+
+// Ends the newest trial, and puts every edge, goal and route back as it was when that began. Nodes
+// that were added stay, with no edges. Returns how the undo changed the routes.
+pub fn Planner.undo_trial(edit self) -> ignorable List<Change> fails NoTrial {
+  trial = @trials.pop() else fail NoTrial {}
+  listed = trial.changes_back(@network, @routes)
+  trial.put_back(edit @network, edit @routes, edit @repair)
+  listed
+}
+
+// Returns how many trials are open.
+pub fn Planner.trial_count(self) -> Int { @trials.size }
 
 pub fn Planner.node_count(self) -> Int { @network.node_count() }
 

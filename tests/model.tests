@@ -1,7 +1,7 @@
 // Compares the package with a model that works everything out afresh after each batch. The model is
 // written from the spec, and shares no code with the package.
 import random
-import reroute { Change, ChangeKind, Edit, Planner, Route }
+import reroute { Change, ChangeKind, Edit, NoTrial, Planner, Route }
 
 type Model { routes: List<Route?>, costs: Map<(Int, Int), Int> = Map(), goals: Set<Int> = Set() }
 
@@ -153,4 +153,82 @@ test "a larger map agrees with the model over a long run" (seed: u64) {
 
     apply_to_both(edit planner, edit model, batch)
   }
+}
+
+// A model's trial is a whole copy of it.
+type Trials { planner: Planner, model: Model, saved: List<Model> = [] }
+
+type TrialStep = begin | undo | add_node
+
+fn Trials.new(node_count: Int) -> Trials {
+  Trials { planner: Planner(node_count), model: Model(node_count) }
+}
+
+fn Trials.apply(edit self, batch: [Edit]) { apply_to_both(edit @planner, edit @model, batch) }
+
+fn Trials.take_step(edit self, step: TrialStep) {
+  match step {
+    :begin => {
+      @planner.begin_trial()
+      @saved.push(@model)
+    }
+    :undo => if @saved.pop() is some(start) {
+      expect @planner.undo_trial() == differences(@model.routes, start.routes)
+      @model = start
+    } else {
+      expect @planner.undo_trial() fails NoTrial {}
+    }
+    :add_node => {
+      expect @planner.add_node() == @model.routes.size
+      @model.routes.push(none)
+      for edit start in @saved { start.routes.push(none) }
+    }
+  }
+
+  @expect_same_reads()
+}
+
+fn Trials.expect_same_reads(self) {
+  expect @planner.trial_count() == @saved.size and @planner.node_count() == @model.routes.size
+  for node, route in @model.routes {
+    expect @planner.route(node) == route and @planner.is_goal(node) == @model.goals.has(node)
+    for to in 0..@model.routes.size {
+      expect @planner.cost(node, to) == @model.costs.get((node, to))
+    }
+  }
+}
+
+type SmallCall = submit(List<SmallEdit>) | step(TrialStep)
+
+test "trials on a small map agree with the model" (calls: List<SmallCall>) {
+  var trials = Trials(5)
+  for call in calls {
+    match call {
+      :submit(batch) => trials.apply(batch.map(widened))
+      :step(step) => trials.take_step(step)
+    }
+  }
+
+  while not trials.saved.is_empty() { trials.take_step(:undo) }
+}
+
+// The first batch is often inside a trial, so lanes open and distances lengthen there too.
+test "trials on a larger map agree with the model over a long run" (seed: u64) {
+  var rng = random.new(seed), trials = Trials(20)
+  highest_cost = [1, 3, 20, 400, reroute.max_cost][rng.below(5)]
+  for round in 0..30 {
+    for _ in 0..rng.below(3) {
+      trials.take_step(
+        if rng.below(3) == 0 { :begin } else { TrialStep.all[rng.below(TrialStep.all.size)] }
+      )
+    }
+
+    batch = List.filled_by(if round % 15 == 0 { 150 } else { rng.below(12) }, _ => {
+      random_edit(edit rng, trials.planner.node_count(), highest_cost)
+    })
+
+    trials.apply(batch)
+  }
+
+  while not trials.saved.is_empty() { trials.take_step(:undo) }
 }

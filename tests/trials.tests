@@ -1,0 +1,114 @@
+// The cases for trials, as a caller sees them. tests/model.tests has generated ones.
+import reroute { BadEdit, Change, ChangeKind, Edit, NoTrial, Planner, Route, max_cost }
+
+// 0 is the goal, and 3 is as far from it by 1 as by 2. It starts out by 1.
+fn diamond() -> Planner {
+  var planner = Planner(4)
+  planner.apply([
+    :add_goal(0),
+    :set_edge(1, 0, 5),
+    :set_edge(2, 0, 6),
+    :set_edge(3, 1, 2),
+    :set_edge(3, 2, 1),
+  ])
+
+  planner
+}
+
+const at_goal = Route { distance: 0, next_step: none }
+
+fn via(distance: Size, step: Int) -> Route { Route { distance, next_step: step } }
+
+fn change(node: Int, kind: ChangeKind, before: Route?, after: Route?) -> Change {
+  Change { node, kind, before, after }
+}
+
+fn routes(planner: Planner) -> List<Route?> {
+  List.filled_by(planner.node_count(), node => planner.route(node))
+}
+
+test "an undo lists the way back to the old routes" {
+  var planner = diamond()
+  planner.begin_trial()
+  expect planner.trial_count() == 1 and routes(planner) == routes(diamond())
+  planner.apply([:remove_edge(1, 0)])
+  expect planner.path(3) == [3, 2, 0]
+  expect planner.undo_trial()
+    == [change(1, :closer, none, via(5, 0)), change(3, :rerouted, via(7, 2), via(7, 1))]
+  expect planner.trial_count() == 0 and planner.cost(1, 0) == 5
+}
+
+test "an undo brings back a step that only ties with the present one" {
+  var planner = diamond()
+  planner.begin_trial()
+  planner.apply([:remove_edge(1, 0)])
+  planner.apply([:set_edge(1, 0, 5)])
+  expect planner.undo_trial() == [change(3, :rerouted, via(7, 2), via(7, 1))]
+}
+
+test "an undo brings back a step that isn't the lowest-numbered" {
+  var planner = diamond()
+  planner.apply([:remove_edge(1, 0)])
+  planner.apply([:set_edge(1, 0, 5)])
+  planner.begin_trial()
+  planner.apply([:remove_edge(3, 2)])
+  expect planner.undo_trial() == [change(3, :rerouted, via(7, 1), via(7, 2))]
+}
+
+test "a refused batch leaves its trial open" {
+  var planner = diamond()
+  planner.begin_trial()
+  planner.apply([:set_edge(1, 0, 9)])
+  batch: List<Edit> = [:remove_edge(2, 0), :set_edge(3, 1, 0)]
+  expect planner.apply(batch) fails BadEdit { index: 1, problem: :cost_out_of_range(0) }
+  expect planner.trial_count() == 1
+  expect planner.undo_trial()
+    == [change(1, :closer, via(9, 0), via(5, 0)), change(3, :rerouted, via(7, 2), via(7, 1))]
+
+  expect planner.undo_trial() fails NoTrial {}
+  expect routes(planner) == routes(diamond())
+  expect "{NoTrial {}}" == "no trial is open"
+}
+
+test "a node that's added in a trial stays after an undo, with no edges" {
+  var planner = diamond()
+  planner.begin_trial()
+  expect planner.add_node() == 4
+  planner.apply([:set_edge(4, 0, 1), :set_edge(3, 4, 1)])
+  expect planner.undo_trial()
+    == [change(3, :farther, via(2, 4), via(7, 1)), change(4, :cut_off, via(1, 0), none)]
+  expect planner.node_count() == 5 and planner.cost(4, 0) is none and planner.cost(3, 4) is none
+  expect planner.add_node() == 5
+}
+
+test "routes are still repaired after undoing the loss of every goal" {
+  var planner = diamond()
+  planner.begin_trial()
+  planner.apply([:remove_goal(0)])
+  planner.undo_trial()
+  expect planner.route(0) == at_goal
+  expect planner.apply([:remove_edge(1, 0)]) == diamond().apply([:remove_edge(1, 0)])
+}
+
+test "an undo puts back distances that outgrew 32 bits" {
+  var planner = diamond()
+  planner.begin_trial()
+  planner.apply([:set_edge(1, 0, max_cost), :set_edge(2, 0, max_cost)])
+  far = routes(planner)
+  planner.begin_trial()
+  planner.apply([:set_edge(1, 0, 1)])
+  planner.undo_trial()
+  expect routes(planner) == far
+  planner.undo_trial()
+  expect routes(planner) == routes(diamond())
+}
+
+test "a copy ends its trials on its own" {
+  var planner = diamond()
+  planner.begin_trial()
+  planner.apply([:remove_edge(1, 0)])
+  var other = copy planner
+  other.undo_trial()
+  expect routes(other) == routes(diamond()) and other.trial_count() == 0
+  expect planner.route(1) is none and planner.trial_count() == 1
+}

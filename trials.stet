@@ -1,0 +1,62 @@
+// Remembers what each open trial has touched, so that it can be put back.
+//
+// A trial stores the value that an edge, a goal or a route had when the trial began, the first time
+// that it's touched. So a trial costs nothing to begin, and doesn't grow when the same things
+// change again. Only the newest trial takes notes.
+import ./changes { Change, change_of }
+import ./network { Edit, Network }
+import ./repair { Repair }
+import ./routes { Route, Routes }
+
+pub type Trial {
+  costs: Map<(Int, Int), Int?> = Map(),
+  goals: Map<Int, Bool> = Map(),
+  routes: Map<Int, Route?> = Map(),
+}
+
+pub fn Trial.new() -> Trial { Trial {} }
+
+// Notes the edges and goals that a batch is about to edit.
+pub fn Trial.note_edits(edit self, network: Network, batch: [Edit]) {
+  for change in batch {
+    match change {
+      :set_edge(from, to, _) | :remove_edge(from, to) => {
+        _ = @costs.position_or_insert((from, to), network.cost(from, to))
+      }
+      :add_goal(node) | :remove_goal(node) => {
+        _ = @goals.position_or_insert(node, network.is_goal(node))
+      }
+    }
+  }
+}
+
+// Notes the routes that a batch has just replaced.
+pub fn Trial.note_changes(edit self, changes: [Change]) {
+  for change in changes { _ = @routes.position_or_insert(change.node, change.before) }
+}
+
+// Lists the changes from the present routes back to those that the trial began with.
+pub fn Trial.changes_back(self, network: Network, routes: Routes) -> List<Change> {
+  var changes = List<Change>()
+  for node, at_first in @routes {
+    now = routes.get(network, node)
+    if now != at_first { changes.push(change_of(node, now, at_first)) }
+  }
+
+  changes.sort_by_int(change => change.node)
+  changes
+}
+
+// Puts back all that the trial touched. The routes aren't repaired, since a repair would let a node
+// keep its present step when that ties with its old one.
+pub fn Trial.put_back(self, edit network: Network, edit routes: Routes, edit repair: Repair) {
+  for (from, to), cost in @costs {
+    network.apply(if cost is some(was) { :set_edge(from, to, was) } else { :remove_edge(from, to) })
+  }
+
+  for node, was_goal in @goals {
+    network.apply(if was_goal { :add_goal(node) } else { :remove_goal(node) })
+  }
+
+  repair.restore(network, edit routes, @routes)
+}
