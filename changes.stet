@@ -34,6 +34,9 @@ pub inline fn change_of(node: Int, before: Route?, after: Route?) -> Change {
   Change { node, kind: kind_of_change(before, after), before, after }
 }
 
+// Describes the way back from a change.
+pub fn reverse_of(change: Change) -> Change { change_of(change.node, change.after, change.before) }
+
 inline fn kind_of_change(before: Route?, after: Route?) -> ChangeKind {
   was = before else return :closer
   now = after else return :cut_off

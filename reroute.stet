@@ -153,8 +153,17 @@ pub fn Planner.begin_trial(edit self) { @trials.push(Trial()) }
 // that were added stay, with no edges. Returns how the undo changed the routes.
 pub fn Planner.undo_trial(edit self) -> ignorable List<Change> fails NoTrial {
   trial = @trials.pop() else fail NoTrial {}
-  listed = trial.changes_back(@network, @routes)
+  listed = trial.changes(@network, @routes).map(changes.reverse_of)
   trial.put_back(edit @network, edit @routes, edit @repair)
+  listed
+}
+
+// Ends the newest trial, and keeps what it did, though undoing an outer one would still take that
+// back. Returns how the routes have changed since it began.
+pub fn Planner.keep_trial(edit self) -> ignorable List<Change> fails NoTrial {
+  trial = @trials.pop() else fail NoTrial {}
+  listed = trial.changes(@network, @routes)
+  if edit @trials.last() is some(outer) { outer.absorb(trial) }
   listed
 }
 

@@ -35,12 +35,31 @@ pub fn Trial.note_changes(edit self, changes: [Change]) {
   for change in changes { _ = @routes.position_or_insert(change.node, change.before) }
 }
 
-// Lists the changes from the present routes back to those that the trial began with.
-pub fn Trial.changes_back(self, network: Network, routes: Routes) -> List<Change> {
+// Takes over the notes of a trial that began inside this one, and has been kept.
+pub fn Trial.absorb(edit self, take inner: Trial) {
+  Trial { costs, goals, routes } = take inner
+  merge(edit @costs, costs)
+  merge(edit @goals, goals)
+  merge(edit @routes, routes)
+}
+
+// Where both have a note, the older one wins. The smaller map goes into the larger, so that keeping
+// a deep stack of trials doesn't copy the same notes at every level.
+fn merge<K: Key + Copy, V: Copy + Owned>(edit older: Map<K, V>, take newer: Map<K, V>) {
+  if older.size < newer.size {
+    for key, value in older { newer[key] = value }
+    older = newer
+  } else {
+    for key, value in newer { _ = older.position_or_insert(key, value) }
+  }
+}
+
+// Lists the changes from the routes that the trial began with to the present ones.
+pub fn Trial.changes(self, network: Network, routes: Routes) -> List<Change> {
   var changes = List<Change>()
   for node, at_first in @routes {
     now = routes.get(network, node)
-    if now != at_first { changes.push(change_of(node, now, at_first)) }
+    if now != at_first { changes.push(change_of(node, at_first, now)) }
   }
 
   changes.sort_by_int(change => change.node)

@@ -158,7 +158,7 @@ test "a larger map agrees with the model over a long run" (seed: u64) {
 // A model's trial is a whole copy of it.
 type Trials { planner: Planner, model: Model, saved: List<Model> = [] }
 
-type TrialStep = begin | undo | add_node
+type TrialStep = begin | undo | keep | add_node
 
 fn Trials.new(node_count: Int) -> Trials {
   Trials { planner: Planner(node_count), model: Model(node_count) }
@@ -177,6 +177,11 @@ fn Trials.take_step(edit self, step: TrialStep) {
       @model = start
     } else {
       expect @planner.undo_trial() fails NoTrial {}
+    }
+    :keep => if @saved.pop() is some(start) {
+      expect @planner.keep_trial() == differences(start.routes, @model.routes)
+    } else {
+      expect @planner.keep_trial() fails NoTrial {}
     }
     :add_node => {
       expect @planner.add_node() == @model.routes.size

@@ -38,12 +38,24 @@ test "an undo lists the way back to the old routes" {
   expect planner.trial_count() == 0 and planner.cost(1, 0) == 5
 }
 
-test "an undo brings back a step that only ties with the present one" {
+// Node 1 has changed and changed back, and 3 has kept the step that it took meanwhile.
+fn cut_and_mended() -> Planner {
   var planner = diamond()
   planner.begin_trial()
   planner.apply([:remove_edge(1, 0)])
   planner.apply([:set_edge(1, 0, 5)])
+  planner
+}
+
+test "an undo brings back a step that only ties with the present one" {
+  var planner = cut_and_mended()
   expect planner.undo_trial() == [change(3, :rerouted, via(7, 2), via(7, 1))]
+}
+
+test "a keep lists only the nodes that differ from when the trial began" {
+  var planner = cut_and_mended()
+  expect planner.keep_trial() == [change(3, :rerouted, via(7, 1), via(7, 2))]
+  expect planner.trial_count() == 0 and routes(planner) == routes(cut_and_mended())
 }
 
 test "an undo brings back a step that isn't the lowest-numbered" {
@@ -53,6 +65,32 @@ test "an undo brings back a step that isn't the lowest-numbered" {
   planner.begin_trial()
   planner.apply([:remove_edge(3, 2)])
   expect planner.undo_trial() == [change(3, :rerouted, via(7, 1), via(7, 2))]
+}
+
+test "undoing an outer trial takes back what an inner one kept" {
+  var planner = diamond()
+  planner.begin_trial()
+  planner.apply([:set_edge(2, 0, 1)])
+  planner.begin_trial()
+  planner.apply([:remove_goal(0), :add_goal(3)])
+  expect planner.trial_count() == 2
+  expect planner.keep_trial() == [
+    change(0, :cut_off, at_goal, none),
+    change(1, :cut_off, via(5, 0), none),
+    change(2, :cut_off, via(1, 0), none),
+    change(3, :closer, via(2, 2), at_goal),
+  ]
+
+  expect planner.trial_count() == 1
+  expect planner.undo_trial() == [
+    change(0, :closer, none, at_goal),
+    change(1, :closer, none, via(5, 0)),
+    change(2, :closer, none, via(6, 0)),
+    change(3, :farther, at_goal, via(7, 1)),
+  ]
+
+  expect planner.cost(2, 0) == 6
+  expect List.filled_by(4, node => planner.is_goal(node)) == [true, false, false, false]
 }
 
 test "a refused batch leaves its trial open" {
@@ -66,6 +104,7 @@ test "a refused batch leaves its trial open" {
     == [change(1, :closer, via(9, 0), via(5, 0)), change(3, :rerouted, via(7, 2), via(7, 1))]
 
   expect planner.undo_trial() fails NoTrial {}
+  expect planner.keep_trial() fails NoTrial {}
   expect routes(planner) == routes(diamond())
   expect "{NoTrial {}}" == "no trial is open"
 }
@@ -79,6 +118,13 @@ test "a node that's added in a trial stays after an undo, with no edges" {
     == [change(3, :farther, via(2, 4), via(7, 1)), change(4, :cut_off, via(1, 0), none)]
   expect planner.node_count() == 5 and planner.cost(4, 0) is none and planner.cost(3, 4) is none
   expect planner.add_node() == 5
+}
+
+test "a keep counts a node that didn't exist yet as having had no route" {
+  var planner = diamond()
+  planner.begin_trial()
+  planner.apply([:set_edge(planner.add_node(), 0, 1)])
+  expect planner.keep_trial() == [change(4, :closer, none, via(1, 0))]
 }
 
 test "routes are still repaired after undoing the loss of every goal" {
