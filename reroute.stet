@@ -146,16 +146,33 @@ pub fn Planner.apply(edit self, batch: [Edit]) -> ignorable List<Change> fails B
   listed
 }
 
+// Returns just what `apply` would, or fails as it would, and leaves every edge, goal and route as
+// it was. It edits the planner only because it makes the batch and then takes it back.
+pub fn Planner.preview(edit self, batch: [Edit]) -> List<Change> fails BadEdit {
+  if @network.first_problem(batch) is some((index, problem)) { fail BadEdit { index, problem } }
+  @begin_trial()
+  listed = @apply(batch)
+  @roll_back()
+  listed
+}
+
 // Begins a trial, whose batches can be taken back. It may be inside another.
 pub fn Planner.begin_trial(edit self) { @trials.push(Trial()) }
 
 // Ends the newest trial, and puts every edge, goal and route back as it was when that began. Nodes
 // that were added stay, with no edges. Returns how the undo changed the routes.
 pub fn Planner.undo_trial(edit self) -> ignorable List<Change> fails NoTrial {
-  trial = @trials.pop() else fail NoTrial {}
+  trial = @trials.last() else fail NoTrial {}
   listed = trial.changes(@network, @routes).map(changes.reverse_of)
-  trial.put_back(edit @network, edit @routes, edit @repair)
+  @roll_back()
   listed
+}
+
+fn Planner.roll_back(edit self) {
+  proved require not @trials.is_empty()
+
+  trial = @trials.remove(@trials.size - 1)
+  trial.put_back(edit @network, edit @routes, edit @repair)
 }
 
 // Ends the newest trial, and keeps what it did, though undoing an outer one would still take that

@@ -166,6 +166,13 @@ fn Trials.new(node_count: Int) -> Trials {
 
 fn Trials.apply(edit self, batch: [Edit]) { apply_to_both(edit @planner, edit @model, batch) }
 
+fn Trials.preview(edit self, batch: [Edit]) {
+  var edited = copy @model
+  edited.apply(batch)
+  expect @planner.preview(batch) == differences(@model.routes, edited.routes)
+  @expect_same_reads()
+}
+
 fn Trials.take_step(edit self, step: TrialStep) {
   match step {
     :begin => {
@@ -203,13 +210,14 @@ fn Trials.expect_same_reads(self) {
   }
 }
 
-type SmallCall = submit(List<SmallEdit>) | step(TrialStep)
+type SmallCall = submit(List<SmallEdit>) | preview(List<SmallEdit>) | step(TrialStep)
 
 test "trials on a small map agree with the model" (calls: List<SmallCall>) {
   var trials = Trials(5)
   for call in calls {
     match call {
       :submit(batch) => trials.apply(batch.map(widened))
+      :preview(batch) => trials.preview(batch.map(widened))
       :step(step) => trials.take_step(step)
     }
   }
@@ -232,7 +240,7 @@ test "trials on a larger map agree with the model over a long run" (seed: u64) {
       random_edit(edit rng, trials.planner.node_count(), highest_cost)
     })
 
-    trials.apply(batch)
+    if rng.below(3) == 0 { trials.preview(batch) } else { trials.apply(batch) }
   }
 
   while not trials.saved.is_empty() { trials.take_step(:undo) }

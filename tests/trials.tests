@@ -27,6 +27,15 @@ fn routes(planner: Planner) -> List<Route?> {
   List.filled_by(planner.node_count(), node => planner.route(node))
 }
 
+test "a preview gives the list that the batch would, and changes nothing" {
+  var planner = diamond()
+  listed = planner.preview([:remove_edge(1, 0)])
+  expect listed
+    == [change(1, :cut_off, via(5, 0), none), change(3, :rerouted, via(7, 1), via(7, 2))]
+  expect planner.cost(1, 0) == 5 and planner.next_step(3) == 1 and planner.trial_count() == 0
+  expect planner.apply([:remove_edge(1, 0)]) == listed
+}
+
 test "an undo lists the way back to the old routes" {
   var planner = diamond()
   planner.begin_trial()
@@ -98,6 +107,7 @@ test "a refused batch leaves its trial open" {
   planner.begin_trial()
   planner.apply([:set_edge(1, 0, 9)])
   batch: List<Edit> = [:remove_edge(2, 0), :set_edge(3, 1, 0)]
+  expect planner.preview(batch) fails BadEdit { index: 1, problem: :cost_out_of_range(0) }
   expect planner.apply(batch) fails BadEdit { index: 1, problem: :cost_out_of_range(0) }
   expect planner.trial_count() == 1
   expect planner.undo_trial()
