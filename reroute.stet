@@ -13,7 +13,7 @@ import ./routes {
   Routes, a_bare_node_spoils_nothing, are_best, best_routes_leave_room,
   edits_spoil_only_what_they_name, is_exact, no_route_is_too_long,
 }
-import ./trials { Trial }
+import ./trials { Trial, take_newest }
 
 pub const max_cost = network.max_cost
 pub const max_nodes = network.max_nodes
@@ -171,14 +171,15 @@ pub fn Planner.undo_trial(edit self) -> ignorable List<Change> fails NoTrial {
 fn Planner.roll_back(edit self) {
   proved require not @trials.is_empty()
 
-  trial = @trials.remove(@trials.size - 1)
+  trial = take_newest(edit @trials)
   trial.put_back(edit @network, edit @routes, edit @repair)
 }
 
 // Ends the newest trial, and keeps what it did, though undoing an outer one would still take that
 // back. Returns how the routes have changed since it began.
 pub fn Planner.keep_trial(edit self) -> ignorable List<Change> fails NoTrial {
-  trial = @trials.pop() else fail NoTrial {}
+  if @trials.is_empty() { fail NoTrial {} }
+  trial = take_newest(edit @trials)
   listed = trial.changes(@network, @routes)
   if edit @trials.last() is some(outer) { outer.absorb(trial) }
   listed

@@ -16,6 +16,15 @@ pub type Trial {
 
 pub fn Trial.new() -> Trial { Trial {} }
 
+// Once the last trial is gone, the list doesn't keep the room that a deep stack needed.
+pub fn take_newest(edit trials: List<Trial>) -> Trial {
+  proved require not trials.is_empty()
+
+  newest = trials.remove(trials.size - 1)
+  if trials.is_empty() { trials = [] }
+  newest
+}
+
 // Notes the edges and goals that a batch is about to edit.
 pub fn Trial.note_edits(edit self, network: Network, batch: [Edit]) {
   for change in batch {

@@ -1,6 +1,6 @@
 // Checks that a small change costs no more on a large map than on a small one. It times the calls
 // that a user makes, so it fails if any part of them makes a pass over the whole map.
-import reroute { Edit, Planner }
+import reroute { Change, Edit, Planner }
 
 const small_size = 64
 const large_size = 1 << 20
@@ -19,8 +19,23 @@ fn chain(node_count: Int, cost: Int, toll: Int) -> Planner {
   planner
 }
 
+// Previews an edit, makes it and undoes it, and then makes it and keeps it.
+fn try_out(edit planner: Planner, change: Edit) {
+  expect_four(planner.preview([change]))
+  planner.begin_trial()
+  planner.apply([change])
+  expect_four(planner.undo_trial())
+  planner.begin_trial()
+  planner.apply([change])
+  expect_four(planner.keep_trial())
+}
+
+fn expect_four(changes: [Change]) {
+  if changes.size != 4 { fail WrongChangeCount { found: changes.size } }
+}
+
 // Makes each kind of edit near the chain's far end, and leaves the map as it was.
-fn time_small_changes(edit planner: Planner, cost: Int) -> Duration {
+fn time_small_changes(edit planner: Planner, cost: Int, uses_trials: Bool) -> Duration {
   node = planner.node_count() - 4
   edits: List<Edit> = [
     :set_edge(node, node - 1, cost + 1),
@@ -33,8 +48,7 @@ fn time_small_changes(edit planner: Planner, cost: Int) -> Duration {
   start = Clock.monotonic()
   for _ in 0..20 {
     for change in edits {
-      found = planner.apply([change]).size
-      if found != 4 { fail WrongChangeCount { found } }
+      if uses_trials { try_out(edit planner, change) } else { expect_four(planner.apply([change])) }
     }
   }
 
@@ -44,14 +58,17 @@ fn time_small_changes(edit planner: Planner, cost: Int) -> Duration {
 // Other work on the machine can only add time, so this takes the best of many short turns.
 fn compare(title: Str, cost: Int, toll: Int) {
   var small_map = chain(small_size, cost, toll), large_map = chain(large_size, cost, toll)
-  var small = 1h, large = 1h
-  for _ in 0..200 {
-    small = min(small, time_small_changes(edit small_map, cost))
-    large = min(large, time_small_changes(edit large_map, cost))
-  }
+  for uses_trials in [false, true] {
+    var small = 1h, large = 1h
+    for _ in 0..200 {
+      small = min(small, time_small_changes(edit small_map, cost, uses_trials))
+      large = min(large, time_small_changes(edit large_map, cost, uses_trials))
+    }
 
-  Console.print("{title}: {small} on the small map, and {large} on the large one")
-  if large > small * max_slowdown { fail SlowerWhenLarge { small, large } }
+    calls = if uses_trials { "trials" } else { "batches" }
+    Console.print("{title}, {calls}: {small} on the small map, and {large} on the large one")
+    if large > small * max_slowdown { fail SlowerWhenLarge { small, large } }
+  }
 }
 
 fn main() {

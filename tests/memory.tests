@@ -54,3 +54,46 @@ test "no run of batches needs more memory than the map's size allows" (upset: Up
     expect planner.distance(1 + crowd) is not none
   })
 }
+
+// Each way of trying a batch again and again while one trial stays open.
+type Retry = submit | preview | undo_inner | keep_inner
+
+fn retry(edit planner: Planner, how: Retry, batch: [Edit]) {
+  match how {
+    :submit => planner.apply(batch)
+    :preview => _ = planner.preview(batch)
+    :undo_inner | :keep_inner => {
+      planner.begin_trial()
+      planner.apply(batch)
+      if how == :undo_inner { planner.undo_trial() } else { planner.keep_trial() }
+    }
+  }
+}
+
+test "an open trial doesn't grow with the number of its batches" {
+  how = each(Retry.all)
+  tasks.isolated(limits: allowance, () => {
+    var planner = Planner(2 + crowd)
+    planner.apply(crowd_edges(1) + [Edit.add_goal(0), Edit.set_edge(1, 0, 1)])
+    planner.begin_trial()
+    for cost in 2..100 { retry(edit planner, how, crowd_edges(cost)) }
+
+    planner.undo_trial()
+    expect planner.distance(1 + crowd) == 2
+  })
+}
+
+test "a deep stack of trials gives its memory back" {
+  ending = each(Retry.undo_inner, Retry.keep_inner)
+  tasks.isolated(limits: allowance, () => {
+    var planners = List.filled_by(50, _ => Planner(1))
+    for edit planner in planners {
+      for _ in 0..crowd { planner.begin_trial() }
+      for _ in 0..crowd {
+        if ending == :undo_inner { planner.undo_trial() } else { planner.keep_trial() }
+      }
+    }
+
+    expect planners.all(planner => planner.trial_count() == 0)
+  })
+}
