@@ -27,8 +27,8 @@ import ./lanes { Lane, Lanes, lane_count, max_lane_cost, max_vector_nodes, no_ed
 import ./network { Edit, Network, is_allowed, lanes_are_edges, max_nodes }
 import ./node_set { Block, NodeSet, are_in_order, block_size, is_in }
 import ./routes {
-  Route, Routes, a_route_is_bounded, are_best, are_best_but_for, are_least, is_exact, is_route,
-  is_steady, route_of, were_routes,
+  Route, Routes, a_route_is_bounded, are_best, are_best_but_for, are_least, can_be_stored, is_exact,
+  is_route, is_steady, route_of, were_routes,
 }
 import ./rows { Row, least_in, mask_where, row_of, take_column }
 import ./steps { loose_step }
@@ -80,7 +80,25 @@ pub fn Repair.add_node(edit self) {
 
 // Gives these nodes the routes that they had before, once the network is again as it was then.
 pub fn Repair.restore(edit self, network: Network, edit routes: Routes, earlier: Map<Int, Route?>) {
+  proved require @is_idle(routes) and routes.has_size(network.node_count())
+  proved require every node, route in earlier { can_be_stored(network, node, route) }
+  claim routes.has_size(network.node_count())
+  claim if are_best(network, routes) { @is_idle(routes) }
+  claim every node: Int {
+    routes.is_restored(old routes, network, node, earlier.get(node))
+  }
+
   for node, route in earlier {
+    invariant @mirrors(routes) and routes.has_size(network.node_count())
+    invariant every other: Int {
+      routes.is_restored(
+        old routes,
+        network,
+        other,
+        if _rest.has(other) { none } else { earlier.get(other) },
+      )
+    }
+
     distance = route?.distance else unreachable
     @estimates.set(node, distance)
     routes.distances.set(node, distance)
@@ -88,6 +106,11 @@ pub fn Repair.restore(edit self, network: Network, edit routes: Routes, earlier:
   }
 
   @had_goals = not network.goals.is_empty()
+  prove every node: Int {
+    if are_best(network, routes) and routes.distances.at(node) != unreachable { @had_goals }
+  } by {
+    a_route_is_bounded(network, routes, node)
+  }
 }
 
 // Makes every estimate final after the network has had a batch of edits, and returns how many tasks
@@ -501,13 +524,16 @@ inline fn Repair.pass_on_rise(edit self, network: Network, node: u32, was: Int, 
 
 // Whether a repair has nothing left over from the last batch.
 pub spec fn Repair.is_idle(self, routes: Routes) -> Bool {
+  @mirrors(routes) and (@had_goals or every node: Int { routes.distances.at(node) == unreachable })
+}
+
+spec fn Repair.mirrors(self, routes: Routes) -> Bool {
   @is_clear()
     and @estimates.size() == routes.distances.size()
     and (if @estimates.are_short() { routes.distances.are_short() })
     and @changed.capacity() >= @estimates.size()
     and (every node: Int { @estimates.at(node) == routes.distances.at(node) })
-    and (every node: Int { not @changed.has(node) })
-    and (@had_goals or every node: Int { routes.distances.at(node) == unreachable })
+    and every node: Int { not @changed.has(node) }
 }
 
 spec fn Repair.is_clear(self) -> Bool { @is_tidy() and @spare.is_empty() and @agenda.is_empty() }

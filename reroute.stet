@@ -11,9 +11,10 @@ import ./network { Network, cost_after, is_allowed, is_first_problem, is_goal_af
 import ./repair { Repair }
 import ./routes {
   Routes, a_bare_node_spoils_nothing, are_best, best_routes_leave_room,
-  edits_spoil_only_what_they_name, is_exact, no_route_is_too_long,
+  edits_spoil_only_what_they_name, is_exact, is_steady, no_route_is_too_long,
 }
-import ./trials { Trial, take_newest }
+import ./snapshots { a_repair_lists_its_changes, lists_changes }
+import ./trials { Trial, a_like_map_leads_back, lead_back, noted_edits_are_covered, take_newest }
 
 pub const max_cost = network.max_cost
 pub const max_nodes = network.max_nodes
@@ -24,6 +25,7 @@ pub type Distance = routes.Distance
 pub type Edit = network.Edit
 pub type Problem = network.Problem
 pub type Route = routes.Route
+pub type Snapshot = snapshots.Snapshot  // This is only for claims.
 
 // The first edit in a batch that couldn't be made. Its index counts from 0.
 pub data BadEdit { index: Int, problem: Problem }
@@ -51,11 +53,12 @@ pub type Planner {
   claim @repair.is_idle(@routes)
   // walks.stet proves from this that the distances are the shortest.
   claim are_best(@network, @routes)
+  claim lead_back(@trials, @snapshot())
 
 // Returns a map that has no edges and no goals yet.
 pub fn Planner.new(node_count: Int) -> Planner {
   require 0 <= node_count <= max_nodes
-  claim result.node_count() == node_count
+  claim result.node_count() == node_count and result.trial_count() == 0
   claim every node in 0..node_count { result.is_bare(node) }
 
   (network, routes) = (Network(node_count), Routes(node_count))
@@ -67,7 +70,7 @@ pub fn Planner.new(node_count: Int) -> Planner {
 pub fn Planner.add_node(edit self) -> Int {
   require @node_count() < max_nodes
   claim result == (old self).node_count() and @node_count() == result + 1
-  claim @is_bare(result)
+  claim @is_bare(result) and @has_trials_of(old self, 0)
   claim every node in 0..result {
     @route(node) == (old self).route(node)
       and @is_goal(node) == (old self).is_goal(node)
@@ -78,6 +81,11 @@ pub fn Planner.add_node(edit self) -> Int {
   @routes.add_node()
   @repair.add_node()
   proof a_bare_node_spoils_nothing(old @network, old @routes, @network, @routes)
+  proof a_like_map_leads_back(@trials, (old self).snapshot(), Snapshot {
+    network: @network,
+    routes: @routes,
+  })
+
   @node_count() - 1
 }
 
@@ -135,20 +143,34 @@ pub fn Planner.apply(edit self, batch: [Edit]) -> ignorable List<Change> fails B
     every i in 1..result.size { result[i - 1].node < result[i].node }
   }
 
+  claim @has_trials_of(old self, 0)
+
   if @network.first_problem(batch) is some((index, problem)) { fail BadEdit { index, problem } }
+  spec before = @snapshot()
   if edit @trials.last() is some(trial) { trial.note_edits(@network, batch) }
   @network.apply_all(batch)
   proof edits_spoil_only_what_they_name(old @network, @network, @routes, batch)
   @repair.sweep(@network, @routes, batch)
   listed = @repair.publish(@network, edit @routes)
-  if edit @trials.last() is some(trial) { trial.note_changes(listed) }
-  proof best_steps_are_exact(self)
+  spec after = Snapshot { network: @network, routes: @routes }
+  proof a_repair_lists_its_changes(before, after, listed)
+  if edit @trials.last() is some(trial) {
+    proof noted_edits_are_covered(trial, old @network, batch, @network)
+    trial.note_changes(listed, proof_only(before), proof_only(after))
+  }
+
+  proof steady_steps_dont_flicker(old self, self)
   listed
 }
 
 // Returns just what `apply` would, or fails as it would, and leaves every edge, goal and route as
 // it was. It edits the planner only because it makes the batch and then takes it back.
 pub fn Planner.preview(edit self, batch: [Edit]) -> List<Change> fails BadEdit {
+  claim terminates
+  claim if fails { identical(self, old self) }
+  claim @snapshot().is_like((old self).snapshot()) and @node_count() == (old self).node_count()
+  claim @has_trials_of(old self, 0)
+
   if @network.first_problem(batch) is some((index, problem)) { fail BadEdit { index, problem } }
   @begin_trial()
   listed = @apply(batch)
@@ -157,11 +179,26 @@ pub fn Planner.preview(edit self, batch: [Edit]) -> List<Change> fails BadEdit {
 }
 
 // Begins a trial, whose batches can be taken back. It may be inside another.
-pub fn Planner.begin_trial(edit self) { @trials.push(Trial()) }
+pub fn Planner.begin_trial(edit self) {
+  claim identical(@snapshot(), (old self).snapshot())
+  claim @has_trials_of(old self, 1) and identical(@newest_start(), @snapshot())
+
+  @trials.push(Trial(proof_only(@snapshot())))
+}
 
 // Ends the newest trial, and puts every edge, goal and route back as it was when that began. Nodes
 // that were added stay, with no edges. Returns how the undo changed the routes.
 pub fn Planner.undo_trial(edit self) -> ignorable List<Change> fails NoTrial {
+  claim terminates
+  claim fails == ((old self).trial_count() == 0)
+  claim if fails { identical(self, old self) }
+  claim @node_count() == (old self).node_count()
+  claim if succeeds {
+    @has_trials_of(old self, -1)
+      and @snapshot().is_like((old self).newest_start())
+      and lists_changes((old self).snapshot(), @snapshot(), result)
+  }
+
   trial = @trials.last() else fail NoTrial {}
   listed = trial.changes(@network, @routes).map(changes.reverse_of)
   @roll_back()
@@ -170,18 +207,30 @@ pub fn Planner.undo_trial(edit self) -> ignorable List<Change> fails NoTrial {
 
 fn Planner.roll_back(edit self) {
   proved require not @trials.is_empty()
+  claim terminates
+  claim @has_trials_of(old self, -1) and @node_count() == (old self).node_count()
+  claim @snapshot().is_like((old self).newest_start())
 
   trial = take_newest(edit @trials)
   trial.put_back(edit @network, edit @routes, edit @repair)
+  proof a_like_map_leads_back(@trials, trial.start, Snapshot { network: @network, routes: @routes })
 }
 
 // Ends the newest trial, and keeps what it did, though undoing an outer one would still take that
 // back. Returns how the routes have changed since it began.
 pub fn Planner.keep_trial(edit self) -> ignorable List<Change> fails NoTrial {
+  claim terminates
+  claim fails == ((old self).trial_count() == 0)
+  claim if fails { identical(self, old self) }
+  claim identical(@snapshot(), (old self).snapshot())
+  claim if succeeds {
+    @has_trials_of(old self, -1) and lists_changes((old self).newest_start(), @snapshot(), result)
+  }
+
   if @trials.is_empty() { fail NoTrial {} }
   trial = take_newest(edit @trials)
   listed = trial.changes(@network, @routes)
-  if edit @trials.last() is some(outer) { outer.absorb(trial) }
+  if edit @trials.last() is some(outer) { outer.absorb(trial, proof_only((old self).snapshot())) }
   listed
 }
 

@@ -98,9 +98,47 @@ pub spec fn Routes.step(self, network: Network, node: Int) -> Int? {
   @steps.at(network.lanes, node)
 }
 
+// What `get` returns. A node that isn't on the map has no route.
+pub spec fn Routes.route(self, network: Network, node: Int) -> Route? {
+  opaque
+
+  claim if @has_size(network.node_count()) and @distances.at(node) >= 0 {
+    is_route(result, @distances.at(node), @step(network, node))
+  }
+
+  claim if not network.has(node) { result is none }
+
+  if not @has_size(network.node_count()) or not network.has(node) { return none }
+  if @distances.at(node) < 0 { none } else { @get(network, node) }
+}
+
 pub spec fn is_route(route: Route?, distance: Int, next_step: Int?) -> Bool {
   found = route else return distance == unreachable
   distance != unreachable and found.distance == distance and found.next_step == next_step
+}
+
+pub spec fn can_be_stored(network: Network, node: Int, route: Route?) -> Bool {
+  network.has(node)
+    and if route is some(found) {
+      found.distance < unreachable and if found.next_step is some(next) { 0 <= next < max_nodes }
+    }
+}
+
+// Whether a node has the route that was noted for it, or with no note, the one that it had.
+pub spec fn Routes.is_restored(
+  self,
+  earlier: Routes,
+  network: Network,
+  node: Int,
+  note: Route??,
+) -> Bool {
+  if note is some(route) {
+    @distances.at(node) == (route?.distance else unreachable)
+      and @step(network, node) == route?.next_step
+  } else {
+    @distances.at(node) == earlier.distances.at(node)
+      and @step(network, node) == earlier.step(network, node)
+  }
 }
 
 // Each node's next step gives it just its distance, and no step gives it less.

@@ -23,6 +23,34 @@ pub spec fn Planner.is_bare(self, node: Int) -> Bool {
   }
 }
 
+// The map and its routes as they are now.
+pub spec fn Planner.snapshot(self) -> Snapshot { Snapshot { network: @network, routes: @routes } }
+
+// The snapshot from when the newest open trial began.
+pub spec fn Planner.newest_start(self) -> Snapshot {
+  if @trials.last() is some(newest) { newest.start } else { @snapshot() }
+}
+
+// Whether this many more trials are open than were, and those that stayed open have the same
+// starts.
+pub spec fn Planner.has_trials_of(self, earlier: Planner, more: Int) -> Bool {
+  @trial_count() == earlier.trial_count() + more
+    and every i in 0..min(@trials.size, earlier.trials.size) {
+      identical(@trials[i].start, earlier.trials[i].start)
+    }
+}
+
+// A snapshot has just what callers read, and nothing at a node that doesn't exist yet.
+pub proof fn a_snapshot_is_what_is_read(planner: Planner, node: Int, other: Int) {
+  spec snapshot = planner.snapshot()
+  spec count = planner.node_count()
+
+  claim snapshot.route(node) == if 0 <= node < count { planner.route(node) } else { none }
+  claim snapshot.is_goal(node) == (0 <= node < count and planner.is_goal(node))
+  claim snapshot.cost(node, other)
+    == if 0 <= node < count and 0 <= other < count { planner.cost(node, other) } else { none }
+}
+
 // A step is among the best if the node's distance is the step's cost plus the distance from there.
 pub spec fn Planner.is_best_step(self, node: Int, step: Int) -> Bool {
   @is_walk([node, step])
@@ -38,6 +66,41 @@ proof fn best_steps_are_exact(planner: Planner) {
       planner.is_best_step(node, step)
         == is_exact(planner.network, planner.routes.distances, node, step)
     }
+  }
+}
+
+proof fn steady_steps_dont_flicker(earlier: Planner, planner: Planner) {
+  require earlier.node_count() == planner.node_count()
+  require every node in 0..planner.node_count() {
+    is_steady(
+      planner.network,
+      planner.routes.distances,
+      node,
+      earlier.routes.step(earlier.network, node),
+      planner.routes.step(planner.network, node),
+    )
+  }
+
+  claim every node in 0..planner.node_count() {
+    if earlier.next_step(node) is some(step) and planner.is_best_step(node, step) {
+      planner.next_step(node) == step
+    } else {
+      every step in 0..planner.node_count() {
+        if planner.is_best_step(node, step) {
+          planner.next_step(node) is some(chosen) and chosen <= step
+        }
+      }
+    }
+  }
+
+  best_steps_are_exact(planner)
+  steps_are_read(earlier)
+  steps_are_read(planner)
+}
+
+proof fn steps_are_read(planner: Planner) {
+  claim every node in 0..planner.node_count() {
+    planner.next_step(node) == planner.routes.step(planner.network, node)
   }
 }
 
