@@ -158,6 +158,7 @@ pub fn Network.first_problem(self, batch: [Edit]) -> (Int, Problem)? {
   claim (result is none) == every change in batch { is_allowed(change, @node_count()) }
   claim if result is some((index, problem)) {
     is_first_problem(batch, @node_count(), index, problem)
+      and @problem_with(batch[index]) == problem
   }
 
   for index, change in batch {

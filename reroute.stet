@@ -13,7 +13,7 @@ import ./routes {
   Routes, a_bare_node_spoils_nothing, are_best, best_routes_leave_room,
   edits_spoil_only_what_they_name, is_exact, is_steady, no_route_is_too_long,
 }
-import ./snapshots { a_repair_lists_its_changes, lists_changes }
+import ./snapshots { a_repair_is_an_outcome, is_answer, is_outcome, lists_changes }
 import ./trials { Trial, a_like_map_leads_back, lead_back, noted_edits_are_covered, take_newest }
 
 pub const max_cost = network.max_cost
@@ -70,7 +70,8 @@ pub fn Planner.new(node_count: Int) -> Planner {
 pub fn Planner.add_node(edit self) -> Int {
   require @node_count() < max_nodes
   claim result == (old self).node_count() and @node_count() == result + 1
-  claim @is_bare(result) and @has_trials_of(old self, 0)
+  claim @is_bare(result)
+  claim @snapshot().is_like((old self).snapshot()) and @has_trials_of(old self, 0)
   claim every node in 0..result {
     @route(node) == (old self).route(node)
       and @is_goal(node) == (old self).is_goal(node)
@@ -143,6 +144,13 @@ pub fn Planner.apply(edit self, batch: [Edit]) -> ignorable List<Change> fails B
     every i in 1..result.size { result[i - 1].node < result[i].node }
   }
 
+  // proved.stet shows from these that the answer doesn't depend on any trial, open or past.
+  claim if fails BadEdit { index, problem } { (old self).is_refusal(batch, index, problem) }
+  claim if succeeds {
+    is_outcome((old self).snapshot(), batch, @snapshot())
+      and lists_changes((old self).snapshot(), @snapshot(), result)
+  }
+
   claim @has_trials_of(old self, 0)
 
   if @network.first_problem(batch) is some((index, problem)) { fail BadEdit { index, problem } }
@@ -153,7 +161,7 @@ pub fn Planner.apply(edit self, batch: [Edit]) -> ignorable List<Change> fails B
   @repair.sweep(@network, @routes, batch)
   listed = @repair.publish(@network, edit @routes)
   spec after = Snapshot { network: @network, routes: @routes }
-  proof a_repair_lists_its_changes(before, after, listed)
+  proof a_repair_is_an_outcome(before, batch, after, listed)
   if edit @trials.last() is some(trial) {
     proof noted_edits_are_covered(trial, old @network, batch, @network)
     trial.note_changes(listed, proof_only(before), proof_only(after))
@@ -167,6 +175,12 @@ pub fn Planner.apply(edit self, batch: [Edit]) -> ignorable List<Change> fails B
 // it was. It edits the planner only because it makes the batch and then takes it back.
 pub fn Planner.preview(edit self, batch: [Edit]) -> List<Change> fails BadEdit {
   claim terminates
+
+  // proved.stet shows from these that the answer is just the one that `apply` gives.
+  claim fails == batch.any(change => not is_allowed(change, (old self).node_count()))
+  claim if fails BadEdit { index, problem } { (old self).is_refusal(batch, index, problem) }
+  claim if succeeds { is_answer((old self).snapshot(), batch, result) }
+
   claim if fails { identical(self, old self) }
   claim @snapshot().is_like((old self).snapshot()) and @node_count() == (old self).node_count()
   claim @has_trials_of(old self, 0)

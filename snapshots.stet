@@ -1,7 +1,9 @@
 // The terms for claims that compare a map at two moments. None of this is built.
+part proofs/snapshots
+
 import ./changes { Change, are_repaired }
-import ./network { Network }
-import ./routes { Route, Routes, are_best }
+import ./network { Edit, Network, is_edited }
+import ./routes { Route, Routes, are_best, is_steady }
 
 // A map and its routes at one moment. A node that doesn't exist yet has no edges and no route, and
 // isn't a goal.
@@ -19,11 +21,7 @@ pub spec fn Snapshot.is_sound(self) -> Bool { are_best(@network, @routes) }
 
 // Whether every edge, goal and route is the same, however it's stored. One may have more nodes.
 pub spec fn Snapshot.is_like(self, other: Snapshot) -> Bool {
-  every node: Int {
-    @route(node) == other.route(node)
-      and @is_goal(node) == other.is_goal(node)
-      and every to: Int { @cost(node, to) == other.cost(node, to) }
-  }
+  @has_map_of(other) and every node: Int { @route(node) == other.route(node) }
 }
 
 // Whether this names just the nodes whose routes differ, once each and in order, with the right
@@ -42,13 +40,30 @@ pub spec fn lists_changes(before: Snapshot, after: Snapshot, changes: [Change]) 
     }
 }
 
-// What the repair proves of its list comes to the same thing.
-pub proof fn a_repair_lists_its_changes(before: Snapshot, after: Snapshot, changes: [Change]) {
-  require before.is_sound(), before.node_count() == after.node_count()
-  require are_repaired(after.network, before.routes, after.routes, changes)
-  require every node: Int {
-    before.routes.step(after.network, node) == before.routes.step(before.network, node)
-  }
+// Whether a batch leads from one snapshot to the other, with the best routes and steady steps.
+pub spec fn is_outcome(before: Snapshot, batch: [Edit], after: Snapshot) -> Bool {
+  opaque
 
-  claim lists_changes(before, after, changes)
+  before.is_sound()
+    and after.is_sound()
+    and is_edited(before.network, batch, after.network)
+    and every node: Int {
+      is_steady(after.network, after.routes.distances, node, before.step(node), after.step(node))
+    }
+}
+
+// Whether this is the list that a batch gives on this map.
+pub spec fn is_answer(before: Snapshot, batch: [Edit], changes: [Change]) -> Bool {
+  any after: Snapshot {
+    is_outcome(before, batch, after) and lists_changes(before, after, changes)
+  }
+}
+
+spec fn Snapshot.step(self, node: Int) -> Int? { @routes.step(@network, node) }
+
+spec fn Snapshot.has_map_of(self, other: Snapshot) -> Bool {
+  every node: Int {
+    @is_goal(node) == other.is_goal(node)
+      and every to: Int { @cost(node, to) == other.cost(node, to) }
+  }
 }
