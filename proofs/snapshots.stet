@@ -30,6 +30,7 @@ pub proof fn outcomes_agree(
   prove every node: Int {
     after_a.routes.distances.at(node) == after_b.routes.distances.at(node)
   } by {
+    // Neither is greater than the other.
     no_distance_is_greater(after_a, after_b, node)
     no_distance_is_greater(after_b, after_a, node)
   }
@@ -78,7 +79,6 @@ pub proof fn answers_agree(
     }
   } by {
     outcomes_agree(a, b, batch, after_a, after_b)
-    prove lists_changes(a, after_a, from_b)
     lists_agree(a, after_a, from_a, from_b)
   }
 }
@@ -92,6 +92,8 @@ proof fn lists_agree(before: Snapshot, after: Snapshot, first: [Change], second:
 
   nodes_rise(first)
   nodes_rise(second)
+
+  // Lists that are in order and have the same items are equal.
   same_members_sorted(first, second, (a, b) => a.node < b.node)
 }
 
