@@ -1,7 +1,8 @@
 # reroute
 A Stet package that keeps each node's distance and next step toward the nearest goal, as a map
 changes. You submit a batch of edits, it repairs just the region that they affect, and it tells you
-which nodes got closer, got farther, were rerouted or were cut off.
+which nodes got closer, got farther, were rerouted or were cut off. You can also try changes, and
+take them back.
 
 Add it to a program with `stet add PATH_TO_THIS_FOLDER local/reroute`.
 
@@ -39,6 +40,11 @@ For a floor plan on a grid, start from demo/main.stet.
 |-|-|
 | `Planner(node_count)` | Makes a map with no edges and no goals. |
 | `apply(batch)` | Makes a list of edits in order, and returns the changes, sorted by node. |
+| `preview(batch)` | Returns just what `apply` would, or fails as it would, and changes nothing. |
+| `begin_trial()` | Begins a trial. It may be inside another, to any depth. |
+| `undo_trial()` | Ends the newest trial, takes back all that it did, and returns the changes that this makes. |
+| `keep_trial()` | Ends the newest trial, and returns the changes since it began. |
+| `trial_count()` | How many trials are open. |
 | `add_node()` | Adds a node with no edges, and returns its number. |
 | `distance(node)` | The cost of the cheapest way to a goal, or none if the node is cut off. |
 | `next_step(node)` | Where to go next, or none at a goal or if the node is cut off. |
@@ -74,6 +80,59 @@ since neither has a next step.
   which, and makes none of the batch. Reading an unknown node panics, like a bad index in a list,
   and so does asking for a number of nodes that's out of range.
 
+## Trying changes
+To ask what one batch would do, preview it. To try several, begin a trial, and then undo or keep it.
+This is demo/wall.stet, which refuses a wall that would cut someone off:
+
+```stet
+import local/reroute { Edit, Planner }
+
+fn build_wall(edit planner: Planner, a: Int, b: Int) {
+  wall: List<Edit> = [:remove_edge(a, b), :remove_edge(b, a)]
+  if planner.preview(wall).first_where(change => change.kind == :cut_off) is some(change) {
+    Console.print("no wall between {a} and {b}: it would cut off {change.node}")
+  } else {
+    planner.apply(wall)
+    Console.print("built a wall between {a} and {b}")
+  }
+}
+
+fn main() {
+  // Four rooms in a ring, with the exit in room 0.
+  var planner = Planner(4)
+  planner.apply([:add_goal(0)])
+  for (a, b) in [(0, 1), (1, 2), (2, 3), (3, 0)] {
+    planner.apply([:set_edge(a, b, 1), :set_edge(b, a, 1)])
+  }
+
+  // The player may yet cancel, so the walls go in a trial.
+  planner.begin_trial()
+  build_wall(edit planner, 0, 1)
+  build_wall(edit planner, 1, 2)
+
+  // They confirm, and the units are told once. To cancel, call `undo_trial` instead.
+  for change in planner.keep_trial() { Console.print("{change.node} was {change.kind}") }
+}
+```
+```text
+built a wall between 0 and 1
+no wall between 1 and 2: it would cut off 1
+1 was farther
+2 was rerouted
+```
+
+- Inside a trial, every call answers as it would outside. A refused batch leaves the trial open.
+- An undo puts back every edge, goal, distance and next step, even a step that only ties with the
+  present one. It also takes back what the trial's inner ones kept.
+- A keep doesn't list a node that changed and changed back.
+- Nodes that were added stay after an undo, with their numbers, but have no edges and aren't goals.
+  In a change list, a node that didn't exist yet counts as having had no route.
+- With no trial open, `undo_trial` and `keep_trial` fail with a `NoTrial`, and change nothing.
+- `preview` needs a planner that it can edit, since it makes the batch and then takes it back.
+- **An undo or a preview doesn't take back a change in how the map is stored.** That never affects an
+  answer, but it can affect speed and memory for good, just as the batch would have. So to try
+  blocking an edge, remove it, and don't give it `max_cost`. The next section has the details.
+
 ## Speed
 A batch's work depends on its edits and on the edges of the nodes that change, and not on the size
 of the map. The exceptions are a few batches in a map's life that also change how it's stored. On a
@@ -105,6 +164,16 @@ Any map gets the same answers, but it's fastest if:
   planner uses 64-bit code for good, which is about five times slower on a grid. A single edge of
   `max_cost` can do it, so to block an edge, remove it.
 
+Edits that are previewed or undone count toward all of those. The four amounts that they chose and a
+move to 64 bits both outlast them. So do the room that they took in the hash maps and the work lists,
+and the range of costs that the planner has seen, which sets how it groups its work.
+
+Beginning a trial takes the same short time on any map. A preview, an undo or a keep takes time for
+the edges, goals and nodes that it touched, and an open trial holds one note for each of those. On a
+1000 by 1000 map, test/trials.stet previews a wall that changes about 130 nodes in 12 microseconds,
+and takes 10 to build it and put the edges back by hand. Large batches pay more for their notes:
+laying that map's 8 million edges inside a trial takes about 0.8 s, and the notes take about 400 MB.
+
 bench/odd_maps.stet times maps that break those rules, and they take about two thirds of the time
 that they did before tuning. It also times a map of four nodes, whose batches take about 0.2
 microseconds as before. Making that map and giving it two batches now takes 1.5, and took 0.7.
@@ -115,16 +184,16 @@ package.counts is a profile that makes the game map 4% faster. After changing th
 
 ## What's proved
 These hold for every map and every series of calls, in the vector code and the plain code alike.
-The claims are in reroute.stet and walks.stet.
+The claims are in reroute.stet, walks.stet and proved.stet.
 - **Distances are the shortest.** No walk along the edges reaches a goal for less than a node's
   distance, and a node is cut off only if no walk reaches one.
 - **Next steps never loop.** Following them reaches a goal, for exactly the node's distance, and
   `path` returns that walk. Just the goals and the nodes that are cut off have no next step.
-- **Routes don't flicker.** A node keeps its next step if that's still among the best, and otherwise
-  takes the lowest-numbered that is.
+- **Routes don't flicker.** In a batch, a node keeps its next step if that's still among the best,
+  and otherwise takes the lowest-numbered that is.
 - **The change list is exact.** It has each node whose distance or next step changed, once and in
-  order, with the right kind and the right routes, and no other node. `is_step_different` is right
-  too.
+  order, with the right kind and the right routes, and no other node. That goes for a batch, a
+  preview, an undo and a keep. `is_step_different` is right too.
 - **A batch does what it says.** The edges and goals that `cost` and `is_goal` read back are just
   what its edits make them, and it adds no node.
 - **Only a bad batch is refused, and then nothing changes.** `apply` fails just when an edit has an
@@ -132,9 +201,18 @@ The claims are in reroute.stet and walks.stet.
   really has.
 - **A new map has no edges and no goals,** and as many nodes as were asked for. `add_node` adds one
   that has no edges and isn't a goal, returns its number, and changes no other.
+- **An undo puts everything back.** Every edge, goal, distance and next step is as it was when the
+  trial began, whatever was done or kept inside it. Nodes that were added stay, with no edges, and
+  aren't goals. A preview leaves all of those as they were, and so do beginning and keeping.
+- **A preview gives just the list or the refusal that its batch would.**
+- **No batch can tell that there was a trial.** Two planners that read the same give any batch the
+  same list or refusal, and then still read the same, whatever trials they've had or have open.
+- **Only beginning, undoing and keeping change which trials are open,** by one each. An undo or a
+  keep fails just when none is, and then changes nothing.
 - **Distances are exact in 64 bits.** None is more than `max_cost` times one less than the number of
   nodes, and none is ever mistaken for being cut off.
-- **`apply` and `path` always end,** and no index, sum or conversion inside the package can fail.
+- **`apply`, `preview`, `undo_trial`, `keep_trial` and `path` always end,** and no index, sum or
+  conversion inside the package can fail.
 
 The proofs stop here:
 - They say nothing about time or memory, and a call can still run out of memory.
@@ -148,15 +226,18 @@ it doesn't try the claims that they do. `stet prove deps` proves those.
 
 ## What's only tested
 - **A small change is cheap on a large map.** repair.tests counts the sweep's tasks and writes, and
-  allows just so many for each node that changed. test/small_changes.stet times `apply` on maps of
-  64 nodes and of a million, and fails if the large one is three times slower. It takes the best of
-  many turns, so it wouldn't see a pause that only comes now and then.
+  allows just so many for each node that changed. test/small_changes.stet times batches and trials
+  on maps of 64 nodes and of a million, and fails if the large one is three times slower. It takes
+  the best of many turns, so it wouldn't see a pause that only comes now and then. test/trials.stet
+  times previews against putting walls back by hand, and keeps a stack of 200,000 trials.
 - **Memory doesn't pile up as a map is used.** tests/memory.tests holds long runs of large batches
-  to an allowance for each node.
+  to an allowance for each node, inside a trial too. test/trials.stet checks that a trial doesn't
+  grow while a door swings 100,000 times.
 - **A grid's edges end up in lanes,** the store that takes a byte for each, and a door that keeps
   changing doesn't. That only matters for speed.
-- **The words that a `BadEdit` prints.**
+- **The words that a `BadEdit` or a `NoTrial` prints.**
 
 On generated maps, the tests also compare every batch with a fresh calculation (tests/model.tests),
 and with the package as it was before tuning (tests/plain.tests). Neither uses the claims' terms, so
-they could catch a claim that says the wrong thing.
+they could catch a claim that says the wrong thing. tests/model.tests also compares previews, undos
+and keeps with a model whose trials are whole copies.
