@@ -15,7 +15,7 @@ None.
 6. A small change is cheap on a large map: only the affected region is repaired. So is previewing,
    undoing or keeping one, and beginning a trial takes the same short time on any map.
 7. A map's memory depends on its size, and not on how long it's been used. An open trial's depends
-   on how many different edges, goals and nodes it has touched, and not on how many batches it's had.
+   on how many different edges, goals and nodes it has touched, and not on its number of batches.
 8. After an undo or a preview, it's as if I had never asked: but for added nodes, every read and
    every later batch gives just the answer that it would have.
 9. A preview gives just the list, or the refusal, that submitting the batch would.

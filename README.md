@@ -129,8 +129,8 @@ no wall between 1 and 2: it would cut off 1
   In a change list, a node that didn't exist yet counts as having had no route.
 - With no trial open, `undo_trial` and `keep_trial` fail with a `NoTrial`, and change nothing.
 - `preview` needs a planner that it can edit, since it makes the batch and then takes it back.
-- **An undo or a preview doesn't take back a change in how the map is stored.** That never affects an
-  answer, but it can affect speed and memory for good, just as the batch would have. So to try
+- **An undo or a preview doesn't take back a change in how the map is stored.** That never affects
+  an answer, but it can affect speed and memory for good, just as the batch would have. So to try
   blocking an edge, remove it, and don't give it `max_cost`. The next section has the details.
 
 ## Speed
@@ -165,14 +165,14 @@ Any map gets the same answers, but it's fastest if:
   `max_cost` can do it, so to block an edge, remove it.
 
 Edits that are previewed or undone count toward all of those. The four amounts that they chose and a
-move to 64 bits both outlast them. So do the room that they took in the hash maps and the work lists,
-and the range of costs that the planner has seen, which sets how it groups its work.
+move to 64 bits both outlast them. So do the room that they took in the hash maps and the work
+lists, and the range of costs that the planner has seen, which sets how it groups its work.
 
 Beginning a trial takes the same short time on any map. A preview, an undo or a keep takes time for
 the edges, goals and nodes that it touched, and an open trial holds one note for each of those. On a
 1000 by 1000 map, test/trials.stet previews a wall that changes about 130 nodes in 12 microseconds,
 and takes 10 to build it and put the edges back by hand. Large batches pay more for their notes:
-laying that map's 8 million edges inside a trial takes about 0.8 s, and the notes take about 400 MB.
+laying that map's 8 million edges inside a trial takes about a second and 440 MB more.
 
 bench/odd_maps.stet times maps that break those rules, and they take about two thirds of the time
 that they did before tuning. It also times a map of four nodes, whose batches take about 0.2
