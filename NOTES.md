@@ -20,10 +20,15 @@ None.
    every later batch gives just the answer that it would have.
 9. A preview gives just the list, or the refusal, that submitting the batch would.
 10. Inside a trial, every call answers as it would outside, and all of these rules hold.
+11. Right after I isolate a node, no edge goes into or out of it, and the edit has changed no other
+    edge and no goal.
+12. A batch that isolates a node gives just the routes and the change list that it would if I had
+    removed each of that node's edges by name, at that place in the batch.
 
 ## Other rules that a user would notice
 - A pair of nodes has at most one edge in each direction.
 - An edge from a node to itself is allowed, and is never a next step.
-- Nodes can't be removed, even by an undo. To take one out of use, remove its edges.
+- Nodes can't be removed, even by an undo. To take one out of use, isolate it, and remove it
+  from the goals if it's one.
 - A bad edit refuses its batch even if a later edit in the batch would have replaced it.
 - A copy of a planner has the same trials open, and ends them on its own.
