@@ -57,6 +57,7 @@ For a floor plan on a grid, start from demo/main.stet.
 | `:set_edge(from, to, cost)` | Adds an edge, or reprices it. For a two-way link, set both ways. |
 | `:remove_edge(from, to)` | Removes an edge, if it's there. |
 | `:add_goal(node)`, `:remove_goal(node)` | Makes a node a goal, or an ordinary node. |
+| `:isolate_node(node)` | Removes every edge into the node and out of it, including one to itself. |
 
 A `Change` has the `node`, its route `before` and `after`, and a `kind`:
 
@@ -72,6 +73,9 @@ whether it has, for any kind. It's false for a goal that's now cut off, and the 
 since neither has a next step.
 
 - Only a batch's net effect counts, so an edge that's removed and put back changes nobody.
+- Isolating a node is just like removing each of its edges by name, at that place in the batch. So
+  edges that were set earlier go, and those that are set later stay. The node keeps its number, and
+  has only the edges that it's then given. An isolated goal is still a goal, at distance 0.
 - When steps tie, a node keeps the one that it had. Failing that, it takes the lowest-numbered.
 - A cost is a whole number from 1 to 2^32 - 1, and a map has at most 2^31 nodes, so that distances
   are exact in 64 bits. Scale fractional costs up, such as 10 for a straight step and 14 for a

@@ -15,6 +15,9 @@ pub type Edit =
   | remove_edge(from: Int, to: Int)          // Does nothing if there's no such edge.
   | add_goal(node: Int)
   | remove_goal(node: Int)
+  | isolate_node(node: Int)  // Removes every edge into it and out of it.
+
+pub data Edge { from: Int, to: Int, cost: Int }
 
 // Why an edit can't be made.
 pub type Problem = unknown_node(node: Int) | cost_out_of_range(cost: Int)
@@ -149,6 +152,24 @@ pub inline fn Network.edge_in(self, node: Int, slot: Int) -> (Int, Int)? {
   if cost == no_edge { none } else { (node + @lanes.offsets[lane], cost) }
 }
 
+// Lists the edges out of a node and into it, once each.
+fn Network.edges_at(self, node: Int) -> List<Edge> {
+  proved require @has(node)
+
+  var edges = List<Edge>()
+  for slot in @first_slot()..@slots_out(node) {
+    (to, cost) = @edge_out(node, slot) else continue
+    edges.push(Edge { from: node, to, cost })
+  }
+
+  for slot in @first_slot()..@slots_in(node) {
+    (from, cost) = @edge_in(node, slot) else continue
+    if from != node { edges.push(Edge { from, to: node, cost }) }
+  }
+
+  edges
+}
+
 inline fn entry_at(costs: Map<u32, u32>, index: Int) -> (Int, Int) {
   (costs.key_at(index), costs.value_at(index))
 }
@@ -175,23 +196,28 @@ pub inline fn Network.problem_with(self, change: Edit) -> Problem? {
     :set_edge(from, _, _) | :remove_edge(from, _) if not @has(from) => :unknown_node(from)
     :set_edge(_, to, _) | :remove_edge(_, to) if not @has(to) => :unknown_node(to)
     :set_edge(_, _, cost) if not 1 <= cost <= max_cost => :cost_out_of_range(cost)
-    :add_goal(node) | :remove_goal(node) if not @has(node) => :unknown_node(node)
+    :add_goal(node) | :remove_goal(node) | :isolate_node(node) if not @has(node) =>
+      :unknown_node(node)
     else => none
   }
 }
 
-// Makes edits that have no problems.
-pub simd fn Network.apply_all(edit self, batch: [Edit]) {
+// Makes edits that have no problems. Returns the *cuts*, which are the edges that it removed to
+// isolate nodes, since the batch doesn't name those and the map no longer has them.
+pub simd fn Network.apply_all(edit self, batch: [Edit]) -> ignorable List<Edge> {
   proved require every change in batch { is_allowed(change, @node_count()) }
   claim is_edited(old self, batch, self) and @lanes.extends(old @lanes)
 
+  var cuts = List<Edge>()
   for index, change in batch {
     invariant is_edited(old self, batch[..index], self) and @lanes.extends(old @lanes)
 
     batch.prefetch(index + edits_ahead)
     if change is :set_edge(from, to, cost) and @try_to_set_in_lane(from, to, cost) { continue }
-    @apply(change)
+    if change is :isolate_node(node) { cuts.append(@isolate(node)) } else { @apply(change) }
   }
+
+  cuts
 }
 
 // Does `set_edge` if that only has to write to a lane, and returns whether it did.
@@ -220,6 +246,7 @@ pub fn Network.apply(edit self, change: Edit) {
     :remove_edge(from, to) => @remove_edge(from, to)
     :add_goal(node) => _ = @goals.add(node)
     :remove_goal(node) => _ = @goals.swap_remove(node)
+    :isolate_node(node) => _ = @isolate(node)
   }
 }
 
@@ -256,6 +283,15 @@ fn Network.remove_edge(edit self, from: Int, to: Int) {
   }
 
   @loose.remove(from, to)
+}
+
+// Removes every edge into or out of a node, and returns them.
+fn Network.isolate(edit self, node: Int) -> List<Edge> {
+  proved require @has(node)
+
+  cuts = @edges_at(node)
+  for cut in cuts { @remove_edge(cut.from, cut.to) }
+  cuts
 }
 
 // An edge that has no lane votes for one, for as long as its cost would fit there.
@@ -368,7 +404,7 @@ pub spec fn is_allowed(change: Edit, node_count: Int) -> Bool {
       0 <= from < node_count and 0 <= to < node_count and 0 < cost < 1 << 32
     }
     :remove_edge(from, to) => 0 <= from < node_count and 0 <= to < node_count
-    :add_goal(node) | :remove_goal(node) => 0 <= node < node_count
+    :add_goal(node) | :remove_goal(node) | :isolate_node(node) => 0 <= node < node_count
   }
 }
 
@@ -378,7 +414,7 @@ pub spec fn is_first_problem(batch: [Edit], node_count: Int, index: Int, problem
   (every i in 0..index { is_allowed(batch[i], node_count) }) and match problem {
     :unknown_node(node) => not 0 <= node < node_count and match batch[index] {
       :set_edge(from, to, _) | :remove_edge(from, to) => node == from or node == to
-      :add_goal(named) | :remove_goal(named) => node == named
+      :add_goal(named) | :remove_goal(named) | :isolate_node(named) => node == named
     }
     :cost_out_of_range(cost) =>
       not 0 < cost < 1 << 32 and batch[index] is :set_edge(_, _, given) and given == cost
@@ -395,7 +431,7 @@ pub spec fn is_edited(before: Network, batch: [Edit], after: Network) -> Bool {
   }
 }
 
-// An edge's cost after a batch is what the last edit that names it says.
+// An edge's cost after a batch is what the last edit that names it, or isolates an end of it, says.
 pub spec fn cost_after(batch: [Edit], from: Int, to: Int, at_first: Int?) -> Int? {
   claim result == at_first or names_edge(batch, from, to)
   claim if result is some(cost) and result != at_first { sets_edge(batch, from, to, cost) }
@@ -404,6 +440,7 @@ pub spec fn cost_after(batch: [Edit], from: Int, to: Int, at_first: Int?) -> Int
   match last {
     :set_edge(a, b, cost) if a == from and b == to => cost
     :remove_edge(a, b) if a == from and b == to => none
+    :isolate_node(node) if node == from or node == to => none
     else => cost_after(batch[..batch.size - 1], from, to, at_first)
   }
 }

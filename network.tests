@@ -122,6 +122,7 @@ test "an edit can only name nodes that exist" {
     :remove_edge(0, node),
     :add_goal(node),
     :remove_goal(node),
+    :isolate_node(node),
   ]
 
   expect edits.all(change => Network(2).problem_with(change) == :unknown_node(node))

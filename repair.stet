@@ -24,7 +24,7 @@ import ./distances {
 }
 import ./findings { Findings, Member, group_size }
 import ./lanes { Lane, Lanes, lane_count, max_lane_cost, max_vector_nodes, no_edge }
-import ./network { Edit, Network, is_allowed, lanes_are_edges, max_nodes }
+import ./network { Edge, Edit, Network, is_allowed, lanes_are_edges, max_nodes }
 import ./node_set { Block, NodeSet, are_in_order, block_size, is_in }
 import ./routes {
   Route, Routes, a_route_is_bounded, are_best, are_best_but_for, are_least, can_be_stored, is_exact,
@@ -116,12 +116,18 @@ pub fn Repair.restore(edit self, network: Network, edit routes: Routes, earlier:
 // Makes every estimate final after the network has had a batch of edits, and returns how many tasks
 // that took. Tasks aren't withdrawn when they go out of date, so each is checked again when it
 // comes up.
-pub fn Repair.sweep(edit self, network: Network, routes: Routes, batch: [Edit]) -> ignorable Int {
+pub fn Repair.sweep(
+  edit self,
+  network: Network,
+  routes: Routes,
+  batch: [Edit],
+  cuts: [Edge],
+) -> ignorable Int {
   proved require @is_ready_for(network, routes, batch)
   claim terminates
   claim @has_swept(network, routes)
 
-  @start(network, routes, batch)
+  @start(network, routes, batch, cuts)
   @had_goals = not network.goals.is_empty()
   var tasks = 0, bucket = replace(edit @spare, Bucket {})
   while @take_next(edit bucket) {
@@ -138,8 +144,8 @@ pub fn Repair.sweep(edit self, network: Network, routes: Routes, batch: [Edit]) 
   tasks
 }
 
-// Queues the tasks that follow from the edits themselves.
-inline fn Repair.start(edit self, network: Network, routes: Routes, batch: [Edit]) {
+// Queues the tasks that follow from the edits themselves. A cut counts as its edge's removal.
+inline fn Repair.start(edit self, network: Network, routes: Routes, batch: [Edit], cuts: [Edge]) {
   proved require @is_ready_for(network, routes, batch)
   claim @is_sweeping(network, routes) and @state().has_no_gaps()
 
@@ -154,6 +160,10 @@ inline fn Repair.start(edit self, network: Network, routes: Routes, batch: [Edit
       invariant every i in 0..index { @state().has_reviewed(batch[i]) }
 
       @review_edit(network, routes, change)
+    }
+
+    for cut in cuts {
+      @review_edit(network, routes, :remove_edge(cut.from, cut.to))
     }
 
     proof reviews_close_every_gap(at_first, @state(), batch)
@@ -319,6 +329,7 @@ inline fn Repair.review_edit(edit self, network: Network, routes: Routes, change
         @queue_doubt(0, u32(node))
       }
     }
+    :isolate_node(_) => {}  // Its cuts are reviewed instead.
   }
 }
 

@@ -15,8 +15,8 @@ fn Bench.new(node_count: Int) -> Bench {
 // in.
 fn Bench.apply(edit self, batch: [Edit]) -> ignorable Work {
   old_routes = copy @routes
-  @network.apply_all(batch)
-  tasks = @repair.sweep(@network, @routes, batch)
+  cuts = @network.apply_all(batch)
+  tasks = @repair.sweep(@network, @routes, batch, cuts)
   is_written =
     List.filled_by(@network.node_count(), node => is_revised(@repair.estimates.get(node)))
   touched = @repair.publish(@network, edit @routes).size

@@ -6,7 +6,7 @@
 part proofs/trials
 
 import ./changes { Change, change_of }
-import ./network { Edit, Network, is_allowed, is_edited }
+import ./network { Edge, Edit, Network, is_allowed, is_edited }
 import ./repair { Repair }
 import ./routes { Route, Routes, are_best }
 import ./snapshots { Snapshot, lists_changes }
@@ -58,8 +58,14 @@ pub fn Trial.note_edits(edit self, network: Network, batch: [Edit]) {
       :add_goal(node) | :remove_goal(node) => {
         _ = @goals.position_or_insert(node, network.is_goal(node))
       }
+      :isolate_node(_) => {}  // Its edges come to `note_cuts`.
     }
   }
+}
+
+// Notes the edges that a batch has just cut. One that the batch had set already has its older note.
+pub fn Trial.note_cuts(edit self, cuts: [Edge]) {
+  for cut in cuts { _ = @costs.position_or_insert((cut.from, cut.to), cut.cost) }
 }
 
 // Notes the routes that a batch has just replaced.
@@ -236,6 +242,7 @@ pub spec fn Trial.has_noted(self, change: Edit) -> Bool {
   match change {
     :set_edge(from, to, _) | :remove_edge(from, to) => @costs.has((from, to))
     :add_goal(node) | :remove_goal(node) => @goals.has(node)
+    :isolate_node(_) => true
   }
 }
 

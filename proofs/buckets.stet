@@ -36,6 +36,7 @@ spec fn Sweep.has_reviewed(self, change: Edit) -> Bool {
     :remove_edge(from, to) => @has_reviewed_step(from, to)
     :add_goal(node) => @estimate(node) == 0 or not @network.is_goal(node)
     :remove_goal(node) => not @is_adrift(node) or @was(node) != 0
+    :isolate_node(_) => true
   }
 }
 

@@ -14,6 +14,7 @@ fn Model.apply(edit self, batch: [Edit]) {
       :remove_edge(from, to) => _ = @costs.swap_remove((from, to))
       :add_goal(node) => _ = @goals.add(node)
       :remove_goal(node) => _ = @goals.swap_remove(node)
+      :isolate_node(node) => @costs.retain((edge, _) => edge.0 != node and edge.1 != node)
     }
   }
 

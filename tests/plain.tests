@@ -74,11 +74,16 @@ fn PlainPlanner.make_edit(edit self, change: Edit) {
     }
     :add_goal(node) => @is_goal[node] = true
     :remove_goal(node) => @is_goal[node] = false
+    :isolate_node(node) => {
+      for to in @outgoing[node].keys() { @make_edit(:remove_edge(node, to)) }
+      for from in @incoming[node].keys() { @make_edit(:remove_edge(from, node)) }
+    }
   }
 
   match change {
     :set_edge(from, to, _) | :remove_edge(from, to) => @review(from, to)
     :add_goal(node) | :remove_goal(node) => @review(node, none)
+    :isolate_node(_) => {}
   }
 }
 
