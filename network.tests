@@ -113,6 +113,31 @@ test "each edge is found once from each end, as it moves in and out of lanes" (s
   }
 }
 
+test "isolating a node cuts each of its edges once, and withdraws their votes" (seed: u64) {
+  var rng = random.new(seed), network = Network(9)
+  for _ in 0..rng.below(60) {
+    cost = [1, max_lane_cost, max_lane_cost + 1][rng.below(3)]
+    network.apply(:set_edge(rng.below(9), rng.below(9), cost))
+  }
+
+  node = rng.below(9)
+  var by_name = copy network, removed = List<(Int, Int, Int)>()
+  for from in 0..9 {
+    for to in 0..9 {
+      if from != node and to != node { continue }
+      removed.push((from, to, by_name.cost(from, to) else continue))
+      by_name.apply(:remove_edge(from, to))
+    }
+  }
+
+  cuts = network.apply_all([:isolate_node(node), :isolate_node(node)])
+  expect cuts.map(cut => (cut.from, cut.to, cut.cost)).sorted() == removed
+  expect network.lanes == by_name.lanes and network.loose.of(node) is none
+  for other in 0..9 {
+    expect network.edges_out_of(other) == by_name.edges_out_of(other)
+  }
+}
+
 test "an edit can only name nodes that exist" {
   node = each(-1, 2, Int.min_value(), Int.max_value())
   edits: List<Edit> = [

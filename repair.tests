@@ -11,8 +11,8 @@ fn Bench.new(node_count: Int) -> Bench {
 }
 
 // Repairs a batch, and expects only the nodes that changed to have been written, at a cost of two
-// tasks for each edit, one for each such node, one for each edge out of it and two for each edge
-// in.
+// tasks for each edit, one for each cut, one for each such node, one for each edge out of it and
+// two for each edge in. Isolating a node costs only its cuts.
 fn Bench.apply(edit self, batch: [Edit]) -> ignorable Work {
   old_routes = copy @routes
   cuts = @network.apply_all(batch)
@@ -21,7 +21,7 @@ fn Bench.apply(edit self, batch: [Edit]) -> ignorable Work {
     List.filled_by(@network.node_count(), node => is_revised(@repair.estimates.get(node)))
   touched = @repair.publish(@network, edit @routes).size
 
-  var allowance = 2 * batch.size
+  var allowance = 2 * batch.count(change => change is not :isolate_node(_)) + cuts.size
   for node in 0..@network.node_count() {
     expect is_written[node] == (@routes.get(@network, node) != old_routes.get(@network, node))
     if @routes.distances.get(node) != old_routes.distances.get(node) {
@@ -48,10 +48,11 @@ test "the work depends only on the nodes that changed" (seed: u64) {
     for _ in 0..rng.below(20) {
       from = rng.below(20)
       to = (from + rng.below(7) - 3).floor_mod(20)
-      batch.push(match rng.below(20) {
+      batch.push(match rng.below(21) {
         0 => :add_goal(from - from % 10)
         1 => :remove_goal(from - from % 10)
         2..=9 => :remove_edge(from, to)
+        10 => :isolate_node(from)
         else => :set_edge(from, to, 1 + rng.below(4))
       })
     }

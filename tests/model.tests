@@ -103,6 +103,11 @@ fn apply_to_both(edit planner: Planner, edit model: Model, batch: [Edit]) {
   for change in batch {
     if change is :set_edge(from, to, _) | :remove_edge(from, to) {
       expect planner.cost(from, to) == model.costs.get((from, to))
+    } else if change is :isolate_node(node) {
+      for other in 0..model.routes.size {
+        expect planner.cost(node, other) == model.costs.get((node, other))
+        expect planner.cost(other, node) == model.costs.get((other, node))
+      }
     }
   }
 }
@@ -116,6 +121,7 @@ type SmallEdit =
   | remove_edge(SmallNode, SmallNode)
   | add_goal(SmallNode)
   | remove_goal(SmallNode)
+  | isolate_node(SmallNode)
 
 fn widened(change: SmallEdit) -> Edit {
   match change {
@@ -123,6 +129,7 @@ fn widened(change: SmallEdit) -> Edit {
     :remove_edge(from, to) => :remove_edge(from, to)
     :add_goal(node) => :add_goal(node)
     :remove_goal(node) => :remove_goal(node)
+    :isolate_node(node) => :isolate_node(node)
   }
 }
 
@@ -134,6 +141,7 @@ test "a small map agrees with the model" (batches: List<List<SmallEdit>>) {
 // Edges join nodes with nearby numbers and goals are rare, which makes for long routes.
 fn random_edit(edit rng: random.Rng, node_count: Int, highest_cost: Int) -> Edit {
   from = rng.below(node_count)
+  if rng.below(40) == 0 { return :isolate_node(from) }
   to = (from + rng.below(7) - 3).floor_mod(node_count)
   match rng.below(20) {
     0 => :add_goal(from - from % 10)

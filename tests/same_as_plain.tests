@@ -60,7 +60,7 @@ fn Editor.next_batch(edit self, plain: PlainPlanner) -> List<Edit> {
   for _ in 0..1 + @rng.below(5) {
     node = @rng.below(node_count)
     step = plain.routes[node]?.next_step else node
-    match @rng.below(10) {
+    match @rng.below(11) {
       0 => {
         if plain.is_goal.find(true) is some(goal) { batch.push(:remove_goal(goal)) }
         batch.push(:add_goal(node))
@@ -69,6 +69,7 @@ fn Editor.next_batch(edit self, plain: PlainPlanner) -> List<Edit> {
       2 => batch.push(:remove_edge(node, step))
       3 => batch.push(:set_edge(node, step, @costs[@rng.below(@costs.size)]))
       4..=6 => @lay_cell(edit batch, step, node_count)
+      7 => batch.push(:isolate_node(step))
       else => @lay_cell(edit batch, node, node_count)
     }
   }
