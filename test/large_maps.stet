@@ -79,6 +79,11 @@ fn grid() {
   for cell, distance in fresh_distances(is_wall, side * 3 + 3) {
     check(planner.distance(cell) == distance, "the distance of cell {cell} from the new goal")
   }
+
+  // Everyone who has a route loses it, but for the goal.
+  routed = fresh_distances(is_wall, side * 3 + 3).count(distance => distance is not none)
+  towers = List.filled_by(node_count, cell => Edit.isolate_node(cell))
+  check(timed_apply("grid, all isolated", edit planner, towers) == routed - 1, "the towers")
 }
 
 // The longest route that this many nodes allow, and then a hub with an edge to and from each one.
@@ -97,6 +102,16 @@ fn chain_and_hub() {
   spokes = List.filled_by(hub, node => Edit.set_edge(node, hub, 1)) + [Edit.add_goal(0)]
   check(timed_apply("hub, edges in", edit planner, spokes) == node_count, "the way back")
   check(planner.path(hub - 1) == [hub - 1, hub, 0], "the path through the hub")
+
+  // Only the first of these has edges to cut. If each one visited them, this would take hours.
+  planner.begin_trial()
+  seals = List.filled(node_count, Edit.isolate_node(hub))
+  check(timed_apply("hub, isolated", edit planner, seals) == hub, "the isolated hub's changes")
+  check(planner.path(hub - 1)?.size == hub, "the path without the hub")
+  check(planner.undo_trial().size == hub, "the undo's changes")
+  for node in 0..hub {
+    check(planner.cost(node, hub) == 1 and planner.cost(hub, node) == 1, "the spokes of {node}")
+  }
 }
 
 fn main() {

@@ -19,14 +19,14 @@ fn chain(node_count: Int, cost: Int, toll: Int) -> Planner {
   planner
 }
 
-// Previews an edit, makes it and undoes it, and then makes it and keeps it.
-fn try_out(edit planner: Planner, change: Edit) {
-  expect_four(planner.preview([change]))
+// Previews a batch, makes it and undoes it, and then makes it and keeps it.
+fn try_out(edit planner: Planner, batch: [Edit]) {
+  expect_four(planner.preview(batch))
   planner.begin_trial()
-  planner.apply([change])
+  planner.apply(batch)
   expect_four(planner.undo_trial())
   planner.begin_trial()
-  planner.apply([change])
+  planner.apply(batch)
   expect_four(planner.keep_trial())
 }
 
@@ -37,18 +37,20 @@ fn expect_four(changes: [Change]) {
 // Makes each kind of edit near the chain's far end, and leaves the map as it was.
 fn time_small_changes(edit planner: Planner, cost: Int, uses_trials: Bool) -> Duration {
   node = planner.node_count() - 4
-  edits: List<Edit> = [
-    :set_edge(node, node - 1, cost + 1),
-    :remove_edge(node, node - 1),
-    :set_edge(node, node - 1, cost),
-    :add_goal(node),
-    :remove_goal(node),
+  batches: List<List<Edit>> = [
+    [:set_edge(node, node - 1, cost + 1)],
+    [:remove_edge(node, node - 1)],
+    [:set_edge(node, node - 1, cost)],
+    [:add_goal(node)],
+    [:remove_goal(node)],
+    [:isolate_node(node)],
+    [:set_edge(node, node - 1, cost), :set_edge(node + 1, node, cost)],
   ]
 
   start = Clock.monotonic()
   for _ in 0..20 {
-    for change in edits {
-      if uses_trials { try_out(edit planner, change) } else { expect_four(planner.apply([change])) }
+    for batch in batches {
+      if uses_trials { try_out(edit planner, batch) } else { expect_four(planner.apply(batch)) }
     }
   }
 
