@@ -155,14 +155,32 @@ pub inline fn Network.edge_in(self, node: Int, slot: Int) -> (Int, Int)? {
 // Lists the edges out of a node and into it, once each.
 fn Network.edges_at(self, node: Int) -> List<Edge> {
   proved require @has(node)
+  claim every found in result { @is_edge_at(node, found) }
+  claim every other: Int {
+    (@edge(node, other) is none or lists_edge(result, node, other))
+      and (@edge(other, node) is none or lists_edge(result, other, node))
+  }
 
   var edges = List<Edge>()
   for slot in @first_slot()..@slots_out(node) {
+    invariant every found in edges { @is_edge_at(node, found) }
+    invariant every to: Int {
+      if @edge(node, to) is not none and @slot_out(node, to) < slot { lists_edge(edges, node, to) }
+    }
+
     (to, cost) = @edge_out(node, slot) else continue
     edges.push(Edge { from: node, to, cost })
   }
 
   for slot in @first_slot()..@slots_in(node) {
+    invariant every found in edges { @is_edge_at(node, found) }
+    invariant every to: Int { @edge(node, to) is none or lists_edge(edges, node, to) }
+    invariant every from: Int {
+      if @edge(from, node) is not none and @slot_in(node, from) < slot {
+        lists_edge(edges, from, node)
+      }
+    }
+
     (from, cost) = @edge_in(node, slot) else continue
     if from != node { edges.push(Edge { from, to: node, cost }) }
   }
@@ -207,10 +225,12 @@ pub inline fn Network.problem_with(self, change: Edit) -> Problem? {
 pub simd fn Network.apply_all(edit self, batch: [Edit]) -> ignorable List<Edge> {
   proved require every change in batch { is_allowed(change, @node_count()) }
   claim is_edited(old self, batch, self) and @lanes.extends(old @lanes)
+  claim are_cuts(old self, batch, self, result)
 
   var cuts = List<Edge>()
   for index, change in batch {
     invariant is_edited(old self, batch[..index], self) and @lanes.extends(old @lanes)
+    invariant are_cuts(old self, batch[..index], self, cuts)
 
     batch.prefetch(index + edits_ahead)
     if change is :set_edge(from, to, cost) and @try_to_set_in_lane(from, to, cost) { continue }
@@ -288,9 +308,22 @@ fn Network.remove_edge(edit self, from: Int, to: Int) {
 // Removes every edge into or out of a node, and returns them.
 fn Network.isolate(edit self, node: Int) -> List<Edge> {
   proved require @has(node)
+  claim is_edited(old self, [:isolate_node(node)], self) and @lanes.extends(old @lanes)
+  claim are_cuts(old self, [:isolate_node(node)], self, result)
 
   cuts = @edges_at(node)
-  for cut in cuts { @remove_edge(cut.from, cut.to) }
+  for index, cut in cuts {
+    invariant @node_count() == (old self).node_count() and @lanes.extends(old @lanes)
+    invariant identical(@goals, old @goals)
+    invariant every a: Int {
+      every b: Int {
+        @edge(a, b) == if lists_edge(cuts[..index], a, b) { none } else { (old self).edge(a, b) }
+      }
+    }
+
+    @remove_edge(cut.from, cut.to)
+  }
+
   cuts
 }
 
@@ -388,6 +421,10 @@ spec fn Network.is_fitting(self, found: (u32, u32, Lane, u8)) -> Bool {
   from != to and from + @lanes.offsets[lane] == to and @edge(from, to) == Int(cost)
 }
 
+spec fn Network.is_edge_at(self, node: Int, found: Edge) -> Bool {
+  (found.from == node or found.to == node) and @edge(found.from, found.to) == found.cost
+}
+
 // Whether the nodes and goals are the same, and so is every edge but perhaps this one.
 spec fn Network.has_only_changed(self, earlier: Network, from: Int, to: Int) -> Bool {
   @node_count() == earlier.node_count()
@@ -431,9 +468,29 @@ pub spec fn is_edited(before: Network, batch: [Edit], after: Network) -> Bool {
   }
 }
 
+// Whether these cuts have every edge that a batch changed without naming it, with its old cost.
+pub spec fn are_cuts(before: Network, batch: [Edit], after: Network, cuts: [Edge]) -> Bool {
+  (every cut in cuts {
+    before.has(cut.from)
+      and before.has(cut.to)
+      and (before.edge(cut.from, cut.to) == cut.cost or names_edge(batch, cut.from, cut.to))
+  })
+    and every from: Int {
+      every to: Int {
+        after.edge(from, to) == before.edge(from, to)
+          or names_edge(batch, from, to)
+          or lists_edge(cuts, from, to)
+      }
+    }
+}
+
+pub spec fn lists_edge(edges: [Edge], from: Int, to: Int) -> Bool {
+  any edge in edges { edge.from == from and edge.to == to }
+}
+
 // An edge's cost after a batch is what the last edit that names it, or isolates an end of it, says.
 pub spec fn cost_after(batch: [Edit], from: Int, to: Int, at_first: Int?) -> Int? {
-  claim result == at_first or names_edge(batch, from, to)
+  claim result == at_first or names_edge(batch, from, to) or isolates_an_end(batch, from, to)
   claim if result is some(cost) and result != at_first { sets_edge(batch, from, to, cost) }
 
   last = batch.last() else return at_first
@@ -466,6 +523,12 @@ pub spec fn sets_edge(batch: [Edit], from: Int, to: Int, cost: Int) -> Bool {
 pub spec fn names_edge(batch: [Edit], from: Int, to: Int) -> Bool {
   any change in batch {
     change is :set_edge(a, b, _) | :remove_edge(a, b) and a == from and b == to
+  }
+}
+
+spec fn isolates_an_end(batch: [Edit], from: Int, to: Int) -> Bool {
+  any change in batch {
+    change is :isolate_node(node) and (node == from or node == to)
   }
 }
 

@@ -123,7 +123,7 @@ pub fn Repair.sweep(
   batch: [Edit],
   cuts: [Edge],
 ) -> ignorable Int {
-  proved require @is_ready_for(network, routes, batch)
+  proved require @is_ready_for(network, routes, batch, cuts)
   claim terminates
   claim @has_swept(network, routes)
 
@@ -146,14 +146,14 @@ pub fn Repair.sweep(
 
 // Queues the tasks that follow from the edits themselves. A cut counts as its edge's removal.
 inline fn Repair.start(edit self, network: Network, routes: Routes, batch: [Edit], cuts: [Edge]) {
-  proved require @is_ready_for(network, routes, batch)
+  proved require @is_ready_for(network, routes, batch, cuts)
   claim @is_sweeping(network, routes) and @state().has_no_gaps()
 
   @network = proof_only(network)
   @old_routes = proof_only(routes)
   @agenda.start(network.lowest_cost, network.highest_cost, proof_only(routes.distances))
   spec at_first = @state()
-  proof a_sweep_starts_sound(at_first, batch)
+  proof a_sweep_starts_sound(at_first, batch, cuts)
   if @had_goals {
     for index, change in batch {
       invariant @state().advances(at_first)
@@ -162,11 +162,15 @@ inline fn Repair.start(edit self, network: Network, routes: Routes, batch: [Edit
       @review_edit(network, routes, change)
     }
 
-    for cut in cuts {
+    for index, cut in cuts {
+      invariant @state().advances(at_first)
+      invariant every change in batch { @state().has_reviewed(change) }
+      invariant every i in 0..index { @state().has_reviewed_step(cuts[i].from, cuts[i].to) }
+
       @review_edit(network, routes, :remove_edge(cut.from, cut.to))
     }
 
-    proof reviews_close_every_gap(at_first, @state(), batch)
+    proof reviews_close_every_gap(at_first, @state(), batch, cuts)
   } else {
     // No node has a route that an edge could spoil or improve.
     for goal in network.goals {
@@ -553,8 +557,14 @@ spec fn Repair.is_clear(self) -> Bool { @is_tidy() and @spare.is_empty() and @ag
 spec fn Repair.is_tidy(self) -> Bool { @findings.count == 0 and @put_off.is_empty() }
 
 // Whether the routes are the best but for a batch of edits, which the network has had.
-pub spec fn Repair.is_ready_for(self, network: Network, routes: Routes, batch: [Edit]) -> Bool {
-  @is_idle(routes) and are_best_but_for(network, routes, batch)
+pub spec fn Repair.is_ready_for(
+  self,
+  network: Network,
+  routes: Routes,
+  batch: [Edit],
+  cuts: [Edge],
+) -> Bool {
+  @is_idle(routes) and are_best_but_for(network, routes, batch, cuts)
 }
 
 spec fn Repair.state(self) -> Sweep {

@@ -157,14 +157,14 @@ pub fn Planner.apply(edit self, batch: [Edit]) -> ignorable List<Change> fails B
   spec before = @snapshot()
   if edit @trials.last() is some(trial) { trial.note_edits(@network, batch) }
   cuts = @network.apply_all(batch)
-  proof edits_spoil_only_what_they_name(old @network, @network, @routes, batch)
+  proof edits_spoil_only_what_they_name(old @network, @network, @routes, batch, cuts)
   @repair.sweep(@network, @routes, batch, cuts)
   listed = @repair.publish(@network, edit @routes)
   spec after = Snapshot { network: @network, routes: @routes }
   proof a_repair_is_an_outcome(before, batch, after, listed)
   if edit @trials.last() is some(trial) {
-    trial.note_cuts(cuts)
-    proof noted_edits_are_covered(trial, old @network, batch, @network)
+    trial.note_cuts(cuts, proof_only(before.network))
+    proof noted_edits_are_covered(trial, old @network, batch, @network, cuts)
     trial.note_changes(listed, proof_only(before), proof_only(after))
   }
 

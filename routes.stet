@@ -3,8 +3,8 @@ part proofs/routes
 
 import ./distances { Distances, unreachable }
 import ./network {
-  Edit, Network, adds_goal, is_allowed, is_edited, max_cost, max_nodes, names_edge, removes_goal,
-  sets_edge,
+  Edge, Edit, Network, adds_goal, are_cuts, is_allowed, is_edited, lists_edge, max_cost, max_nodes,
+  names_edge, removes_goal, sets_edge,
 }
 import ./steps { Steps }
 

@@ -6,7 +6,7 @@
 part proofs/trials
 
 import ./changes { Change, change_of }
-import ./network { Edge, Edit, Network, is_allowed, is_edited }
+import ./network { Edge, Edit, Network, are_cuts, is_allowed, is_edited }
 import ./repair { Repair }
 import ./routes { Route, Routes, are_best }
 import ./snapshots { Snapshot, lists_changes }
@@ -64,8 +64,22 @@ pub fn Trial.note_edits(edit self, network: Network, batch: [Edit]) {
 }
 
 // Notes the edges that a batch has just cut. One that the batch had set already has its older note.
-pub fn Trial.note_cuts(edit self, cuts: [Edge]) {
-  for cut in cuts { _ = @costs.position_or_insert((cut.from, cut.to), cut.cost) }
+pub fn Trial.note_cuts(edit self, cuts: [Edge], before: ProofOnly<Network>) {
+  proved require @covers_map(before)
+  proved require every cut in cuts {
+    @costs.has((cut.from, cut.to)) or before.edge(cut.from, cut.to) == cut.cost
+  }
+
+  claim @covers_map(before) and every cut in cuts { @costs.has((cut.from, cut.to)) }
+  claim every edge, _ in old @costs { @costs.has(edge) }
+  claim identical(self, Trial { ..old self, costs: @costs })
+
+  for index, cut in cuts {
+    invariant @covers_map(before) and every i in 0..index { @costs.has((cuts[i].from, cuts[i].to)) }
+    invariant every edge, _ in old @costs { @costs.has(edge) }
+
+    _ = @costs.position_or_insert((cut.from, cut.to), cut.cost)
+  }
 }
 
 // Notes the routes that a batch has just replaced.

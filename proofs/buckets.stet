@@ -20,8 +20,8 @@ spec fn Sweep.is_fresh(self) -> Bool {
     and every node: Int { not @changed.has(node) }
 }
 
-proof fn a_sweep_starts_sound(sweep: Sweep, batch: [Edit]) {
-  require sweep.is_fresh(), are_best_but_for(sweep.network, sweep.routes, batch)
+proof fn a_sweep_starts_sound(sweep: Sweep, batch: [Edit], cuts: [Edge]) {
+  require sweep.is_fresh(), are_best_but_for(sweep.network, sweep.routes, batch, cuts)
   claim sweep.is_sound()
 }
 
@@ -44,9 +44,10 @@ spec fn Sweep.has_reviewed_step(self, node: Int, next: Int) -> Bool {
   not @is_adrift(node) or @routes.step(@network, node) != next
 }
 
-proof fn reviews_close_every_gap(fresh: Sweep, after: Sweep, batch: [Edit]) {
-  require fresh.is_fresh(), are_best_but_for(fresh.network, fresh.routes, batch)
+proof fn reviews_close_every_gap(fresh: Sweep, after: Sweep, batch: [Edit], cuts: [Edge]) {
+  require fresh.is_fresh(), are_best_but_for(fresh.network, fresh.routes, batch, cuts)
   require after.advances(fresh), every change in batch { after.has_reviewed(change) }
+  require every cut in cuts { after.has_reviewed_step(cut.from, cut.to) }
   claim after.has_no_gaps()
 }
 

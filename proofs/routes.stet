@@ -1,5 +1,5 @@
 // What follows from routes being the best: that a distance never reaches the number that means cut
-// off, and that a batch only leaves them wrong where it has an edit.
+// off, and that a batch only leaves them wrong where it has an edit or a cut.
 part of routes
 
 // A route has an edge for at most each node that's nearer than its start.
@@ -87,18 +87,26 @@ pub spec fn were_routes(network: Network, routes: Routes) -> Bool {
   }
 }
 
-// Whether a batch has an edit for each thing that's wrong with the routes.
-pub spec fn are_best_but_for(network: Network, routes: Routes, batch: [Edit]) -> Bool {
+// Whether a batch has an edit or a cut for each thing that's wrong with the routes.
+pub spec fn are_best_but_for(
+  network: Network,
+  routes: Routes,
+  batch: [Edit],
+  cuts: [Edge],
+) -> Bool {
   distances = routes.distances
   routes.has_size(network.node_count())
     and were_routes(network, routes)
     and (every change in batch { is_allowed(change, network.node_count()) })
+    and (every cut in cuts { network.has(cut.from) and network.has(cut.to) })
     and (every node: Int {
       if network.is_goal(node) and distances.at(node) != 0 { adds_goal(batch, node) }
     })
     and (every node: Int {
       if routes.step(network, node) is some(next) {
-        is_exact(network, distances, node, next) or names_edge(batch, node, next)
+        is_exact(network, distances, node, next)
+          or names_edge(batch, node, next)
+          or lists_edge(cuts, node, next)
       } else {
         is_exact(network, distances, node, none) or removes_goal(batch, node)
       }
@@ -118,12 +126,14 @@ pub proof fn edits_spoil_only_what_they_name(
   after: Network,
   routes: Routes,
   batch: [Edit],
+  cuts: [Edge],
 ) {
   require are_best(before, routes),
     is_edited(before, batch, after),
+    are_cuts(before, batch, after, cuts),
     after.lanes.extends(before.lanes)
   require every change in batch { is_allowed(change, before.node_count()) }
-  claim are_best_but_for(after, routes, batch)
+  claim are_best_but_for(after, routes, batch, cuts)
   claim every node: Int { routes.step(after, node) == routes.step(before, node) }
 
   best_routes_leave_room(before, routes)

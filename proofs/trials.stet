@@ -21,8 +21,17 @@ pub proof fn a_like_map_leads_back(trials: [Trial], earlier: Snapshot, later: Sn
   claim lead_back(trials, later)
 }
 
-pub proof fn noted_edits_are_covered(trial: Trial, before: Network, batch: [Edit], after: Network) {
-  require trial.covers_map(before), is_edited(before, batch, after)
+pub proof fn noted_edits_are_covered(
+  trial: Trial,
+  before: Network,
+  batch: [Edit],
+  after: Network,
+  cuts: [Edge],
+) {
+  require trial.covers_map(before),
+    is_edited(before, batch, after),
+    are_cuts(before, batch, after, cuts)
   require every change in batch { trial.has_noted(change) }
+  require every cut in cuts { trial.costs.has((cut.from, cut.to)) }
   claim trial.covers_map(after)
 }
