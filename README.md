@@ -200,6 +200,10 @@ The claims are in reroute.stet, walks.stet and proved.stet.
   preview, an undo and a keep. `is_step_different` is right too.
 - **A batch does what it says.** The edges and goals that `cost` and `is_goal` read back are just
   what its edits make them, and it adds no node.
+- **Isolating a node takes just its edges.** Right after the edit, no edge goes into or out of the
+  node, and every other edge and every goal is as the earlier edits left it.
+- **Isolating is the same as removing each of those edges by name,** in any order, at that place in
+  the batch. The two give the same change list, edges, goals and routes.
 - **Only a bad batch is refused, and then nothing changes.** `apply` fails just when an edit has an
   unknown node or a cost out of range. The `BadEdit` has the first such edit, and a problem that it
   really has.

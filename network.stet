@@ -1,4 +1,6 @@
 // The map itself: its nodes, its one-way edges and its goals. It knows nothing about routes.
+part proofs/isolating
+
 import ./lanes { Lane, Lanes, lane_count, max_lane_cost, no_edge }
 import ./loose { LooseEdges }
 

@@ -1,6 +1,7 @@
 // Laws that compare calls. This file is only here for its proofs, and callers can't import it.
+import ./network { are_removals_at, is_allowed, isolating_is_removing }
 import ./reroute { BadEdit, Change, Edit, Planner }
-import ./snapshots { answers_agree, outcomes_agree }
+import ./snapshots { a_like_batch_has_the_outcome, answers_agree, outcomes_agree }
 
 type Answer = listed(List<Change>) | refused(BadEdit)
 
@@ -32,5 +33,57 @@ pub fn like_planners_stay_alike(edit a: Planner, edit b: Planner, batch: [Edit])
   :listed(second) = from_b else return false
   proof outcomes_agree((old a).snapshot(), (old b).snapshot(), batch, a.snapshot(), b.snapshot())
   proof answers_agree((old a).snapshot(), (old b).snapshot(), batch, first, second)
+  first == second
+}
+
+// Right after a node is isolated, it has no edges, and every other edge and goal is as the earlier
+// edits left it. This returns the planner that had only those.
+pub fn isolating_takes_just_its_edges(edit planner: Planner, earlier: [Edit], node: Int) -> Planner
+    fails BadEdit {
+  spec count = (old planner).node_count()
+
+  claim succeeds == (0 <= node < count and every change in earlier { is_allowed(change, count) })
+  claim if succeeds {
+    planner.node_count() == count and result.node_count() == count and every from in 0..count {
+      planner.is_goal(from) == result.is_goal(from) and every to in 0..count {
+        planner.cost(from, to)
+          == if from == node or to == node { none } else { result.cost(from, to) }
+      }
+    }
+  }
+
+  var other = copy planner
+  other.apply(earlier)
+  planner.apply(earlier + [Edit.isolate_node(node)])
+  other
+}
+
+// A batch that isolates a node gives the same list, edges, goals and routes as one that removes the
+// node's edges by name at that place. If either is refused, both are.
+pub fn isolating_matches_removing(
+  edit a: Planner,
+  edit b: Planner,
+  earlier: [Edit],
+  node: Int,
+  removals: [Edit],
+  later: [Edit],
+) -> Bool {
+  proved require a.snapshot().is_like(b.snapshot()) and a.node_count() == b.node_count()
+  proved require 0 <= node < a.node_count()
+  proved require are_removals_at(a.snapshot().network, earlier, node, removals)
+  claim result
+  claim a.snapshot().is_like(b.snapshot()) and a.node_count() == b.node_count()
+
+  isolating = earlier + [Edit.isolate_node(node)] + later
+  by_name = earlier + removals + later
+  from_a = Answer.listed(a.apply(isolating)) catch refusal { Answer.refused(refusal) }
+  from_b = Answer.listed(b.apply(by_name)) catch refusal { Answer.refused(refusal) }
+  :listed(first) = from_a else return from_b is :refused(_)
+  :listed(second) = from_b else return false
+  spec before = (old a).snapshot()
+  proof isolating_is_removing(before.network, earlier, node, removals, later, a.snapshot().network)
+  proof a_like_batch_has_the_outcome(before, isolating, by_name, a.snapshot())
+  proof outcomes_agree(before, (old b).snapshot(), by_name, a.snapshot(), b.snapshot())
+  proof answers_agree(before, (old b).snapshot(), by_name, first, second)
   first == second
 }
