@@ -165,7 +165,6 @@ fn Network.edges_at(self, node: Int) -> List<Edge> {
 
   var edges = List<Edge>()
   for slot in @first_slot()..@slots_out(node) {
-    invariant every found in edges { @is_edge_at(node, found) }
     invariant every to: Int {
       if @edge(node, to) is not none and @slot_out(node, to) < slot { lists_edge(edges, node, to) }
     }
@@ -175,7 +174,6 @@ fn Network.edges_at(self, node: Int) -> List<Edge> {
   }
 
   for slot in @first_slot()..@slots_in(node) {
-    invariant every found in edges { @is_edge_at(node, found) }
     invariant every to: Int { @edge(node, to) is none or lists_edge(edges, node, to) }
     invariant every from: Int {
       if @edge(from, node) is not none and @slot_in(node, from) < slot {
@@ -315,8 +313,6 @@ fn Network.isolate(edit self, node: Int) -> List<Edge> {
 
   cuts = @edges_at(node)
   for index, cut in cuts {
-    invariant @node_count() == (old self).node_count() and @lanes.extends(old @lanes)
-    invariant identical(@goals, old @goals)
     invariant every a: Int {
       every b: Int {
         @edge(a, b) == if lists_edge(cuts[..index], a, b) { none } else { (old self).edge(a, b) }

@@ -1,7 +1,7 @@
 // Laws that compare calls. This file is only here for its proofs, and callers can't import it.
 import ./network { are_removals_at, is_allowed, isolating_is_removing }
 import ./reroute { BadEdit, Change, Edit, Planner }
-import ./snapshots { a_like_batch_has_the_outcome, answers_agree, outcomes_agree }
+import ./snapshots { answers_agree, outcomes_agree }
 
 type Answer = listed(List<Change>) | refused(BadEdit)
 
@@ -82,7 +82,6 @@ pub fn isolating_matches_removing(
   :listed(second) = from_b else return false
   spec before = (old a).snapshot()
   proof isolating_is_removing(before.network, earlier, node, removals, later, a.snapshot().network)
-  proof a_like_batch_has_the_outcome(before, isolating, by_name, a.snapshot())
   proof outcomes_agree(before, (old b).snapshot(), by_name, a.snapshot(), b.snapshot())
   proof answers_agree(before, (old b).snapshot(), by_name, first, second)
   first == second

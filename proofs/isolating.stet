@@ -57,6 +57,8 @@ pub proof fn isolating_is_removing(
       == is_goal_after(earlier + removals + later, other, before.is_goal(other))
   } by {
     goals_follow_on(earlier + isolation, later, other, before.is_goal(other))
+
+    // The other batch splits up in the same way, and its removals touch no goal.
     goals_follow_on(earlier + removals, later, other, before.is_goal(other))
     goals_follow_on(earlier, removals, other, before.is_goal(other))
   }

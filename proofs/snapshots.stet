@@ -15,17 +15,6 @@ pub proof fn a_repair_is_an_outcome(
   claim is_outcome(before, batch, after) and lists_changes(before, after, changes)
 }
 
-// Only a batch's net effect counts.
-pub proof fn a_like_batch_has_the_outcome(
-  before: Snapshot,
-  batch: [Edit],
-  other: [Edit],
-  after: Snapshot,
-) {
-  require is_outcome(before, batch, after), is_edited(before.network, other, after.network)
-  claim is_outcome(before, other, after)
-}
-
 pub proof fn outcomes_agree(
   a: Snapshot,
   b: Snapshot,
