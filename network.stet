@@ -202,6 +202,12 @@ pub fn Network.first_problem(self, batch: [Edit]) -> (Int, Problem)? {
 
   for index, change in batch {
     batch.prefetch(index + edits_ahead)
+
+    // Most of a long batch is good edges, and this passes them without a jump on the edit's kind.
+    if change is :set_edge(from, to, cost) and @has(from) and @has(to) and 1 <= cost <= max_cost {
+      continue
+    }
+
     if @problem_with(change) is some(problem) { return (index, problem) }
   }
 
