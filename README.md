@@ -141,7 +141,8 @@ no wall between 1 and 2: it would cut off 1
 A batch's work depends on its edits and on the edges of the nodes that change, and not on the size
 of the map. The exceptions are a few batches in a map's life that also change how it's stored. On a
 million nodes, one of those takes a few milliseconds, or up to about 60 if millions of edges are in
-the hash maps described below.
+the hash maps described below. Isolating a node takes about as long as removing its edges by name,
+and counts as an edit for each of them.
 
 test/game_map.stet plays a 1000 by 1000 map with 8 goals and 6.4 million edges. On one core of a
 shared machine, whose times vary by a third, it took:
@@ -181,7 +182,8 @@ laying that map's 8 million edges inside a trial takes about a second and 440 MB
 bench/odd_maps.stet times maps that break those rules, and they take about two thirds of the time
 that they did before tuning. It also times a map of four nodes, whose batches take about 0.2
 microseconds as before. Making that map and giving it two batches now takes 1.5, and took 0.7.
-test/large_maps.stet checks a chain and a hub of a million nodes, and peaks at about 450 MB.
+test/large_maps.stet checks a chain and a hub of a million nodes. It isolates the hub's two million
+edges inside a trial in about half a second, and peaks at about 600 MB.
 
 package.counts is a profile that makes the game map 4% faster. After changing the busiest code, run
 `stet build test/game_map.stet --profile --for-package -o tmp/game -- tmp/game` to take it again.
@@ -238,6 +240,7 @@ it doesn't try the claims that they do. `stet prove deps` proves those.
   on maps of 64 nodes and of a million, and fails if the large one is three times slower. It takes
   the best of many turns, so it wouldn't see a pause that only comes now and then. test/trials.stet
   times previews against putting walls back by hand, and keeps a stack of 200,000 trials.
+  test/large_maps.stet isolates a hub a million times in one batch.
 - **Memory doesn't pile up as a map is used.** tests/memory.tests holds long runs of large batches
   to an allowance for each node, inside a trial too. test/trials.stet checks that a trial doesn't
   grow while a door swings 100,000 times.
