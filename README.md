@@ -189,8 +189,8 @@ package.counts is a profile that makes the game map 4% faster. After changing th
 `stet build test/game_map.stet --profile --for-package -o tmp/game -- tmp/game` to take it again.
 
 ## What's proved
-These hold for every map and every series of calls, in the vector code and the plain code alike.
-The claims are in reroute.stet, walks.stet and proved.stet.
+These hold for every map and every series of calls, however the map is stored. The claims are in
+reroute.stet, walks.stet, changes.stet and proved.stet.
 - **Distances are the shortest.** No walk along the edges reaches a goal for less than a node's
   distance, and a node is cut off only if no walk reaches one.
 - **Next steps never loop.** Following them reaches a goal, for exactly the node's distance, and
@@ -215,10 +215,11 @@ The claims are in reroute.stet, walks.stet and proved.stet.
   trial began, whatever was done or kept inside it. Nodes that were added stay, with no edges, and
   aren't goals. A preview leaves all of those as they were, and so do beginning and keeping.
 - **A preview gives just the list or the refusal that its batch would.**
-- **No batch can tell that there was a trial.** Two planners that read the same give any batch the
-  same list or refusal, and then still read the same, whatever trials they've had or have open.
-- **Only beginning, undoing and keeping change which trials are open,** by one each. An undo or a
-  keep fails just when none is, and then changes nothing.
+- **An undone trial affects no later answer, unless it added nodes.** Two planners with the same
+  nodes, edges, goals and routes give any batch the same list or refusal, and then still match,
+  whatever trials they've had or have open. Added nodes stay, so a later batch may name them.
+- **Beginning opens one trial, and an undo or a keep ends the newest.** No other call opens or ends
+  one. An undo or a keep fails just when no trial is open, and then changes nothing.
 - **Distances are exact in 64 bits.** None is more than `max_cost` times one less than the number of
   nodes, and none is ever mistaken for being cut off.
 - **`apply`, `preview`, `undo_trial`, `keep_trial` and `path` always end,** and no index, sum or
