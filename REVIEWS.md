@@ -60,3 +60,64 @@ All of it ran in a separate program that took the package by `stet add`.
 - Maps of 2^27 nodes and one more, on either side of the vector code's limit, gave the same answers.
   A map of 2^31 nodes wasn't tried, since it needs more memory than the machine had.
 - Reading an unknown node, and asking for -1 or 2^31 + 1 nodes, panic as the README says.
+
+## 2027-01-07, at 768aeaf
+One new bug, which stops the package's users from shipping. No wrong answer was found. The code
+hasn't changed since the review above, so its bug is still open too.
+
+### Bug: a program that uses the package can't be proved or released
+With stet 20270105-b000e3838:
+
+```sh
+stet new app tool && cd app
+rm src/main.tests src/rules.stet test/run.sh
+stet add PATH_TO_THIS_FOLDER local/reroute
+# Replace src/main.stet with the README's first example, unchanged.
+stet release
+```
+
+**The right answer:** the release is built, and `stet prove` passes. SPEC.md asks for "a package
+that other programs import", and the README says that the user's first `stet prove` takes about a
+minute. The same steps do build a release with the package as it was at 2dd51d3, before trials.
+
+**What it did:** `stet add`, `stet run` and `stet build` worked, but the release was refused:
+
+```text
+deps/local.reroute/routes.stet:109: not proved: no proof was found. […]
+    109 | claim if not network.has(node) { result is none }
+  It couldn't prove that `network.has(node)` fits its new type.
+  165 more claims are held up by this one, with no other problem found so far: […]
+The release wasn't built.
+release: FAILED: 2 claims aren't proved (deps/local.reroute/agenda.stet:85, deps/local.reroute/routes.stet:109).
+```
+
+It isn't a matter of luck or of caches: a second new project failed the same way with `--fresh
+--thorough`. `stet prove` stops at that line too, for the README's example, demo/main.stet,
+demo/wall.stet and a program that makes every call. It passed only for a program that makes a
+planner and never gives it a batch.
+
+The package's own checks don't show it. `stet prove --thorough` and `stet release` pass in a clone
+of this repository. So does `stet prove deps` in the user's project, whose release still fails.
+
+### Gap for the owner to decide
+- **One cheap edge slows a planner for good, even if it's only previewed.** On a 1000 by 1000
+  eight-way map whose steps cost 60 to 252, five moves of the only goal took 0.7 s. After one
+  preview of an edge that costs 1, they took 2.3 s. With steps of 10 and 14, it was 0.5 s and 0.9 s.
+  The README says that the range of costs outlasts a preview, but its list of what makes a map
+  fastest doesn't mention a narrow range.
+
+### What was tried
+All of it ran in separate programs that took the package by `stet add`.
+- The steps that a user takes to ship, as above. Both of the README's examples print what it says.
+- Larger maps than before against a new model: 36,000 calls on 600 maps that began with 400 to
+  about 12,000 nodes, with batches of up to 4,096 edits, previews, nested trials, added nodes and
+  copied planners. Every route and change list matched. So did 7,200 of those calls in a development
+  build, and 720 each as JavaScript and as Wasm. A build for ARM compiles, but wasn't run.
+- Sixteen tasks that each edited a copy of one planner with a trial open, and read the original.
+  They gave the same answers as they did one at a time.
+- Times for node numbers that are multiples of up to 4,096, for edges and goals that come and go
+  beside 260,000 others or after those were removed, for 100,000 small keeps inside a trial of 8
+  million edits, and for undoing a stack of 200,000 trials that each changed a route. None was slow.
+- Memory over 300,000 rounds of previews, single portals and goal moves, on 10,000 nodes whose edges
+  are all in the hash maps. It peaked at 13 MB, against 8 MB for 1,000 rounds.
+- The least and greatest Int as a cost and as a node, and a map of no nodes.
