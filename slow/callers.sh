@@ -31,7 +31,43 @@ readme_block() {
   ' "$package/README.md"
 }
 
+# Prints a program from this folder, with the import that a caller would write.
+as_caller() {
+  sed 's|^import reroute|import local/reroute|' "$package/slow/$1"
+}
+
 readme_block stet 1 | ship "the README's first example" "$(readme_block text 1)"
 readme_block stet 2 | ship "the README's second example" "$(readme_block text 2)"
+
+as_caller every_call.stet | ship "every call and edit" "laid: 4 changed, 3 turned
+previewed: 2 changed, 1 turned
+kept: 3 changed, 1 turned
+undone: 4 changed, 2 turned
+edit 0 of the batch was refused: the cost 0 isn't from 1 to 4294967295
+no trial is open
+4 nodes, 0 trials
+8 to go
+7 from 2
+by 1
+for 2
+along [3, 2, 1, 0]"
+
+as_caller own_claims.stet | ship "claims of its own" "2 affected"
+
+# A proof that holds among all the others may not hold alone, so each call gets a program too.
+for call in 'node_count()' 'add_node()' 'apply([:add_goal(0)])' 'preview([:add_goal(0)])' \
+  'begin_trial()' 'undo_trial() catch _ { [] }' 'keep_trial() catch _ { [] }' 'trial_count()' \
+  'route(0)' 'distance(0)' 'next_step(0)' 'path(0)' 'cost(0, 1)' 'is_goal(0)'
+do
+  ship "just $call" "done" <<END
+import local/reroute { Planner }
+
+fn main() {
+  var planner = Planner(2)
+  _ = planner.$call
+  Console.print("done")
+}
+END
+done
 
 echo "Every caller was proved and released."
