@@ -106,9 +106,10 @@ pub spec fn Routes.route(self, network: Network, node: Int) -> Route? {
     is_route(result, @distances.at(node), @step(network, node))
   }
 
-  claim if not network.has(node) { result is none }
+  claim if not 0 <= node < network.node_count() { result is none }
 
-  if not @has_size(network.node_count()) or not network.has(node) { return none }
+  // The node may not fit in an Int, so it can't go to code such as `has` before this test.
+  if not @has_size(network.node_count()) or not 0 <= node < network.node_count() { return none }
   if @distances.at(node) < 0 { none } else { @get(network, node) }
 }
 

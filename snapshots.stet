@@ -13,7 +13,7 @@ pub spec fn Snapshot.node_count(self) -> Int { @network.node_count() }
 
 pub spec fn Snapshot.cost(self, from: Int, to: Int) -> Int? { @network.edge(from, to) }
 
-pub spec fn Snapshot.is_goal(self, node: Int) -> Bool { @network.is_goal(node) }
+pub spec fn Snapshot.is_goal(self, node: Int) -> Bool { @network.goals.has(node) }
 
 pub spec fn Snapshot.route(self, node: Int) -> Route? { @routes.route(@network, node) }
 
