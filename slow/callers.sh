@@ -8,6 +8,9 @@ package=$(cd "$(dirname "$0")/.." && pwd)
 work=$(mktemp -d)
 trap 'rm -rf "$work"' EXIT
 
+# Nor does a caller have the proofs that this machine has cached for the package.
+export STET_CACHE="$work/cache"
+
 stet new "$work/app" tool empty > /dev/null
 cd "$work/app"
 stet add "$package" local/reroute
