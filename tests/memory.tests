@@ -97,3 +97,60 @@ test "a deep stack of trials gives its memory back" {
     expect planners.all(planner => planner.trial_count() == 0)
   })
 }
+
+const road_size = 600
+const hub_size = 256
+
+// A road, one hub and their batches take less than three quarters of this.
+const road_allowance = tasks.Limits { memory: 2000 * road_size }
+
+// The ways for a node to lose most of the edges that it had for a while.
+type Closing = remove_all | leave_one | remove_one_by_one | isolate | undo | only_preview
+
+// A hub joins its site to the far end of the road, in one direction or in both.
+data Hub { cost: Int, leads_in: Bool, leads_out: Bool }
+
+fn Hub.edges(self, site: Int) -> List<(Int, Int)> {
+  var edges = List<(Int, Int)>()
+  for node in road_size - hub_size..road_size {
+    if @leads_in { edges.push((node, site)) }
+    if @leads_out { edges.push((site, node)) }
+  }
+
+  edges
+}
+
+fn visit_site(edit planner: Planner, road_cost: Int, hub: Hub, site: Int, closing: Closing) {
+  opening = hub.edges(site).map(((from, to)) => Edit.set_edge(from, to, hub.cost))
+  removals = hub.edges(site).map(((from, to)) => Edit.remove_edge(from, to))
+  if closing == :undo { planner.begin_trial() }
+  if closing != :only_preview { planner.apply(opening) }
+  match closing {
+    :remove_all => planner.apply(removals)
+    :leave_one => planner.apply(removals[1..])
+    :remove_one_by_one => for removal in reverse removals { planner.apply([removal]) }
+    :isolate => planner.apply([
+      :isolate_node(site),
+      :set_edge(site, site - 1, road_cost),
+      :set_edge(site + 1, site, road_cost),
+    ])
+    :undo => planner.undo_trial()
+    :only_preview => _ = planner.preview(opening)
+  }
+}
+
+test "a map keeps no room for the hubs that it used to have" {
+  (road_cost, cost) = (each(1, 300), each(255, reroute.max_cost))
+  (leads_in, leads_out) = each((true, false), (false, true), (true, true))
+  closing = each(Closing.all)
+  tasks.isolated(limits: road_allowance, () => {
+    var planner = Planner(road_size), road: List<Edit> = [:add_goal(0)]
+    for node in 1..road_size { road.push(:set_edge(node, node - 1, road_cost)) }
+    planner.apply(road)
+    for site in 1..road_size - hub_size - 1 {
+      visit_site(edit planner, road_cost, Hub { cost, leads_in, leads_out }, site, closing)
+    }
+
+    expect planner.distance(road_size - 1) is not none
+  })
+}
