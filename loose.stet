@@ -2,7 +2,25 @@
 import ./network { max_cost, max_nodes }
 
 // One node's loose edges. Each Map gives a cost by the node at the edge's other end.
-pub data Links { node: u32, outgoing: Map<u32, u32> = Map(), incoming: Map<u32, u32> = Map() }
+pub data Links {
+  node: u32,
+  outgoing: Map<u32, u32> = Map(),
+  incoming: Map<u32, u32> = Map(),
+  // The most edges that a removal has left here since the Maps last shrank, which is a measure of
+  // the room that they hold.
+  most_edges: Int = 0,
+}
+
+// A Map keeps its room when entries are removed, so this gives it back once most of it is unused.
+// The removals that came first pay for that.
+inline fn Links.shrink_if_sparse(edit self) {
+  edge_count = @outgoing.size + @incoming.size
+  @most_edges = max(@most_edges, edge_count)
+  if edge_count > @most_edges / 4 { return }
+  @outgoing.shrink_to_fit()
+  @incoming.shrink_to_fit()
+  @most_edges = edge_count
+}
 
 pub type LooseEdges {
   // Each node that has a loose edge has an item here, in no particular order.
@@ -60,8 +78,8 @@ pub fn LooseEdges.remove(edit self, from: Int, to: Int) {
   to_index = @index_of(to) else return
   @links[from_index].outgoing.swap_remove(u32(to))
   @links[to_index].incoming.swap_remove(u32(from))
-  @drop_if_bare(from)
-  @drop_if_bare(to)
+  @give_back_room(from)
+  @give_back_room(to)
 }
 
 inline fn LooseEdges.index_of(self, node: Int) -> Int? {
@@ -86,11 +104,14 @@ fn LooseEdges.index_or_add(edit self, node: Int) -> Int {
   @links.size - 1
 }
 
-fn LooseEdges.drop_if_bare(edit self, node: Int) {
+fn LooseEdges.give_back_room(edit self, node: Int) {
   claim @has_edges_of(old self)
 
   index = @index_of(node) else return
-  if not @links[index].outgoing.is_empty() or not @links[index].incoming.is_empty() { return }
+  if not @links[index].outgoing.is_empty() or not @links[index].incoming.is_empty() {
+    return @links[index].shrink_if_sparse()
+  }
+
   @links.swap_remove(index)
   @places[node] = 0
   if @links.get(index) is some(moved) { @places[moved.node] = u32(index + 1) }
