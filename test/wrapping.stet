@@ -1,0 +1,89 @@
+// Lays a 1000 by 1000 eight-way map that wraps both ways, and checks that laying it row by row is
+// as good as laying the edges that wrap last.
+import reroute { Edit, Planner, Route }
+import runtime
+import tasks
+
+const side = 1000
+
+data WrongAnswer { what: Text }
+data Slower { by_rows: Duration, wraps_last: Duration }
+data Larger { by_rows: Int, wraps_last: Int }
+
+fn check(is_right: Bool, what: Str) {
+  if not is_right { fail WrongAnswer { what } }
+}
+
+fn torus(has_wraps_last: Bool) -> Planner {
+  var batch: List<Edit> = [:add_goal(0)], held_back = List<Edit>()
+  for cell in 0..side * side {
+    (x, y) = (cell % side, cell / side)
+    for to_y in y - 1..=y + 1 {
+      for to_x in x - 1..=x + 1 {
+        if to_x == x and to_y == y { continue }
+        to = to_y.floor_mod(side) * side + to_x.floor_mod(side)
+        edge = Edit.set_edge(cell, to, if to_x == x or to_y == y { 10 } else { 14 })
+        wraps = not (0 <= to_x < side and 0 <= to_y < side)
+        if wraps and has_wraps_last { held_back.push(edge) } else { batch.push(edge) }
+      }
+    }
+  }
+
+  batch.append(held_back)
+  var planner = Planner(side * side)
+  planner.apply(batch)
+  planner
+}
+
+fn memory_left() -> Int {
+  runtime.read(:memory_left) else panic("this runs under a limit")
+}
+
+// Moves the goal five times on each. They take turns, so that other work slows both alike.
+fn time_moves(edit by_rows: Planner, edit wraps_last: Planner) -> (Duration, Duration) {
+  var goal = 0, rows_time = 0s, last_time = 0s
+  for next in [333_333, 777_123, 120_900, 555_555, 0] {
+    batch: List<Edit> = [:remove_goal(goal), :add_goal(next)]
+    start = Clock.monotonic()
+    listed = by_rows.apply(batch)
+    middle = Clock.monotonic()
+    expected = wraps_last.apply(batch)
+    rows_time += middle - start
+    last_time += Clock.monotonic() - middle
+    check(listed == expected, "the list for goal {next}")
+    goal = next
+  }
+
+  (rows_time, last_time)
+}
+
+// Other work on the machine can only add time, so this takes the best of a few rounds.
+fn compare_times(edit by_rows: Planner, edit wraps_last: Planner) {
+  var rows_time = 1h, last_time = 1h
+  for _ in 0..3 {
+    times = time_moves(edit by_rows, edit wraps_last)
+    rows_time = min(rows_time, times.0)
+    last_time = min(last_time, times.1)
+  }
+
+  Console.print("five moves: {rows_time} by rows, {last_time} with the wraps last")
+  if rows_time > last_time * 2 { fail Slower { by_rows: rows_time, wraps_last: last_time } }
+}
+
+fn main() {
+  tasks.isolated(limits: tasks.Limits { memory: 1 << 32 }, () => {
+    at_first = memory_left()
+    var by_rows = torus(has_wraps_last: false)
+    rows_size = at_first - memory_left()
+    var wraps_last = torus(has_wraps_last: true)
+    last_size = at_first - memory_left() - rows_size
+    Console.print("laid: {rows_size} bytes by rows, {last_size} with the wraps last")
+
+    check(by_rows.route(999_999) == Route { distance: 14, next_step: 0 }, "the corner")
+    check(by_rows.route(500_500) == Route { distance: 7000, next_step: 499_499 }, "the middle")
+    compare_times(edit by_rows, edit wraps_last)
+    if rows_size > last_size + last_size / 4 {
+      fail Larger { by_rows: rows_size, wraps_last: last_size }
+    }
+  })
+}
