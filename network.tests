@@ -158,3 +158,67 @@ test "a cost is from 1 to 2^32 - 1" {
   cost = each(0, -1, 4_294_967_296)
   expect Network(2).problem_with(:set_edge(0, 1, cost)) == :cost_out_of_range(cost)
 }
+
+// Which edges a cell is laid with: all that leave it, all that enter it, or both directions of the
+// links to the cells before it or after it.
+type Laying = edges_out | edges_in | links_back | links_on
+
+data Grid {
+  width: Int where 1 <= it <= 60,
+  height: Int where 1 <= it <= 12,
+  is_turned: Bool,
+  has_diagonals: Bool,
+  wraps_across: Bool,
+  wraps_down: Bool,
+  laying: Laying,
+}
+
+// Lists the edges row by row, each with whether it wraps.
+fn Grid.edges(self) -> List<(Edit, Bool)> {
+  (width, height) = if @is_turned { (@height, @width) } else { (@width, @height) }
+  var edges = List<(Edit, Bool)>()
+  for cell in 0..width * height {
+    for direction in 0..9 {
+      (right, down) = (direction % 3 - 1, direction / 3 - 1)
+      (x, y) = (cell % width + right, cell / width + down)
+      (is_off_side, is_off_end) = (not 0 <= x < width, not 0 <= y < height)
+      if direction == 4 or (right * down != 0 and not @has_diagonals) { continue }
+      if (is_off_side and not @wraps_across) or (is_off_end and not @wraps_down) { continue }
+      other = y.floor_mod(height) * width + x.floor_mod(width)
+      ends: List<(Int, Int)> = match @laying {
+        :edges_out => [(cell, other)]
+        :edges_in => [(other, cell)]
+        :links_back if direction > 4 => []
+        :links_on if direction < 4 => []
+        else => [(cell, other), (other, cell)]
+      }
+
+      for (from, to) in ends {
+        edges.push((:set_edge(from, to, 10), is_off_side or is_off_end))
+      }
+    }
+  }
+
+  edges
+}
+
+// Lays the edges, and returns how many are left loose, and the most that ever were.
+fn count_loose(node_count: Int, edges: [(Edit, Bool)]) -> (Int, Int) {
+  var network = Network(node_count), loose = 0, most = 0
+  for (change, _) in edges {
+    network.apply(change)
+    loose = network.loose.links.sum(links => links.outgoing.size)
+    most = max(most, loose)
+  }
+
+  (loose, most)
+}
+
+test "a grid that's laid row by row is stored as well as with the wrapping edges last" (
+  grid: Grid,
+) {
+  (node_count, edges) = (grid.width * grid.height, grid.edges())
+  (left, most) = count_loose(node_count, edges)
+  (best_left, best_most) = count_loose(node_count, edges.sorted_by(((_, wraps)) => wraps))
+  expect left <= best_left and most <= 2 * best_most
+}
