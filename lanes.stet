@@ -14,14 +14,15 @@ pub const no_edge = 0
 // Vectors index a list by 32-bit numbers, so a larger map is repaired without them.
 pub const max_vector_nodes = 1 << 27
 
-type Offset = i32 where -max_vector_nodes <= it <= max_vector_nodes
+pub type Offset = i32 where -max_vector_nodes <= it <= max_vector_nodes
 
+pub type Offsets = [Offset; lane_count]
 pub type Lane = Int where 0 <= it < lane_count
 pub type LaneCosts = [u8; lane_count]
 
 // A node's neighbor in a lane is `node + offsets[lane]`. A lane that isn't open has an offset of 0.
 pub type Lanes {
-  pub readonly offsets: [Offset; lane_count] = [0; lane_count],
+  pub readonly offsets: Offsets = [0; lane_count],
   // The largest offset.
   pub readonly reach: Offset = 0,
   // For each node, the cost of the edge from its neighbor in each lane.
@@ -30,10 +31,10 @@ pub type Lanes {
 }
   claim @from_neighbors.size <= max_nodes
   claim @reach == 0 or 0 < @reach < @from_neighbors.size
-  claim @reach > 0 or every offset in @offsets { offset == 0 }
+  claim @offsets.has(@reach) and every offset in @offsets { offset <= @reach }
   claim are_paired(@offsets)
-  // Fewer votes than this open a lane on the largest map.
-  claim every candidate in @candidates { candidate.votes < 1 << 16 }
+  // Fewer votes than this earn lanes on the largest map.
+  claim every candidate in @candidates { candidate.votes <= max_nodes }
   // Each edge comes from another node on the map.
   claim every node in 0..@from_neighbors.size {
     every lane in 0..lane_count {
@@ -147,37 +148,61 @@ pub inline fn Lanes.set_cost(edit self, to: Int, lane: Lane, cost: u8) {
   @from_neighbors[to][lane ^ 1] = cost
 }
 
-// Counts an edge that has no lane, and returns true if that opened one for it. Lanes stay open, so
-// it takes as many edges as the square root of the number of nodes to open one, and a few doors or
-// stairs can't take the lanes from a floor.
-pub fn Lanes.vote(edit self, from: Int, to: Int) -> Bool {
+// Counts an edge that has no lane, and returns its offset if that has now earned a pair. It takes
+// as many edges as the square root of the number of nodes, so that a few doors or stairs can't take
+// the lanes from a floor.
+pub fn Lanes.vote(edit self, from: Int, to: Int) -> Offset? {
   proved require 0 <= from < @node_count() and 0 <= to < @node_count()
-  proved require from == to or every lane in 0..lane_count { from + @offsets[lane] != to }
-  claim @node_count() == (old self).node_count() and @extends(old self)
+  claim @node_count() == (old self).node_count()
+  claim @offsets == old @offsets and @reach == old @reach
+  claim if result is some(offset) { offset > 0 and offset == (to - from).abs() }
   claim every a: Int {
     every b: Int { @edge(a, b) == (old self).edge(a, b) }
   }
 
-  if from == to { return false }
-  free = @offsets.find(0) else return false
-  offset = Offset.of((to - from).abs()) else return false
+  if from == to { return none }
+  offset = try Offset.of((to - from).abs())
+  to_match = try @votes_to_match(offset)
 
   // This is the Misra-Gries count, which never loses an offset that's common.
   slot = @candidates.find_where(candidate => candidate.offset == offset)
     else @candidates.find_where(candidate => candidate.votes == 0) else {
       for edit candidate in @candidates { candidate.votes -= 1 }
-      return false
+      return none
     }
 
   edit candidate = @candidates[slot]
   candidate.offset = offset
   candidate.votes += 1
-  if Int(candidate.votes) * candidate.votes < @from_neighbors.size { return false }
+  votes = Int(candidate.votes)
+  if votes * votes < @from_neighbors.size or votes < to_match { return none }
   candidate = Candidate {}
-  @offsets[free] = offset
-  @offsets[free + 1] = -offset
-  @reach = max(@reach, offset)
-  true
+  offset
+}
+
+// Once every lane is open, only a pair that spans over half of the map can be taken, like those of
+// a first row that wraps round to the last. It goes to a shorter offset that has as many edges as
+// the pair could ever hold. That one keeps it, so each pair changes hands once at most.
+inline fn Lanes.votes_to_match(self, offset: Offset) -> Int? {
+  if not @are_all_open() { return 0 }
+  if offset <= @node_count() / 2 < @reach { 2 * (@node_count() - @reach) } else { none }
+}
+
+pub inline fn Lanes.are_all_open(self) -> Bool { not @offsets.has(0) }
+
+// Gives an offset a pair of lanes. If none is free it takes the longest, which has to be empty.
+pub fn Lanes.open(edit self, offset: Offset) {
+  proved require 0 < offset < @node_count() and not @offsets.has(offset)
+  proved require if @are_all_open() { @has_no_longest_edge_below(@node_count()) }
+  claim @node_count() == (old self).node_count()
+  claim every a: Int {
+    every b: Int { @edge(a, b) == (old self).edge(a, b) }
+  }
+
+  lane = @offsets.find(0) else @offsets.find(@reach) else never
+  @offsets[lane] = offset
+  @offsets[lane ^ 1] = -offset
+  @reach = @offsets.max() else never
 }
 
 // Stops counting an edge, so that one that's set again and again only counts once.
@@ -197,7 +222,7 @@ pub fn Lanes.withdraw_vote(edit self, from: Int, to: Int) {
 // The rest is only for claims.
 
 // Whether the lanes come in opposite pairs, and no two that are open have the same offset.
-spec fn are_paired(offsets: [Offset; lane_count]) -> Bool {
+spec fn are_paired(offsets: Offsets) -> Bool {
   (every lane in 0..lane_count { Int(offsets[lane]) == -Int(offsets[lane ^ 1]) })
     and every a in 0..lane_count {
       every b in 0..lane_count { a == b or offsets[a] == 0 or offsets[a] != offsets[b] }
@@ -229,9 +254,9 @@ pub spec fn Lanes.has_lane(self, node: Int, other: Int) -> Bool {
   any lane in 0..lane_count { node + @offsets[lane] == other }
 }
 
-// Whether every lane that was open still has its offset.
-pub spec fn Lanes.extends(self, earlier: Lanes) -> Bool {
-  every lane in 0..lane_count {
-    earlier.offsets[lane] == 0 or @offsets[lane] == earlier.offsets[lane]
+// Whether no edge in the longest pair of lanes has an end below this node.
+pub spec fn Lanes.has_no_longest_edge_below(self, limit: Int) -> Bool {
+  every low in 0..limit {
+    @edge(low, low + @reach) == no_edge and @edge(low + @reach, low) == no_edge
   }
 }

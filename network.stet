@@ -1,7 +1,7 @@
 // The map itself: its nodes, its one-way edges and its goals. It knows nothing about routes.
 part proofs/isolating
 
-import ./lanes { Lane, Lanes, lane_count, max_lane_cost, no_edge }
+import ./lanes { Lane, Lanes, Offset, lane_count, max_lane_cost, no_edge }
 import ./loose { LooseEdges }
 
 // Together, these limits keep the cost of the longest possible route inside an Int.
@@ -230,12 +230,12 @@ pub inline fn Network.problem_with(self, change: Edit) -> Problem? {
 // isolate nodes, since the batch doesn't name those and the map no longer has them.
 pub simd fn Network.apply_all(edit self, batch: [Edit]) -> ignorable List<Edge> {
   proved require every change in batch { is_allowed(change, @node_count()) }
-  claim is_edited(old self, batch, self) and @lanes.extends(old @lanes)
+  claim is_edited(old self, batch, self)
   claim are_cuts(old self, batch, self, result)
 
   var cuts = List<Edge>()
   for index, change in batch {
-    invariant is_edited(old self, batch[..index], self) and @lanes.extends(old @lanes)
+    invariant is_edited(old self, batch[..index], self)
     invariant are_cuts(old self, batch[..index], self, cuts)
 
     batch.prefetch(index + edits_ahead)
@@ -265,7 +265,7 @@ inline fn Network.try_to_set_in_lane(edit self, from: Int, to: Int, cost: Int) -
 // Makes any one of those.
 pub fn Network.apply(edit self, change: Edit) {
   proved require is_allowed(change, @node_count())
-  claim is_edited(old self, [change], self) and @lanes.extends(old @lanes)
+  claim is_edited(old self, [change], self)
 
   match change {
     :set_edge(from, to, cost) => @set_edge(from, to, cost)
@@ -285,7 +285,7 @@ fn Network.set_edge(edit self, from: Int, to: Int, cost: Int) {
   lane = @lanes.between(from, to) else {
     if @has_voted(from, to) { @lanes.withdraw_vote(from, to) }
     @loose.set(from, to, cost)
-    if cost <= max_lane_cost and @lanes.vote(from, to) { @move_edges_into_lanes() }
+    if cost <= max_lane_cost and @lanes.vote(from, to) is some(offset) { @open_lanes(offset) }
     return
   }
 
@@ -314,7 +314,7 @@ fn Network.remove_edge(edit self, from: Int, to: Int) {
 // Removes every edge into or out of a node, and returns them.
 fn Network.isolate(edit self, node: Int) -> List<Edge> {
   proved require @has(node)
-  claim is_edited(old self, [:isolate_node(node)], self) and @lanes.extends(old @lanes)
+  claim is_edited(old self, [:isolate_node(node)], self)
   claim are_cuts(old self, [:isolate_node(node)], self, result)
 
   cuts = @edges_at(node)
@@ -338,13 +338,50 @@ inline fn Network.has_voted(self, from: Int, to: Int) -> Bool {
   @loose.cost(from, to) is some(cost) and cost <= max_lane_cost
 }
 
-// This visits every loose edge, but only when a pair of lanes opens, which is four times at most.
-fn Network.move_edges_into_lanes(edit self) {
-  claim @node_count() == (old self).node_count() and @lanes.offsets == old @lanes.offsets
-  claim identical(@goals, old @goals)
-  claim every from: Int {
-    every to: Int { @edge(from, to) == (old self).edge(from, to) }
+// This visits every loose edge, but it happens eight times at most in a map's life.
+fn Network.open_lanes(edit self, offset: Offset) {
+  proved require 0 < offset < @node_count() and not @lanes.offsets.has(offset)
+  proved require @lowest_cost <= max_lane_cost
+  claim @has_map_of(old self)
+
+  if @lanes.are_all_open() { @empty_longest_lanes() }
+  @lanes.open(offset)
+  @move_edges_into_lanes()
+}
+
+fn Network.empty_longest_lanes(edit self) {
+  claim @has_map_of(old self) and @lanes.offsets == old @lanes.offsets
+  claim @lanes.has_no_longest_edge_below(@node_count())
+
+  reach = Int(@lanes.reach)
+  for low in 0..@node_count() - reach {
+    invariant @has_map_of(old self) and @lanes.offsets == old @lanes.offsets
+    invariant @lanes.reach == reach and @lanes.has_no_longest_edge_below(low)
+
+    @move_out_of_lane(low, low + reach)
+    @move_out_of_lane(low + reach, low)
   }
+}
+
+fn Network.move_out_of_lane(edit self, from: Int, to: Int) {
+  proved require @has(from) and @has(to)
+  claim @has_map_of(old self)
+  claim @lanes.offsets == old @lanes.offsets and @lanes.reach == old @lanes.reach
+  claim every a: Int {
+    every b: Int {
+      @lanes.edge(a, b) == if a == from and b == to { no_edge } else { (old @lanes).edge(a, b) }
+    }
+  }
+
+  lane = @lanes.between(from, to) else return
+  cost = @lanes.cost_out(from, lane)
+  if cost == no_edge { return }
+  @lanes.set_cost(to, lane, no_edge)
+  @loose.set(from, to, cost)
+}
+
+fn Network.move_edges_into_lanes(edit self) {
+  claim @has_map_of(old self)
 
   var fitting = List<(u32, u32, Lane, u8)>()
   for links in @loose.links {
@@ -429,14 +466,18 @@ spec fn Network.is_edge_at(self, node: Int, found: Edge) -> Bool {
   (found.from == node or found.to == node) and @edge(found.from, found.to) == found.cost
 }
 
+// Whether the nodes, goals and edges are the same, however they're stored.
+spec fn Network.has_map_of(self, other: Network) -> Bool {
+  @node_count() == other.node_count() and identical(@goals, other.goals) and every from: Int {
+    every to: Int { @edge(from, to) == other.edge(from, to) }
+  }
+}
+
 // Whether the nodes and goals are the same, and so is every edge but perhaps this one.
 spec fn Network.has_only_changed(self, earlier: Network, from: Int, to: Int) -> Bool {
-  @node_count() == earlier.node_count()
-    and @lanes.extends(earlier.lanes)
-    and identical(@goals, earlier.goals)
-    and every a: Int {
-      every b: Int { (a == from and b == to) or @edge(a, b) == earlier.edge(a, b) }
-    }
+  @node_count() == earlier.node_count() and identical(@goals, earlier.goals) and every a: Int {
+    every b: Int { (a == from and b == to) or @edge(a, b) == earlier.edge(a, b) }
+  }
 }
 
 pub spec fn is_allowed(change: Edit, node_count: Int) -> Bool {

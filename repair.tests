@@ -14,8 +14,10 @@ fn Bench.new(node_count: Int) -> Bench {
 // tasks for each edit, one for each cut, one for each such node, one for each edge out of it and
 // two for each edge in. Isolating a node costs only its cuts.
 fn Bench.apply(edit self, batch: [Edit]) -> ignorable Work {
-  old_routes = copy @routes
+  offsets = @network.lanes.offsets
   cuts = @network.apply_all(batch)
+  @routes.steps.recode(offsets, @network.lanes)
+  old_routes = copy @routes
   tasks = @repair.sweep(@network, @routes, batch, cuts)
   is_written =
     List.filled_by(@network.node_count(), node => is_revised(@repair.estimates.get(node)))

@@ -11,7 +11,7 @@ import ./network { Network, cost_after, is_allowed, is_first_problem, is_goal_af
 import ./repair { Repair }
 import ./routes {
   Routes, a_bare_node_spoils_nothing, are_best, best_routes_leave_room,
-  edits_spoil_only_what_they_name, is_exact, is_steady, no_route_is_too_long,
+  edits_spoil_only_what_they_name, is_exact, is_steady, no_route_is_too_long, steps_lead_to_nodes,
 }
 import ./snapshots { a_repair_is_an_outcome, is_answer, is_outcome, lists_changes }
 import ./trials { Trial, a_like_map_leads_back, lead_back, noted_edits_are_covered, take_newest }
@@ -156,12 +156,16 @@ pub fn Planner.apply(edit self, batch: [Edit]) -> ignorable List<Change> fails B
   if @network.first_problem(batch) is some((index, problem)) { fail BadEdit { index, problem } }
   spec before = @snapshot()
   if edit @trials.last() is some(trial) { trial.note_edits(@network, batch) }
+  proof steps_lead_to_nodes(@network, @routes)
+  offsets = @network.lanes.offsets
   cuts = @network.apply_all(batch)
-  proof edits_spoil_only_what_they_name(old @network, @network, @routes, batch, cuts)
+  @routes.steps.recode(offsets, @network.lanes)
+  spec recoded = @routes
+  proof edits_spoil_only_what_they_name(old @network, @network, old @routes, recoded, batch, cuts)
   @repair.sweep(@network, @routes, batch, cuts)
   listed = @repair.publish(@network, edit @routes)
   spec after = Snapshot { network: @network, routes: @routes }
-  proof a_repair_is_an_outcome(before, batch, after, listed)
+  proof a_repair_is_an_outcome(before, batch, recoded, after, listed)
   if edit @trials.last() is some(trial) {
     trial.note_cuts(cuts, proof_only(before.network))
     proof noted_edits_are_covered(trial, old @network, batch, @network, cuts)

@@ -95,7 +95,7 @@ pub spec fn Routes.has_size(self, node_count: Int) -> Bool {
 pub spec fn Routes.step(self, network: Network, node: Int) -> Int? {
   opaque
 
-  @steps.at(network.lanes, node)
+  @steps.at(network.lanes.offsets, node)
 }
 
 // What `get` returns. A node that isn't on the map has no route.

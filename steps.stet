@@ -1,5 +1,5 @@
 // Stores each node's next step in a byte, so that following a path seldom misses the cache.
-import ./lanes { Lane, Lanes, lane_count }
+import ./lanes { Lane, Lanes, Offsets, lane_count }
 import ./network { max_nodes }
 
 // A step's code is the lane that leads to it, or one of these.
@@ -31,7 +31,7 @@ pub fn Steps.add_node(edit self) {
 
 pub inline fn Steps.get(self, lanes: Lanes, node: Int) -> Int? {
   proved require 0 <= node < @codes.size <= max_nodes
-  claim result == @at(lanes, node)
+  claim result == @at(lanes.offsets, node)
 
   code = @codes[node]
   if code < lane_count { return node + lanes.offsets[code] }
@@ -41,7 +41,7 @@ pub inline fn Steps.get(self, lanes: Lanes, node: Int) -> Int? {
 pub inline fn Steps.set(edit self, lanes: Lanes, node: Int, step: Int?) {
   proved require 0 <= node < @codes.size <= max_nodes
   proved require if step is some(next) { 0 <= next < max_nodes }
-  claim @has_only_changed(old self, node) and @at(lanes, node) == step
+  claim @has_only_changed(old self, node) and @at(lanes.offsets, node) == step
 
   next = step else {
     @codes[node] = no_step
@@ -64,6 +64,32 @@ pub inline fn Steps.set_lane(edit self, node: Int, lane: Lane) {
   @codes[node] = u8(lane)
 }
 
+// Keeps each step leading to the same node, now that lanes may have been given other offsets.
+pub fn Steps.recode(edit self, earlier: Offsets, lanes: Lanes) {
+  proved require @codes.size <= max_nodes
+  proved require every node: Int {
+    if @at(earlier, node) is some(next) { 0 <= next < max_nodes }
+  }
+
+  claim @codes.size == old @codes.size
+  claim every node: Int { @at(lanes.offsets, node) == (old self).at(earlier, node) }
+
+  if lanes.offsets == earlier { return }
+  for node in 0..@codes.size {
+    invariant @codes.size == old @codes.size
+    invariant every other: Int {
+      if 0 <= other < node {
+        @at(lanes.offsets, other) == (old self).at(earlier, other)
+      } else {
+        @way(other) == (old self).way(other)
+      }
+    }
+
+    lane = Lane.of(@codes[node]) else continue
+    if lanes.offsets[lane] != earlier[lane] { @set(lanes, node, node + earlier[lane]) }
+  }
+}
+
 // The rest is only for claims.
 
 pub spec type Way = nowhere | along(Lane) | to(Int)
@@ -77,10 +103,10 @@ pub spec fn Steps.way(self, node: Int) -> Way {
 }
 
 // A node's next step, given where the lanes lead.
-pub spec fn Steps.at(self, lanes: Lanes, node: Int) -> Int? {
+pub spec fn Steps.at(self, offsets: Offsets, node: Int) -> Int? {
   match @way(node) {
     :nowhere => none
-    :along(lane) => node + lanes.offsets[lane]
+    :along(lane) => node + offsets[lane]
     :to(next) => next
   }
 }

@@ -8,7 +8,7 @@ part proofs/trials
 import ./changes { Change, change_of }
 import ./network { Edge, Edit, Network, are_cuts, is_allowed, is_edited }
 import ./repair { Repair }
-import ./routes { Route, Routes, are_best }
+import ./routes { Route, Routes, are_best, steps_lead_to_nodes }
 import ./snapshots { Snapshot, lists_changes }
 
 pub type Trial {
@@ -174,8 +174,14 @@ pub fn Trial.put_back(self, edit network: Network, edit routes: Routes, edit rep
   claim Snapshot { network, routes }.is_like(@start)
   claim network.node_count() == (old network).node_count()
 
+  proof steps_lead_to_nodes(network, routes)
+  offsets = network.lanes.offsets
   @put_back_map(edit network)
-  prove every node: Int { routes.step(network, node) == routes.step(old network, node) }
+  routes.steps.recode(offsets, network.lanes)
+  prove every node: Int {
+    routes.step(network, node) == (old routes).step(old network, node)
+  }
+
   repair.restore(network, edit routes, @routes)
   proof the_same_routes_are_best(@start, Snapshot { network, routes })
 }
@@ -183,7 +189,6 @@ pub fn Trial.put_back(self, edit network: Network, edit routes: Routes, edit rep
 fn Trial.put_back_map(self, edit network: Network) {
   proved require @covers_map(network)
   claim network.node_count() == (old network).node_count()
-    and network.lanes.extends(old network.lanes)
   claim every node: Int {
     network.is_goal(node) == @start.is_goal(node)
       and every to: Int { network.edge(node, to) == @start.cost(node, to) }
@@ -191,7 +196,6 @@ fn Trial.put_back_map(self, edit network: Network) {
 
   for (from, to), cost in @costs {
     invariant @covers_map(network) and network.node_count() == (old network).node_count()
-    invariant network.lanes.extends(old network.lanes)
     invariant every a: Int {
       every b: Int { _rest.has((a, b)) or network.edge(a, b) == @start.cost(a, b) }
     }
@@ -201,7 +205,6 @@ fn Trial.put_back_map(self, edit network: Network) {
 
   for node, was_goal in @goals {
     invariant network.node_count() == (old network).node_count()
-    invariant network.lanes.extends(old network.lanes)
     invariant every a: Int {
       (_rest.has(a) or network.is_goal(a) == @start.is_goal(a))
         and every b: Int { network.edge(a, b) == @start.cost(a, b) }

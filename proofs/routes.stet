@@ -75,6 +75,15 @@ proof fn a_node_counts(distances: Distances, node: Int, limit: Int) {
   )
 }
 
+pub proof fn steps_lead_to_nodes(network: Network, routes: Routes) {
+  require are_best(network, routes)
+  claim every node: Int {
+    if routes.steps.at(network.lanes.offsets, node) is some(next) { 0 <= next < max_nodes }
+  } by {
+    prove routes.step(network, node) == routes.steps.at(network.lanes.offsets, node)
+  }
+}
+
 // What's still true of routes that were the best before the network was edited.
 pub spec fn were_routes(network: Network, routes: Routes) -> Bool {
   leave_room(routes.distances) and every node: Int {
@@ -125,19 +134,19 @@ pub proof fn edits_spoil_only_what_they_name(
   before: Network,
   after: Network,
   routes: Routes,
+  recoded: Routes,
   batch: [Edit],
   cuts: [Edge],
 ) {
   require are_best(before, routes),
     is_edited(before, batch, after),
-    are_cuts(before, batch, after, cuts),
-    after.lanes.extends(before.lanes)
+    are_cuts(before, batch, after, cuts)
+  require recoded.has_size(after.node_count()), identical(recoded.distances, routes.distances)
+  require every node: Int { recoded.step(after, node) == routes.step(before, node) }
   require every change in batch { is_allowed(change, before.node_count()) }
-  claim are_best_but_for(after, routes, batch, cuts)
-  claim every node: Int { routes.step(after, node) == routes.step(before, node) }
+  claim are_best_but_for(after, recoded, batch, cuts)
 
   best_routes_leave_room(before, routes)
-  prove every node: Int { routes.step(after, node) == routes.step(before, node) }
 }
 
 pub proof fn a_bare_node_spoils_nothing(

@@ -6,12 +6,14 @@ part of snapshots
 pub proof fn a_repair_is_an_outcome(
   before: Snapshot,
   batch: [Edit],
+  recoded: Routes,
   after: Snapshot,
   changes: [Change],
 ) {
   require before.is_sound(), is_edited(before.network, batch, after.network)
-  require are_repaired(after.network, before.routes, after.routes, changes)
-  require every node: Int { before.routes.step(after.network, node) == before.step(node) }
+  require are_repaired(after.network, recoded, after.routes, changes)
+  require identical(recoded.distances, before.routes.distances)
+  require every node: Int { recoded.step(after.network, node) == before.step(node) }
   claim is_outcome(before, batch, after) and lists_changes(before, after, changes)
 }
 

@@ -254,3 +254,27 @@ test "trials on a larger map agree with the model over a long run" (seed: u64) {
 
   while not trials.saved.is_empty() { trials.take_step(:undo) }
 }
+
+// The first row's routes go by its wrapping edges, whose lanes a later row then takes.
+test "a map that wraps round agrees with the model as it's laid" (seed: u64) {
+  var rng = random.new(seed)
+  (width, height) = (5 + rng.below(3), 4)
+  var trials = Trials(width * height)
+  trials.apply([:add_goal(width * height - 1 - rng.below(width))])
+  for y in 0..height {
+    var row = List<Edit>()
+    for x in 0..width {
+      for direction in [0, 1, 2, 3, 5, 6, 7, 8] {
+        (to_x, to_y) = (x + direction % 3 - 1, y + direction / 3 - 1)
+        to = to_y.floor_mod(height) * width + to_x.floor_mod(width)
+        row.push(:set_edge(y * width + x, to, 1 + rng.below(3)))
+      }
+    }
+
+    if rng.below(2) == 0 { trials.take_step(:begin) }
+    if rng.below(2) == 0 { trials.preview(row) }
+    trials.apply(row)
+  }
+
+  while not trials.saved.is_empty() { trials.take_step(:undo) }
+}
