@@ -189,6 +189,7 @@ pub fn Planner.preview(edit self, batch: [Edit]) -> List<Change> fails BadEdit {
   claim if fails { identical(self, old self) }
   claim @snapshot().is_like((old self).snapshot()) and @node_count() == (old self).node_count()
   claim @has_trials_of(old self, 0)
+  claim @snapshot().has_cost_range_of((old self).snapshot())
 
   if @network.first_problem(batch) is some((index, problem)) { fail BadEdit { index, problem } }
   @begin_trial()
@@ -215,6 +216,7 @@ pub fn Planner.undo_trial(edit self) -> ignorable List<Change> fails NoTrial {
   claim if succeeds {
     @has_trials_of(old self, -1)
       and @snapshot().is_like((old self).newest_start())
+      and @snapshot().has_cost_range_of((old self).newest_start())
       and lists_changes((old self).snapshot(), @snapshot(), result)
   }
 
@@ -229,6 +231,7 @@ fn Planner.roll_back(edit self) {
   claim terminates
   claim @has_trials_of(old self, -1) and @node_count() == (old self).node_count()
   claim @snapshot().is_like((old self).newest_start())
+  claim @snapshot().has_cost_range_of((old self).newest_start())
 
   trial = take_newest(edit @trials)
   trial.put_back(edit @network, edit @routes, edit @repair)

@@ -24,6 +24,12 @@ pub spec fn Snapshot.is_like(self, other: Snapshot) -> Bool {
   @has_map_of(other) and every node: Int { @route(node) == other.route(node) }
 }
 
+// Whether a repair would group its work by the same range of costs. That only matters for speed.
+pub spec fn Snapshot.has_cost_range_of(self, other: Snapshot) -> Bool {
+  @network.lowest_cost == other.network.lowest_cost
+    and @network.highest_cost == other.network.highest_cost
+}
+
 // Whether this names just the nodes whose routes differ, once each and in order, with the right
 // kinds and routes.
 pub spec fn lists_changes(before: Snapshot, after: Snapshot, changes: [Change]) -> Bool {
