@@ -19,6 +19,8 @@ pub type Edit =
   | remove_goal(node: Int)
   | isolate_node(node: Int)  // Removes every edge into it and out of it.
 
+pub type Cost = Int where 1 <= it <= max_cost
+
 pub data Edge { from: Int, to: Int, cost: Int }
 
 // Why an edit can't be made.
@@ -39,13 +41,12 @@ Problem is Shown {
 pub type Network {
   pub readonly lanes: Lanes,
   pub readonly loose: LooseEdges = LooseEdges(),
-  // No edge has ever cost less or more than these.
-  pub readonly lowest_cost: Int where 1 <= it <= max_cost = max_cost,
-  pub readonly highest_cost: Int where 1 <= it <= max_cost = 1,
+  // No edge costs less or more than these. Edits only widen the range, and an undo narrows it.
+  pub readonly lowest_cost: Cost = max_cost,
+  pub readonly highest_cost: Cost = 1,
   pub readonly goals: Set<Int> = Set(),
 }
   claim every goal in @goals { 0 <= goal < @lanes.node_count() }
-  claim @lanes.reach == 0 or @lowest_cost <= max_lane_cost
   claim every from: Int {
     every to: Int {
       @lanes.edge(from, to) == no_edge or @lowest_cost <= @lanes.edge(from, to)
@@ -111,9 +112,13 @@ pub inline fn Network.slots_out(self, node: Int) -> Int {
   lane_count + (@loose.of(node)?.outgoing.size else 0)
 }
 
-// The lanes' slots can be skipped until one of them is open.
+// The lanes' slots can be skipped unless one of them is open, and some edge may fit there.
 pub inline fn Network.first_slot(self) -> Int {
-  if @lanes.reach == 0 { lane_count } else { 0 }
+  if @lanes.reach == 0 or @lowest_cost > max_lane_cost { lane_count } else { 0 }
+}
+
+pub inline fn Network.suits_vectors(self) -> Bool {
+  @lanes.suit_vectors() and @lowest_cost <= max_lane_cost
 }
 
 // Returns the node at the far end of the edge in a slot, and its cost, or none for an empty lane.
@@ -311,6 +316,20 @@ fn Network.remove_edge(edit self, from: Int, to: Int) {
   @loose.remove(from, to)
 }
 
+// Goes back to an earlier range of costs, once the edges that widened it are gone.
+pub fn Network.restore_cost_range(edit self, lowest_cost: Cost, highest_cost: Cost) {
+  proved require every from: Int {
+    every to: Int {
+      if @edge(from, to) is some(cost) { lowest_cost <= cost }
+    }
+  }
+
+  claim @has_map_of(old self) and @lowest_cost == lowest_cost and @highest_cost == highest_cost
+
+  @lowest_cost = lowest_cost
+  @highest_cost = highest_cost
+}
+
 // Removes every edge into or out of a node, and returns them.
 fn Network.isolate(edit self, node: Int) -> List<Edge> {
   proved require @has(node)
@@ -341,7 +360,6 @@ inline fn Network.has_voted(self, from: Int, to: Int) -> Bool {
 // This visits every loose edge, but it happens eight times at most in a map's life.
 fn Network.open_lanes(edit self, offset: Offset) {
   proved require 0 < offset < @node_count() and not @lanes.offsets.has(offset)
-  proved require @lowest_cost <= max_lane_cost
   claim @has_map_of(old self)
 
   if @lanes.are_all_open() { @empty_longest_lanes() }
@@ -467,7 +485,7 @@ spec fn Network.is_edge_at(self, node: Int, found: Edge) -> Bool {
 }
 
 // Whether the nodes, goals and edges are the same, however they're stored.
-spec fn Network.has_map_of(self, other: Network) -> Bool {
+pub spec fn Network.has_map_of(self, other: Network) -> Bool {
   @node_count() == other.node_count() and identical(@goals, other.goals) and every from: Int {
     every to: Int { @edge(from, to) == other.edge(from, to) }
   }

@@ -227,7 +227,7 @@ pub fn Repair.publish(edit self, network: Network, edit routes: Routes) -> List<
   blocks = @changed.take_blocks()
   var changes = List<Change>()
   changes.reserve_exact(blocks.sum(block => block.size()))
-  if network.lanes.suit_vectors() and @estimates.are_short() {
+  if network.suits_vectors() and @estimates.are_short() {
     @publish_short(network, edit routes, blocks, edit changes)
   } else {
     @publish_plainly(network, edit routes, blocks, edit changes)
@@ -390,7 +390,7 @@ inline fn Repair.spread_all(edit self, network: Network, spreads: [Spread]) {
   claim @advances(old self) and @is_tidy()
   claim every spread in spreads { @state().is_done(spread.job()) }
 
-  uses_vectors = @can_use_vectors(network.lanes)
+  uses_vectors = @can_use_vectors(network)
   if uses_vectors {
     @spread_groups(network.lanes, spreads)
     if network.loose.is_empty() { return }
@@ -430,7 +430,7 @@ inline fn Repair.settle_doubts(edit self, network: Network, routes: Routes, doub
   claim @advances(old self) and @is_tidy()
   claim every node in doubts { @state().is_done(:doubt(node)) }
 
-  if @can_use_vectors(network.lanes) {
+  if @can_use_vectors(network) {
     @doubt_groups(network, doubts)
     while @put_off.pop() is some(node) {
       decreases @put_off.size

@@ -203,7 +203,7 @@ pub fn Planner.begin_trial(edit self) {
   claim identical(@snapshot(), (old self).snapshot())
   claim @has_trials_of(old self, 1) and identical(@newest_start(), @snapshot())
 
-  @trials.push(Trial(proof_only(@snapshot())))
+  @trials.push(Trial(@network, proof_only(@snapshot())))
 }
 
 // Ends the newest trial, and puts every edge, goal and route back as it was when that began. Nodes

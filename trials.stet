@@ -6,7 +6,7 @@
 part proofs/trials
 
 import ./changes { Change, change_of }
-import ./network { Edge, Edit, Network, are_cuts, is_allowed, is_edited }
+import ./network { Cost, Edge, Edit, Network, are_cuts, is_allowed, is_edited }
 import ./repair { Repair }
 import ./routes { Route, Routes, are_best, steps_lead_to_nodes }
 import ./snapshots { Snapshot, lists_changes }
@@ -15,6 +15,8 @@ pub type Trial {
   costs: Map<(Int, Int), Int?> = Map(),
   goals: Map<Int, Bool> = Map(),
   routes: Map<Int, Route?> = Map(),
+  lowest_cost: Cost,
+  highest_cost: Cost,
   pub readonly start: ProofOnly<Snapshot>,
 }
   // Every note is true of the map as it was when the trial began.
@@ -22,12 +24,13 @@ pub type Trial {
   claim every edge, cost in @costs { cost == @start.cost(edge.0, edge.1) }
   claim every node, was_goal in @goals { was_goal == @start.is_goal(node) }
   claim every node, route in @routes { route == @start.route(node) }
+  claim @lowest_cost == @start.network.lowest_cost and @highest_cost == @start.network.highest_cost
 
-pub fn Trial.new(start: ProofOnly<Snapshot>) -> Trial {
-  proved require start.is_sound()
+pub fn Trial.new(network: Network, start: ProofOnly<Snapshot>) -> Trial {
+  proved require start.is_sound() and identical(start.network, network)
   claim identical(result.start, start) and result.covers(start)
 
-  Trial { start }
+  Trial { lowest_cost: network.lowest_cost, highest_cost: network.highest_cost, start }
 }
 
 // Once the last trial is gone, the list doesn't keep the room that a deep stack needed.
@@ -172,11 +175,13 @@ pub fn Trial.put_back(self, edit network: Network, edit routes: Routes, edit rep
   proved require @covers(Snapshot { network, routes })
   claim are_best(network, routes) and repair.is_idle(routes)
   claim Snapshot { network, routes }.is_like(@start)
+  claim Snapshot { network, routes }.has_cost_range_of(@start)
   claim network.node_count() == (old network).node_count()
 
   proof steps_lead_to_nodes(network, routes)
   offsets = network.lanes.offsets
   @put_back_map(edit network)
+  network.restore_cost_range(@lowest_cost, @highest_cost)
   routes.steps.recode(offsets, network.lanes)
   prove every node: Int {
     routes.step(network, node) == (old routes).step(old network, node)

@@ -5,9 +5,9 @@ part of repair
 // Below this, adding the cost of a lane or two still gives a short distance.
 const vector_limit = short_unreachable - 2 * max_lane_cost
 
-// An open lane means that some edge was cheap, so the bucket is no wider than a lane's cost.
-inline fn Repair.can_use_vectors(self, lanes: Lanes) -> Bool {
-  lanes.suit_vectors() and @estimates.are_short() and @agenda.reached() < vector_limit
+// A map that suits vectors has a low cost, so the bucket is no wider than a lane's cost.
+inline fn Repair.can_use_vectors(self, network: Network) -> Bool {
+  network.suits_vectors() and @estimates.are_short() and @agenda.reached() < vector_limit
 }
 
 inline fn Repair.spread_groups(edit self, lanes: Lanes, spreads: [Spread]) {

@@ -4,7 +4,7 @@ part of repair
 spec fn Repair.is_vectored(self, lanes: Lanes) -> Bool {
   identical(lanes, @network.lanes)
     and @state().is_sound()
-    and lanes.suit_vectors()
+    and @network.suits_vectors()
     and @estimates.are_short()
     and @agenda.front() < vector_limit
 }

@@ -168,3 +168,22 @@ test "a copy ends its trials on its own" {
   expect routes(other) == routes(diamond()) and other.trial_count() == 0
   expect planner.route(1) is none and planner.trial_count() == 1
 }
+
+test "a preview inside a trial leaves that trial's cheap edges working" {
+  var planner = Planner(4)
+  planner.apply([:add_goal(0), :set_edge(1, 0, 100), :set_edge(2, 0, 200), :set_edge(3, 0, 250)])
+  planner.begin_trial()
+  planner.apply([:set_edge(2, 1, 1), :set_edge(3, 2, 1)])
+  _ = planner.preview([:isolate_node(2)])
+  expect planner.apply([:set_edge(1, 0, 120)]) == [
+    change(1, :farther, via(100, 0), via(120, 0)),
+    change(2, :farther, via(101, 1), via(121, 1)),
+    change(3, :farther, via(102, 2), via(122, 2)),
+  ]
+
+  expect planner.undo_trial() == [
+    change(1, :closer, via(120, 0), via(100, 0)),
+    change(2, :farther, via(121, 1), via(200, 0)),
+    change(3, :farther, via(122, 2), via(250, 0)),
+  ]
+}
