@@ -373,7 +373,6 @@ fn Network.empty_longest_lanes(edit self) {
 
   reach = Int(@lanes.reach)
   for low in 0..@node_count() - reach {
-    invariant @has_map_of(old self) and @lanes.offsets == old @lanes.offsets
     invariant @lanes.reach == reach and @lanes.has_no_longest_edge_below(low)
 
     @move_out_of_lane(low, low + reach)

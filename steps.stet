@@ -76,7 +76,6 @@ pub fn Steps.recode(edit self, earlier: Offsets, lanes: Lanes) {
 
   if lanes.offsets == earlier { return }
   for node in 0..@codes.size {
-    invariant @codes.size == old @codes.size
     invariant every other: Int {
       if 0 <= other < node {
         @at(lanes.offsets, other) == (old self).at(earlier, other)

@@ -58,8 +58,10 @@ pub proof fn isolating_is_removing(
   } by {
     goals_follow_on(earlier + isolation, later, other, before.is_goal(other))
 
-    // The other batch splits up in the same way, and its removals touch no goal.
+    // The other batch splits up in the same way.
     goals_follow_on(earlier + removals, later, other, before.is_goal(other))
+
+    // Its removals touch no goal.
     goals_follow_on(earlier, removals, other, before.is_goal(other))
   }
 }

@@ -48,7 +48,11 @@ pub proof fn best_routes_leave_room(network: Network, routes: Routes) {
     }
   } by {
     a_route_is_bounded(network, routes, node)
+
+    // The route's own node isn't nearer than itself.
     a_node_counts(distances, node, unreachable)
+
+    // Nor is the one that's cut off, so the route is two edges short of the limit.
     a_node_counts(distances, lost, unreachable + 1)
   }
 }
@@ -79,8 +83,6 @@ pub proof fn steps_lead_to_nodes(network: Network, routes: Routes) {
   require are_best(network, routes)
   claim every node: Int {
     if routes.steps.at(network.lanes.offsets, node) is some(next) { 0 <= next < max_nodes }
-  } by {
-    prove routes.step(network, node) == routes.steps.at(network.lanes.offsets, node)
   }
 }
 

@@ -90,10 +90,10 @@ proof fn lists_agree(before: Snapshot, after: Snapshot, first: [Change], second:
   claim first == second
 
   prove every change in first { second.has(change) }
-  prove every change in second { first.has(change) }
+  prove every change in second { first.has(change) }  // And the other way round.
 
-  nodes_rise(first)
-  nodes_rise(second)
+  nodes_rise(first)   // The first list is in order.
+  nodes_rise(second)  // So is the second.
 
   // Lists that are in order and have the same items are equal.
   same_members_sorted(first, second, (a, b) => a.node < b.node)
