@@ -133,8 +133,9 @@ no wall between 1 and 2: it would cut off 1
   In a change list, a node that didn't exist yet counts as having had no route.
 - With no trial open, `undo_trial` and `keep_trial` fail with a `NoTrial`, and change nothing.
 - `preview` needs a planner that it can edit, since it makes the batch and then takes it back.
+- Asking about a cheap edge leaves later batches as fast as they were.
 - **An undo or a preview doesn't take back a change in how the map is stored.** That never affects
-  an answer, but it can affect speed and memory for good, just as the batch would have. So to try
+  an answer, but a route that's dear enough moves a planner to wider numbers for good. So to try
   blocking an edge, remove it, and don't give it `max_cost`. The next section has the details.
 
 ## Speed
@@ -143,6 +144,9 @@ of the map. The exceptions are a few batches in a map's life that also change ho
 million nodes, one of those takes a few milliseconds, or up to about 60 if millions of edges are in
 the hash maps described below. Isolating a node takes about as long as removing its edges by name,
 and counts as an edit for each of them.
+
+A node that changes pays for all of its edges. If it has a million, repricing its next step takes
+about 20 milliseconds, even if no other node changes.
 
 test/game_map.stet plays a 1000 by 1000 map with 8 goals and 6.4 million edges. On one core of a
 shared machine, whose times vary by a third, it took:
@@ -161,23 +165,34 @@ The planner holds 17 MB of that peak. The rest is the first batch and its change
 Any map gets the same answers, but it's fastest if:
 - **Its nodes are numbered row by row,** or in any way that has most edges join numbers that differ
   by one of four amounts. Those edges take a byte each, and others are kept in hash maps.
-- **Its common edges are laid first.** The four amounts are chosen for good, and are the first to
-  have about as many edges as the square root of the number of nodes. A 1000 by 1000 map that wraps
-  round is over ten times slower if it's laid row by row, so lay the edges that wrap last.
+- **It's one rectangular grid that's laid row by row, or its common edges are laid first.** The
+  grid may be four-way or eight-way, wrap one way or both, and come in any number of batches. On
+  other maps, the four amounts are the first to have about as many edges as the square root of the
+  number of nodes. An amount only gives up its place if it's over half the number of nodes, once a
+  smaller one has as many edges as it could ever have. So if a map has several floors that wrap, or
+  many spare nodes beside its grid, lay the edges that wrap last, or it may be several times slower.
 - **Its costs are at most 255.** A dearer edge goes in the hash maps too.
+- **No edge is far cheaper than the rest.** The repair groups its work by the lowest cost that was
+  ever set, outside previews and undone trials. Among steps of 100 and 141, one edge that costs 1
+  makes goal moves about three times slower, even after it's been removed.
 - **No route costs 2^30 - 1 or more,** even one that the repair only tries. Once one has, that
   planner uses 64-bit code for good, which is about five times slower on a grid. A single edge of
   `max_cost` can do it, so to block an edge, remove it.
 
-Edits that are previewed or undone count toward all of those. The four amounts that they chose and a
-move to 64 bits both outlast them. So do the room that they took in the hash maps and the work
-lists, and the range of costs that the planner has seen, which sets how it groups its work.
+Two of those outlast a preview or an undo: a move to 64 bits, and any of the four amounts that its
+edges were numerous enough to win.
+
+A node gives back its room in the hash maps when it loses most of its edges. The lists that the
+whole map shares keep the room that its largest batch needed, so memory levels off there.
 
 Beginning a trial takes the same short time on any map. A preview, an undo or a keep takes time for
 the edges, goals and nodes that it touched, and an open trial holds one note for each of those. On a
 1000 by 1000 map, test/trials.stet previews a wall that changes about 130 nodes in 12 microseconds,
 and takes 10 to build it and put the edges back by hand. Large batches pay more for their notes:
 laying that map's 8 million edges inside a trial takes about a second and 440 MB more.
+
+Each keep takes time for its whole list, even if you ignore that, so a deep stack of keeps pays for
+a change at each level. Keeping 20,000 nested trials that each changed a route takes about 8 s.
 
 bench/odd_maps.stet times maps that break those rules, and they take about two thirds of the time
 that they did before tuning. It also times a map of four nodes, whose batches take about 0.2
@@ -214,6 +229,8 @@ reroute.stet, walks.stet, changes.stet and proved.stet.
 - **An undo puts everything back.** Every edge, goal, distance and next step is as it was when the
   trial began, whatever was done or kept inside it. Nodes that were added stay, with no edges, and
   aren't goals. A preview leaves all of those as they were, and so do beginning and keeping.
+- **An undo or a preview puts back the range of costs** that the repair groups its work by. That
+  later batches are then as fast is only tested.
 - **A preview gives just the list or the refusal that its batch would.**
 - **An undone trial affects no later answer, unless it added nodes.** Two planners with the same
   nodes, edges, goals and routes give any batch the same list or refusal, and then still match,
@@ -235,7 +252,15 @@ The proofs stop here:
 first `stet prove` takes about one more. `stet add` also counts three loops that may not end, since
 it doesn't try the claims that they do. `stet prove deps` proves those.
 
+Stet doesn't use the package's proofs for a caller's `must not panic` or `must terminate`, so it
+refuses to release a program that has either line and submits a batch. `must only panic explicitly`
+works, and so does `claim terminates` on a function of yours.
+
 ## What's only tested
+- **A program that uses the package can be proved and released.** slow/callers.sh adds the package
+  to a new project, and ships both examples above, a program for each call, one that makes them all,
+  and one with claims of its own. It takes about three minutes, so `stet test` doesn't run it. Run
+  it after changing a claim or a proof, since the package's own checks can pass when it doesn't.
 - **A small change is cheap on a large map.** repair.tests counts the sweep's tasks and writes, and
   allows just so many for each node that changed. test/small_changes.stet times batches and trials
   on maps of 64 nodes and of a million, and fails if the large one is three times slower. It takes
@@ -244,9 +269,13 @@ it doesn't try the claims that they do. `stet prove deps` proves those.
   test/large_maps.stet isolates a hub a million times in one batch.
 - **Memory doesn't pile up as a map is used.** tests/memory.tests holds long runs of large batches
   to an allowance for each node, inside a trial too. test/trials.stet checks that a trial doesn't
-  grow while a door swings 100,000 times.
+  grow while a door swings 100,000 times. tests/memory.tests and test/portals.stet move hubs along
+  a road, within an allowance that's a few times what one of them needs.
+- **Asking doesn't slow later batches.** tests/asking.tests counts their steps after generated
+  previews and undos, and test/shortcut.stet times them on a million nodes.
 - **A grid's edges end up in lanes,** the store that takes a byte for each, and a door that keeps
-  changing doesn't. That only matters for speed.
+  changing doesn't. That only matters for speed. network.tests compares generated grids that are
+  laid row by row with ones whose wrapping edges come last, and test/wrapping.stet times a pair.
 - **The words that a `BadEdit` or a `NoTrial` prints.**
 
 On generated maps, the tests also compare every batch with a fresh calculation (tests/model.tests),
