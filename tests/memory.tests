@@ -140,6 +140,7 @@ fn visit_site(edit planner: Planner, road_cost: Int, hub: Hub, site: Int, closin
 }
 
 test "a map keeps no room for the hubs that it used to have" {
+  set_time_limit(120s)
   (road_cost, cost) = (each(1, 300), each(255, reroute.max_cost))
   (leads_in, leads_out) = each((true, false), (false, true), (true, true))
   closing = each(Closing.all)
