@@ -57,6 +57,10 @@ along [3, 2, 1, 0]"
 
 as_caller own_claims.stet | ship "claims of its own" "2 affected"
 
+as_caller batch_claims.stet | ship "claims on a batch" "true
+2 changed
+true"
+
 # A proof that holds among all the others may not hold alone, so each call gets a program too.
 for call in 'node_count()' 'add_node()' 'apply([:add_goal(0)])' 'preview([:add_goal(0)])' \
   'begin_trial()' 'undo_trial() catch _ { [] }' 'keep_trial() catch _ { [] }' 'trial_count()' \
