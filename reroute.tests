@@ -33,7 +33,7 @@ test "a ring that's cut off doesn't keep itself alive" {
 }
 
 // 3 can go by 1 or by 2, which both lead to the goal 0. It starts out by 2, and then 1 draws level.
-fn diamond() -> Planner {
+fn late_tie() -> Planner {
   var planner = Planner(4)
   planner.apply([:add_goal(0), :set_edge(1, 0, 5), :set_edge(2, 0, 5), :set_edge(3, 2, 5)])
   planner.apply([:set_edge(3, 1, 5)])
@@ -41,24 +41,24 @@ fn diamond() -> Planner {
 }
 
 test "a node keeps its step when another draws level" {
-  expect diamond().route(3) == Route { distance: 10, next_step: 2 }
+  expect late_tie().route(3) == Route { distance: 10, next_step: 2 }
 }
 
 test "a node keeps its step when both of its ways get cheaper or dearer" {
-  var planner = diamond()
+  var planner = late_tie()
   cost = each(1, 9)
   planner.apply([:set_edge(1, 0, cost), :set_edge(2, 0, cost)])
   expect planner.route(3) == Route { distance: cost + 5, next_step: 2 }
 }
 
 test "a node keeps a step that's removed and put back in one batch" {
-  var planner = diamond()
+  var planner = late_tie()
   planner.apply([:remove_edge(3, 2), :set_edge(3, 2, 5)])
   expect planner.next_step(3) == 2
 }
 
 test "a node that has no step to keep takes the lowest-numbered of the best" {
-  var planner = diamond()
+  var planner = late_tie()
   planner.apply([:remove_goal(0)])
   planner.apply([:add_goal(0)])
   expect planner.next_step(3) == 1
@@ -76,7 +76,7 @@ test "a change has the node's route from before and after" {
 }
 
 test "the change list says how each node changed, and whether its step did" {
-  var planner = diamond()
+  var planner = late_tie()
   expect summary(planner.apply([:set_edge(2, 0, 6)]))
     == [(2, :farther, false), (3, :rerouted, true)]
   expect summary(planner.apply([:set_edge(2, 0, 1)])) == [(2, :closer, false), (3, :closer, true)]

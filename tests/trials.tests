@@ -1,31 +1,6 @@
 // The cases for trials, as a caller sees them. tests/model.tests has generated ones.
-import reroute { BadEdit, Change, ChangeKind, Edit, NoTrial, Planner, Route, max_cost }
-
-// 0 is the goal, and 3 is as far from it by 1 as by 2. It starts out by 1.
-fn diamond() -> Planner {
-  var planner = Planner(4)
-  planner.apply([
-    :add_goal(0),
-    :set_edge(1, 0, 5),
-    :set_edge(2, 0, 6),
-    :set_edge(3, 1, 2),
-    :set_edge(3, 2, 1),
-  ])
-
-  planner
-}
-
-const at_goal = Route { distance: 0, next_step: none }
-
-fn via(distance: Size, step: Int) -> Route { Route { distance, next_step: step } }
-
-fn change(node: Int, kind: ChangeKind, before: Route?, after: Route?) -> Change {
-  Change { node, kind, before, after }
-}
-
-fn routes(planner: Planner) -> List<Route?> {
-  List.filled_by(planner.node_count(), node => planner.route(node))
-}
+import reroute { BadEdit, Edit, NoTrial, Planner, max_cost }
+import ./helpers { at_goal, change, diamond, routes, via }
 
 test "a preview gives the list that the batch would, and changes nothing" {
   var planner = diamond()
