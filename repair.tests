@@ -1,5 +1,6 @@
 // These count the repair's work, which a caller only sees as time.
 import random
+import /support/maps { road }
 
 type Bench { network: Network, routes: Routes, repair: Repair }
 
@@ -63,21 +64,19 @@ test "the work depends only on the nodes that changed" (seed: u64) {
   }
 }
 
-// Each node leads to the one before it, and 0 is the goal.
-fn chain(node_count: Int) -> Bench {
-  var bench = Bench(node_count), batch: List<Edit> = [:add_goal(0)]
-  for node in 1..node_count { batch.push(:set_edge(node, node - 1, 1)) }
-  bench.apply(batch)
+fn road_bench(node_count: Int) -> Bench {
+  var bench = Bench(node_count)
+  bench.apply(road(node_count, 1))
   bench
 }
 
 test "swapping a bridge for one that's as good leaves everything behind it alone" {
-  var bench = chain(1000)
+  var bench = road_bench(1000)
   expect bench.apply([:remove_edge(2, 1), :set_edge(2, 0, 2)]) == Work { tasks: 1, touched: 1 }
 }
 
 test "a hub that loses its neighbors one by one is only worked out once" {
-  var bench = chain(1000), spokes = List<Edit>()
+  var bench = road_bench(1000), spokes = List<Edit>()
   hub = 999
   for node in 0..hub { spokes.push(:set_edge(hub, node, 1)) }
   bench.apply(spokes)

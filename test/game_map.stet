@@ -1,37 +1,17 @@
 // Times the package on a large game map whose cells keep changing, as an ordinary caller uses it.
-// Every answer goes into a checksum, which has to be the one that the untuned package gave.
+// Every answer goes into a checksum, which has to stay as it is.
 import random
 import reroute { Change, Edit, Planner }
+import /support/maps { Grid, wall }
 
 const side = 1000
 const cell_count = side * side
 const goal_count = 8
 const batch_count = 5000
 const batches_per_goal_move = 250
+const grid = Grid { width: side, height: side }
 
-// A cell's terrain is from 1 to 3, or this.
-const wall = 0
-
-// Adds the edits that make the edges into a cell agree with its terrain.
-fn lay_cell(edit batch: List<Edit>, cell: Int, terrain: Int) {
-  (x, y) = (cell % side, cell / side)
-  for from_y in max(y - 1, 0)..=min(y + 1, side - 1) {
-    for from_x in max(x - 1, 0)..=min(x + 1, side - 1) {
-      from = from_y * side + from_x
-      if from == cell { continue }
-      length = if from_x == x or from_y == y { 10 } else { 14 }
-      batch.push(
-        if terrain == wall {
-          :remove_edge(from, cell)
-        } else {
-          :set_edge(from, cell, length * terrain)
-        }
-      )
-    }
-  }
-}
-
-const untuned_checksum = -3_724_805_623_389_881_862
+const known_checksum = -3_724_805_623_389_881_862
 
 data WrongChecksum {}
 
@@ -56,7 +36,7 @@ fn Reader.read_path(edit self, path: [Int]) {
 fn first_batch(terrain: [u8], goals: [Int]) -> List<Edit> {
   var batch = goals.map(goal => Edit.add_goal(goal))
   for cell, kind in terrain {
-    if kind != wall { lay_cell(edit batch, cell, kind) }
+    if kind != wall { grid.lay_terrain(edit batch, cell, kind) }
   }
 
   batch
@@ -87,9 +67,9 @@ fn main() {
     for _ in 0..1 + rng.below(10) {
       cell = rng.below(cell_count)
 
-      // Walls stay at about a fifth. Any other terrain clears a wall or reprices an open cell.
+      // Walls stay at about a fifth. A terrain from 1 to 3 clears a wall or reprices a cell.
       terrain[cell] = u8(if rng.below(5) == 0 { wall } else { 1 + rng.below(3) })
-      lay_cell(edit batch, cell, terrain[cell])
+      grid.lay_terrain(edit batch, cell, terrain[cell])
     }
 
     reader.read_changes(planner.apply(batch))
@@ -102,7 +82,7 @@ fn main() {
       goal = next
       if terrain[next] == wall {
         terrain[next] = 1
-        lay_cell(edit batch, next, 1)
+        grid.lay_terrain(edit batch, next, 1)
       }
 
       reader.read_changes(planner.apply(batch))
@@ -123,5 +103,5 @@ fn main() {
   Log.line("paths: {on_paths}")
   Log.line("in all: {Clock.monotonic() - start}")
   Console.print("{reader.changes} changes, {reader.steps} steps, checksum {reader.checksum}")
-  if reader.checksum != untuned_checksum { fail WrongChecksum {} }
+  if reader.checksum != known_checksum { fail WrongChecksum {} }
 }

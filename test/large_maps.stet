@@ -1,15 +1,11 @@
 // Runs maps of a million nodes through the package, checks the answers and prints the times.
 import random
 import reroute { Edit, Planner }
+import /support/checks { check }
+import /support/maps { road }
 
 const side = 1000
 const node_count = side * side
-
-data WrongAnswer { what: Text }
-
-fn check(is_right: Bool, what: Str) {
-  if not is_right { fail WrongAnswer { what } }
-}
 
 // Returns how many nodes the batch changed.
 fn timed_apply(title: Str, edit planner: Planner, batch: [Edit]) -> Int {
@@ -89,8 +85,8 @@ fn grid() {
 // The longest route that this many nodes allow, and then a hub with an edge to and from each one.
 fn chain_and_hub() {
   hub = node_count - 1
-  var planner = Planner(node_count), links: List<Edit> = [:add_goal(0)], spokes = List<Edit>()
-  for node in 1..hub { links.push(:set_edge(node, node - 1, reroute.max_cost)) }
+  links = road(hub, reroute.max_cost)
+  var planner = Planner(node_count), spokes = List<Edit>()
   check(timed_apply("chain", edit planner, links) == hub, "the chain's changes")
   check(planner.distance(hub - 1) == (hub - 1) * reroute.max_cost, "the chain's length")
   check(planner.path(hub - 1)?.size == hub, "the chain's path")

@@ -1,6 +1,8 @@
 // Moves a portal that 5,000 nodes lead to along a road, and checks that memory levels off.
 import reroute { Change, ChangeKind, Edit, Planner, Route }
 import tasks
+import /support/checks { check }
+import /support/maps { road }
 
 const road_size = 10_000
 const crowd = 5000
@@ -11,16 +13,9 @@ const site_count = 2000
 // One round needs about a third of this.
 const allowance = tasks.Limits { memory: 16_000_000 }
 
-data WrongAnswer { what: Text }
-
-fn check(is_right: Bool, what: Str) {
-  if not is_right { fail WrongAnswer { what } }
-}
-
-fn road() -> Planner {
-  var planner = Planner(road_size), batch: List<Edit> = [:add_goal(0)]
-  for node in 1..road_size { batch.push(:set_edge(node, node - 1, 300)) }
-  planner.apply(batch)
+fn road_map() -> Planner {
+  var planner = Planner(road_size)
+  planner.apply(road(road_size, 300))
   planner
 }
 
@@ -40,7 +35,7 @@ fn check_crowd(changes: [Change], kind: ChangeKind) {
 }
 
 fn open_and_close() {
-  var planner = road()
+  var planner = road_map()
   for site in 0..site_count {
     check_crowd(planner.apply(opening(site)), :closer)
     if site == site_count - 1 {
@@ -54,7 +49,7 @@ fn open_and_close() {
 }
 
 fn only_preview() {
-  var planner = road()
+  var planner = road_map()
   routes = List.filled_by(road_size, node => planner.route(node))
   for site in 0..site_count {
     check_crowd(planner.preview(opening(site)), :closer)

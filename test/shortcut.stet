@@ -1,8 +1,10 @@
 // Asks about a cheap shortcut on a 1000 by 1000 eight-way map, without building it, and checks that
 // later batches are as fast as on a planner that was never asked.
 import reroute { Change, Edit, Planner, Route }
+import /support/maps { Grid, goal_moves }
 
 const side = 1000
+const grid = Grid { width: side, height: side, straight: 100, diagonal: 141 }
 const shortcut: List<Edit> = [:set_edge(999_999, 999_998, 1)]
 
 const its_change = Change {
@@ -15,36 +17,16 @@ const its_change = Change {
 data WrongList {}
 data SlowerOnceAsked { asked: Duration, never_asked: Duration }
 
-fn grid() -> Planner {
-  var planner = Planner(side * side), batch: List<Edit> = [:add_goal(0)]
-  for cell in 0..side * side {
-    (x, y) = (cell % side, cell / side)
-    for to_y in max(y - 1, 0)..=min(y + 1, side - 1) {
-      for to_x in max(x - 1, 0)..=min(x + 1, side - 1) {
-        if to_x == x and to_y == y { continue }
-        cost = if to_x == x or to_y == y { 100 } else { 141 }
-        batch.push(:set_edge(cell, to_y * side + to_x, cost))
-      }
-    }
-  }
-
-  planner.apply(batch)
-  planner
-}
-
 fn time_moves(edit planner: Planner) -> Duration {
-  var goal = 0
   start = Clock.monotonic()
-  for next in [333_333, 777_123, 120_900, 555_555, 0] {
-    planner.apply([:remove_goal(goal), :add_goal(next)])
-    goal = next
-  }
+  for batch in goal_moves() { planner.apply(batch) }
 
   Clock.monotonic() - start
 }
 
 fn main() {
-  var planner = grid()
+  var planner = Planner(side * side)
+  planner.apply(grid.floor())
   var previewed = copy planner, undone = copy planner
   if previewed.preview(shortcut) != [its_change] { fail WrongList {} }
   undone.begin_trial()

@@ -1,6 +1,7 @@
 // Checks that a small change costs no more on a large map than on a small one. It times the calls
 // that a user makes, so it fails if any part of them makes a pass over the whole map.
 import reroute { Change, Edit, Planner }
+import /support/maps { road }
 
 const small_size = 64
 const large_size = 1 << 20
@@ -11,11 +12,10 @@ const max_slowdown = 3
 data SlowerWhenLarge { small: Duration, large: Duration }
 data WrongChangeCount { found: Int }
 
-// Each node leads to the one before it, and 0 is the goal. The edge into the goal costs the toll.
-fn chain(node_count: Int, cost: Int, toll: Int) -> Planner {
-  var planner = Planner(node_count), batch: List<Edit> = [:add_goal(0), :set_edge(1, 0, toll)]
-  for node in 2..node_count { batch.push(:set_edge(node, node - 1, cost)) }
-  planner.apply(batch)
+// The edge into the goal costs the toll.
+fn toll_road(node_count: Int, cost: Int, toll: Int) -> Planner {
+  var planner = Planner(node_count)
+  planner.apply(road(node_count, cost) + [Edit.set_edge(1, 0, toll)])
   planner
 }
 
@@ -34,7 +34,7 @@ fn expect_four(changes: [Change]) {
   if changes.size != 4 { fail WrongChangeCount { found: changes.size } }
 }
 
-// Makes each kind of edit near the chain's far end, and leaves the map as it was.
+// Makes each kind of edit near the road's far end, and leaves the map as it was.
 fn time_small_changes(edit planner: Planner, cost: Int, uses_trials: Bool) -> Duration {
   node = planner.node_count() - 4
   batches: List<List<Edit>> = [
@@ -59,7 +59,7 @@ fn time_small_changes(edit planner: Planner, cost: Int, uses_trials: Bool) -> Du
 
 // Other work on the machine can only add time, so this takes the best of many short turns.
 fn compare(title: Str, cost: Int, toll: Int) {
-  var small_map = chain(small_size, cost, toll), large_map = chain(large_size, cost, toll)
+  var small_map = toll_road(small_size, cost, toll), large_map = toll_road(large_size, cost, toll)
   for uses_trials in [false, true] {
     var small = 1h, large = 1h
     for _ in 0..200 {

@@ -2,11 +2,13 @@
 // trace in the routes. Then it does the same for a deep stack of trials.
 import random
 import reroute { Edit, Planner, Route }
-import runtime
 import tasks
+import /support/checks { memory_left }
+import /support/maps { Grid, wall }
 
 const side = 1000
 const cell_count = side * side
+const grid = Grid { width: side, height: side }
 const wall_count = 10_000
 const door_swings = 100_000
 const depth = 200_000
@@ -23,27 +25,10 @@ data SlowToKeep { beginning: Duration, keeping: Duration }
 data TrialGrew { growth: Int }
 data SlowerThanByHand { previewed: Duration, by_hand: Duration }
 
-fn neighbors(cell: Int) -> List<(Int, Int)> {
-  (x, y) = (cell % side, cell / side)
-  var found = List<(Int, Int)>()
-  for from_y in max(y - 1, 0)..=min(y + 1, side - 1) {
-    for from_x in max(x - 1, 0)..=min(x + 1, side - 1) {
-      from = from_y * side + from_x
-      if from != cell {
-        found.push((from, if from_x == x or from_y == y { 10 } else { 14 }))
-      }
-    }
-  }
-
-  found
-}
-
-fn open(cell: Int, terrain: Int) -> List<Edit> {
-  neighbors(cell).map(((from, length)) => Edit.set_edge(from, cell, length * terrain))
-}
-
-fn shut(cell: Int) -> List<Edit> {
-  neighbors(cell).map(((from, _)) => Edit.remove_edge(from, cell))
+fn edges_into(cell: Int, terrain: Int) -> List<Edit> {
+  var batch = List<Edit>()
+  grid.lay_terrain(edit batch, cell, terrain)
+  batch
 }
 
 fn expect_routes(planner: Planner, routes: [Route?]) {
@@ -56,14 +41,14 @@ fn expect_routes(planner: Planner, routes: [Route?]) {
 fn time_walls(edit planner: Planner, terrain: [Int], cells: [Int]) {
   var rebuilt = copy planner, previewed = 0s, by_hand = 0s, changes = 0
   for run in cells.chunks(100) {
-    walls = run.map(cell => (shut(cell), open(cell, terrain[cell])))
+    walls = run.map(cell => (edges_into(cell, wall), edges_into(cell, terrain[cell])))
     start = Clock.monotonic()
-    for (wall, _) in walls { changes += planner.preview(wall).size }
+    for (shutting, _) in walls { changes += planner.preview(shutting).size }
 
     middle = Clock.monotonic()
-    for (wall, floor) in walls {
-      rebuilt.apply(wall)
-      rebuilt.apply(floor)
+    for (shutting, opening) in walls {
+      rebuilt.apply(shutting)
+      rebuilt.apply(opening)
     }
 
     previewed += middle - start
@@ -77,7 +62,7 @@ fn time_walls(edit planner: Planner, terrain: [Int], cells: [Int]) {
 // Works on a copy, since only memory that's allocated inside a limit counts against it.
 fn swing_door(original: Planner, door: Int, terrain: Int, routes: [Route?]) {
   var planner = copy original
-  (shutting, opening) = (shut(door), open(door, terrain))
+  (shutting, opening) = (edges_into(door, wall), edges_into(door, terrain))
   start = Clock.monotonic()
   planner.begin_trial()
   var room_at_first = 0, changes = 0
@@ -92,10 +77,6 @@ fn swing_door(original: Planner, door: Int, terrain: Int, routes: [Route?]) {
   Console.print("{door_swings} swings, {changes} changes: {took}, and {growth} more bytes")
   if growth > max_growth { fail TrialGrew { growth } }
   expect_routes(planner, routes)
-}
-
-fn memory_left() -> Int {
-  runtime.read(:memory_left) else panic("this runs under a limit")
 }
 
 // Each trial shuts one more edge, and nobody is cut off, since there's no goal. If each keep copied
@@ -125,7 +106,7 @@ fn main() {
   var rng = random.new(1), planner = Planner(cell_count)
   terrain = List.filled_by(cell_count, _ => 1 + rng.below(3))
   var floor = List.filled_by(8, _ => Edit.add_goal(rng.below(cell_count)))
-  for cell, kind in terrain { floor.append(open(cell, kind)) }
+  for cell, kind in terrain { floor.append(edges_into(cell, kind)) }
   planner.apply(floor)
   routes = List.filled_by(cell_count, node => planner.route(node))
 

@@ -1,32 +1,23 @@
 // Lays a 1000 by 1000 eight-way map that wraps both ways, and checks that laying it row by row is
 // as good as laying the edges that wrap last.
 import reroute { Edit, Planner, Route }
-import runtime
 import tasks
+import /support/checks { check, memory_left }
+import /support/maps { Grid, goal_moves }
 
 const side = 1000
+const grid = Grid { width: side, height: side, wraps: true }
 
-data WrongAnswer { what: Text }
 data Slower { by_rows: Duration, wraps_last: Duration }
 data Larger { by_rows: Int, wraps_last: Int }
-
-fn check(is_right: Bool, what: Str) {
-  if not is_right { fail WrongAnswer { what } }
-}
 
 fn torus(has_wraps_last: Bool) -> Planner {
   var batch: List<Edit> = [:add_goal(0)], held_back = List<Edit>()
   for cell in 0..side * side {
-    (x, y) = (cell % side, cell / side)
-    for to_y in y - 1..=y + 1 {
-      for to_x in x - 1..=x + 1 {
-        if to_x == x and to_y == y { continue }
-        to = to_y.floor_mod(side) * side + to_x.floor_mod(side)
-        edge = Edit.set_edge(cell, to, if to_x == x or to_y == y { 10 } else { 14 })
-        wraps = not (0 <= to_x < side and 0 <= to_y < side)
-        if wraps and has_wraps_last { held_back.push(edge) } else { batch.push(edge) }
-      }
-    }
+    grid.visit_neighbors(cell, to => {
+      edge = Edit.set_edge(cell, to.cell, to.length)
+      if to.is_wrapped and has_wraps_last { held_back.push(edge) } else { batch.push(edge) }
+    })
   }
 
   batch.append(held_back)
@@ -35,23 +26,17 @@ fn torus(has_wraps_last: Bool) -> Planner {
   planner
 }
 
-fn memory_left() -> Int {
-  runtime.read(:memory_left) else panic("this runs under a limit")
-}
-
 // Moves the goal five times on each. They take turns, so that other work slows both alike.
 fn time_moves(edit by_rows: Planner, edit wraps_last: Planner) -> (Duration, Duration) {
-  var goal = 0, rows_time = 0s, last_time = 0s
-  for next in [333_333, 777_123, 120_900, 555_555, 0] {
-    batch: List<Edit> = [:remove_goal(goal), :add_goal(next)]
+  var rows_time = 0s, last_time = 0s
+  for move, batch in goal_moves() {
     start = Clock.monotonic()
     listed = by_rows.apply(batch)
     middle = Clock.monotonic()
     expected = wraps_last.apply(batch)
     rows_time += middle - start
     last_time += Clock.monotonic() - middle
-    check(listed == expected, "the list for goal {next}")
-    goal = next
+    check(listed == expected, "the list for move {move}")
   }
 
   (rows_time, last_time)

@@ -1,5 +1,6 @@
 // The cases for isolating a node, as a caller sees them.
 import reroute { BadEdit, Change, Edit, Planner }
+import /support/maps { Grid }
 import ./helpers { change, diamond, routes, via }
 
 fn edges(planner: Planner) -> List<(Int, Int, Int)> {
@@ -77,16 +78,8 @@ test "isolating an unknown node refuses the batch, at the edit as it was written
 }
 
 test "a tower in the middle of a grid sends the far corner round it" {
-  var planner = Planner(9), floor: List<Edit> = [:add_goal(0)]
-  for from in 0..9 {
-    for to in 0..9 {
-      (across, down) = ((from % 3 - to % 3).abs(), (from / 3 - to / 3).abs())
-      if max(across, down) != 1 { continue }
-      floor.push(:set_edge(from, to, if across == down { 14 } else { 10 }))
-    }
-  }
-
-  planner.apply(floor)
+  var planner = Planner(9)
+  planner.apply(Grid { width: 3, height: 3 }.floor())
   expect edges(planner).size == 40
   expect planner.apply([:isolate_node(4)])
     == [change(4, :cut_off, via(14, 0), none), change(8, :farther, via(28, 4), via(34, 5))]

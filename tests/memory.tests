@@ -2,6 +2,7 @@
 import random
 import reroute { Edit, Planner }
 import tasks
+import /support/maps { road }
 
 const crowd = 8000
 
@@ -145,9 +146,8 @@ test "a map keeps no room for the hubs that it used to have" {
   (leads_in, leads_out) = each((true, false), (false, true), (true, true))
   closing = each(Closing.all)
   tasks.isolated(limits: road_allowance, () => {
-    var planner = Planner(road_size), road: List<Edit> = [:add_goal(0)]
-    for node in 1..road_size { road.push(:set_edge(node, node - 1, road_cost)) }
-    planner.apply(road)
+    var planner = Planner(road_size)
+    planner.apply(road(road_size, road_cost))
     for site in 1..road_size - hub_size - 1 {
       visit_site(edit planner, road_cost, Hub { cost, leads_in, leads_out }, site, closing)
     }
