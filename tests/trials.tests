@@ -77,6 +77,19 @@ test "undoing an outer trial takes back what an inner one kept" {
   expect List.filled_by(4, node => planner.is_goal(node)) == [true, false, false, false]
 }
 
+test "an outer trial can be kept after an inner one is undone" {
+  var planner = diamond()
+  planner.begin_trial()
+  planner.apply([:set_edge(2, 0, 1)])
+  planner.begin_trial()
+  planner.apply([:isolate_node(2)])
+  expect planner.undo_trial()
+    == [change(2, :closer, none, via(1, 0)), change(3, :closer, via(7, 1), via(2, 2))]
+  expect planner.keep_trial()
+    == [change(2, :closer, via(6, 0), via(1, 0)), change(3, :closer, via(7, 1), via(2, 2))]
+  expect planner.trial_count() == 0
+}
+
 test "a refused batch leaves its trial open" {
   var planner = diamond()
   planner.begin_trial()
@@ -103,6 +116,16 @@ test "a node that's added in a trial stays after an undo, with no edges" {
     == [change(3, :farther, via(2, 4), via(7, 1)), change(4, :cut_off, via(1, 0), none)]
   expect planner.node_count() == 5 and planner.cost(4, 0) is none and planner.cost(3, 4) is none
   expect planner.add_node() == 5
+}
+
+test "a goal that's added in a trial is an ordinary node after an undo" {
+  var planner = diamond()
+  planner.begin_trial()
+  expect planner.add_node() == 4
+  planner.apply([:add_goal(4), :set_edge(3, 4, 1)])
+  expect planner.undo_trial()
+    == [change(3, :farther, via(1, 4), via(7, 1)), change(4, :cut_off, at_goal, none)]
+  expect planner.node_count() == 5 and not planner.is_goal(4)
 }
 
 test "a keep counts a node that didn't exist yet as having had no route" {
