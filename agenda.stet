@@ -6,7 +6,7 @@
 part proofs/agenda
 
 import ./distances { Distances }
-import ./network { max_cost }
+import ./limits { max_cost }
 
 // A step that may bring a node closer, once the distance at its far end can be trusted.
 pub data Probe { node: u32, step: u32, cost: u32 }

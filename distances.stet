@@ -1,5 +1,5 @@
 // Stores a distance for each node, in 32 bits until one of them needs more.
-import ./network { max_cost, max_nodes }
+import ./limits { max_cost, max_nodes }
 
 // The distance of a node that's cut off. It's more than any route costs, and adding an edge's cost
 // to it doesn't overflow.

@@ -4,7 +4,7 @@
 // as 1 or the grid's width. Each such offset gets a pair of lanes, one for each direction. A lane
 // holds just a cost for each node, for the edge into it, since the offset says where that comes
 // from.
-import ./network { max_nodes }
+import ./limits { max_nodes }
 import ./rows { Row, mask_where, row_of, row_size }
 
 pub const lane_count = row_size

@@ -1,5 +1,5 @@
 // Stores the edges that don't fit in a lane. It takes no room until there is one.
-import ./network { max_cost, max_nodes }
+import ./limits { max_cost, max_nodes }
 
 // One node's loose edges. Each Map gives a cost by the node at the edge's other end.
 pub data Links {

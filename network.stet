@@ -1,39 +1,13 @@
 // The map itself: its nodes, its one-way edges and its goals. It knows nothing about routes.
 part proofs/isolating
 
+import ./edits { Edit, cost_after, edits_ahead, is_goal_after, names_edge }
 import ./lanes { Lane, Lanes, Offset, lane_count, max_lane_cost, no_edge }
+import ./limits { Cost, max_cost, max_nodes }
 import ./loose { LooseEdges }
-
-// Together, these limits keep the cost of the longest possible route inside an Int.
-pub const max_cost = (1 << 32) - 1
-pub const max_nodes = 1 << 31
-
-// How far ahead a long batch is fetched from memory.
-const edits_ahead = 128
-
-// One change to the map.
-pub type Edit =
-  | set_edge(from: Int, to: Int, cost: Int)  // Adds a one-way edge, or reprices it.
-  | remove_edge(from: Int, to: Int)          // Does nothing if there's no such edge.
-  | add_goal(node: Int)
-  | remove_goal(node: Int)
-  | isolate_node(node: Int)  // Removes every edge into it and out of it.
-
-pub type Cost = Int where 1 <= it <= max_cost
+import ./problems { is_allowed }
 
 pub data Edge { from: Int, to: Int, cost: Int }
-
-// Why an edit can't be made.
-pub type Problem = unknown_node(node: Int) | cost_out_of_range(cost: Int)
-
-Problem is Shown {
-  fn text(self) -> Text {
-    match self {
-      :unknown_node(node) => "there's no node {node}"
-      :cost_out_of_range(cost) => "the cost {cost} isn't from 1 to {max_cost}"
-    }
-  }
-}
 
 // An edge is in its lane if it has one and its cost fits there, and is otherwise loose. Either way
 // it can be found from both ends, since a node's distance depends on the nodes after it and
@@ -195,40 +169,6 @@ fn Network.edges_at(self, node: Int) -> List<Edge> {
 
 inline fn entry_at(costs: Map<u32, u32>, index: Int) -> (Int, Int) {
   (costs.key_at(index), costs.value_at(index))
-}
-
-// Returns the index of the first edit that can't be made, and what's wrong with it.
-pub fn Network.first_problem(self, batch: [Edit]) -> (Int, Problem)? {
-  claim (result is none) == every change in batch { is_allowed(change, @node_count()) }
-  claim if result is some((index, problem)) {
-    is_first_problem(batch, @node_count(), index, problem)
-      and @problem_with(batch[index]) == problem
-  }
-
-  for index, change in batch {
-    batch.prefetch(index + edits_ahead)
-
-    // Most of a long batch is good edges, and this passes them without a jump on the edit's kind.
-    if change is :set_edge(from, to, cost) and @has(from) and @has(to) and 1 <= cost <= max_cost {
-      continue
-    }
-
-    if @problem_with(change) is some(problem) { return (index, problem) }
-  }
-
-  none
-}
-
-// Returns what's wrong with an edit, or none if it can be made.
-pub inline fn Network.problem_with(self, change: Edit) -> Problem? {
-  match change {
-    :set_edge(from, _, _) | :remove_edge(from, _) if not @has(from) => :unknown_node(from)
-    :set_edge(_, to, _) | :remove_edge(_, to) if not @has(to) => :unknown_node(to)
-    :set_edge(_, _, cost) if not 1 <= cost <= max_cost => :cost_out_of_range(cost)
-    :add_goal(node) | :remove_goal(node) | :isolate_node(node) if not @has(node) =>
-      :unknown_node(node)
-    else => none
-  }
 }
 
 // Makes edits that have no problems. Returns the *cuts*, which are the edges that it removed to
@@ -497,29 +437,6 @@ spec fn Network.has_only_changed(self, earlier: Network, from: Int, to: Int) -> 
   }
 }
 
-pub spec fn is_allowed(change: Edit, node_count: Int) -> Bool {
-  match change {
-    :set_edge(from, to, cost) => {
-      0 <= from < node_count and 0 <= to < node_count and 0 < cost < 1 << 32
-    }
-    :remove_edge(from, to) => 0 <= from < node_count and 0 <= to < node_count
-    :add_goal(node) | :remove_goal(node) | :isolate_node(node) => 0 <= node < node_count
-  }
-}
-
-// Whether the edits before this index are allowed, and the one there really has this problem.
-pub spec fn is_first_problem(batch: [Edit], node_count: Int, index: Int, problem: Problem) -> Bool {
-  if not 0 <= index < batch.size { return false }
-  (every i in 0..index { is_allowed(batch[i], node_count) }) and match problem {
-    :unknown_node(node) => not 0 <= node < node_count and match batch[index] {
-      :set_edge(from, to, _) | :remove_edge(from, to) => node == from or node == to
-      :add_goal(named) | :remove_goal(named) | :isolate_node(named) => node == named
-    }
-    :cost_out_of_range(cost) =>
-      not 0 < cost < 1 << 32 and batch[index] is :set_edge(_, _, given) and given == cost
-  }
-}
-
 // Whether one network is the other with just these edits made.
 pub spec fn is_edited(before: Network, batch: [Edit], after: Network) -> Bool {
   after.node_count() == before.node_count() and every node in 0..before.node_count() {
@@ -548,56 +465,4 @@ pub spec fn are_cuts(before: Network, batch: [Edit], after: Network, cuts: [Edge
 
 pub spec fn lists_edge(edges: [Edge], from: Int, to: Int) -> Bool {
   any edge in edges { edge.from == from and edge.to == to }
-}
-
-// An edge's cost after a batch is what the last edit that names it, or isolates an end of it, says.
-pub spec fn cost_after(batch: [Edit], from: Int, to: Int, at_first: Int?) -> Int? {
-  claim result == at_first or names_edge(batch, from, to) or isolates_an_end(batch, from, to)
-  claim if result is some(cost) and result != at_first { sets_edge(batch, from, to, cost) }
-
-  last = batch.last() else return at_first
-  match last {
-    :set_edge(a, b, cost) if a == from and b == to => cost
-    :remove_edge(a, b) if a == from and b == to => none
-    :isolate_node(node) if node == from or node == to => none
-    else => cost_after(batch[..batch.size - 1], from, to, at_first)
-  }
-}
-
-pub spec fn is_goal_after(batch: [Edit], node: Int, at_first: Bool) -> Bool {
-  claim if result and not at_first { adds_goal(batch, node) }
-  claim if at_first and not result { removes_goal(batch, node) }
-
-  last = batch.last() else return at_first
-  match last {
-    :add_goal(named) if named == node => true
-    :remove_goal(named) if named == node => false
-    else => is_goal_after(batch[..batch.size - 1], node, at_first)
-  }
-}
-
-pub spec fn sets_edge(batch: [Edit], from: Int, to: Int, cost: Int) -> Bool {
-  any change in batch {
-    change is :set_edge(a, b, price) and a == from and b == to and price == cost
-  }
-}
-
-pub spec fn names_edge(batch: [Edit], from: Int, to: Int) -> Bool {
-  any change in batch {
-    change is :set_edge(a, b, _) | :remove_edge(a, b) and a == from and b == to
-  }
-}
-
-spec fn isolates_an_end(batch: [Edit], from: Int, to: Int) -> Bool {
-  any change in batch {
-    change is :isolate_node(node) and (node == from or node == to)
-  }
-}
-
-pub spec fn adds_goal(batch: [Edit], node: Int) -> Bool {
-  any change in batch { change is :add_goal(named) and named == node }
-}
-
-pub spec fn removes_goal(batch: [Edit], node: Int) -> Bool {
-  any change in batch { change is :remove_goal(named) and named == node }
 }

@@ -138,27 +138,6 @@ test "isolating a node cuts each of its edges once, and withdraws their votes" (
   }
 }
 
-test "an edit can only name nodes that exist" {
-  node = each(-1, 2, Int.min_value(), Int.max_value())
-  edits: List<Edit> = [
-    :set_edge(node, 0, 1),
-    :set_edge(0, node, 1),
-    :remove_edge(node, 0),
-    :remove_edge(0, node),
-    :add_goal(node),
-    :remove_goal(node),
-    :isolate_node(node),
-  ]
-
-  expect edits.all(change => Network(2).problem_with(change) == :unknown_node(node))
-}
-
-test "a cost is from 1 to 2^32 - 1" {
-  expect Network(2).problem_with(:set_edge(0, 1, each(1, 4_294_967_295))) is none
-  cost = each(0, -1, 4_294_967_296)
-  expect Network(2).problem_with(:set_edge(0, 1, cost)) == :cost_out_of_range(cost)
-}
-
 // Which edges a cell is laid with: all that leave it, all that enter it, or both directions of the
 // links to the cells before it or after it.
 type Laying = edges_out | edges_in | links_back | links_on

@@ -1,5 +1,5 @@
 // A set of nodes that's quick to add to, and to empty in order.
-import ./network { max_nodes }
+import ./limits { max_nodes }
 
 // A block is one word of bits.
 pub const block_size = 64

@@ -1,5 +1,6 @@
 // Laws that compare calls. This file is only here for its proofs, and callers can't import it.
-import ./network { are_removals_at, is_allowed, isolating_is_removing }
+import ./network { are_removals_at, isolating_is_removing }
+import ./problems { is_allowed }
 import ./reroute { BadEdit, Change, Edit, Planner }
 import ./snapshots { answers_agree, outcomes_agree }
 

@@ -22,10 +22,13 @@ import ./distances {
   Distances, distance_in, is_revised, is_short, long_form, revised, short_distance_in,
   short_revised, short_unmarked, short_unreachable, unreachable,
 }
+import ./edits { Edit }
 import ./findings { Findings, Member, group_size }
 import ./lanes { Lane, Lanes, lane_count, max_lane_cost, max_vector_nodes, no_edge }
-import ./network { Edge, Edit, Network, is_allowed, lanes_are_edges, max_nodes }
+import ./limits { max_nodes }
+import ./network { Edge, Network, lanes_are_edges }
 import ./node_set { Block, NodeSet, are_in_order, block_size, is_in }
+import ./problems { is_allowed }
 import ./routes {
   Route, Routes, a_route_is_bounded, are_best, are_best_but_for, are_least, can_be_stored, is_exact,
   is_route, is_steady, route_of, were_routes,

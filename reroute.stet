@@ -7,7 +7,10 @@ must only panic explicitly
 part walks
 
 import ./changes
-import ./network { Network, cost_after, is_allowed, is_first_problem, is_goal_after }
+import ./edits { cost_after, is_goal_after }
+import ./limits
+import ./network { Network }
+import ./problems { first_problem, is_allowed, is_first_problem, problem_with }
 import ./repair { Repair }
 import ./routes {
   Routes, a_bare_node_spoils_nothing, are_best, best_routes_leave_room,
@@ -16,14 +19,14 @@ import ./routes {
 import ./snapshots { a_repair_is_an_outcome, is_answer, is_outcome, lists_changes }
 import ./trials { Trial, a_like_map_leads_back, lead_back, noted_edits_are_covered, take_newest }
 
-pub const max_cost = network.max_cost
-pub const max_nodes = network.max_nodes
+pub const max_cost = limits.max_cost
+pub const max_nodes = limits.max_nodes
 
 pub type Change = changes.Change
 pub type ChangeKind = changes.ChangeKind
 pub type Distance = routes.Distance
-pub type Edit = network.Edit
-pub type Problem = network.Problem
+pub type Edit = edits.Edit
+pub type Problem = problems.Problem
 pub type Route = routes.Route
 pub type Snapshot = snapshots.Snapshot  // This is only for claims.
 
@@ -153,7 +156,10 @@ pub fn Planner.apply(edit self, batch: [Edit]) -> ignorable List<Change> fails B
 
   claim @has_trials_of(old self, 0)
 
-  if @network.first_problem(batch) is some((index, problem)) { fail BadEdit { index, problem } }
+  if first_problem(batch, @node_count()) is some((index, problem)) {
+    fail BadEdit { index, problem }
+  }
+
   spec before = @snapshot()
   if edit @trials.last() is some(trial) { trial.note_edits(@network, batch) }
   proof steps_lead_to_nodes(@network, @routes)
@@ -191,7 +197,10 @@ pub fn Planner.preview(edit self, batch: [Edit]) -> List<Change> fails BadEdit {
   claim @has_trials_of(old self, 0)
   claim @snapshot().has_cost_range_of((old self).snapshot())
 
-  if @network.first_problem(batch) is some((index, problem)) { fail BadEdit { index, problem } }
+  if first_problem(batch, @node_count()) is some((index, problem)) {
+    fail BadEdit { index, problem }
+  }
+
   @begin_trial()
   listed = @apply(batch)
   @roll_back()

@@ -2,10 +2,10 @@
 part proofs/routes
 
 import ./distances { Distances, unreachable }
-import ./network {
-  Edge, Edit, Network, adds_goal, are_cuts, is_allowed, is_edited, lists_edge, max_cost, max_nodes,
-  names_edge, removes_goal, sets_edge,
-}
+import ./edits { Edit, adds_goal, names_edge, removes_goal, sets_edge }
+import ./limits { max_cost, max_nodes }
+import ./network { Edge, Network, are_cuts, is_edited, lists_edge }
+import ./problems { is_allowed }
 import ./steps { Steps }
 
 pub type Distance = Int where it >= 0

@@ -2,7 +2,8 @@
 part proofs/snapshots
 
 import ./changes { Change, are_repaired }
-import ./network { Edit, Network, is_edited }
+import ./edits { Edit }
+import ./network { Network, is_edited }
 import ./routes { Route, Routes, are_best, is_steady }
 
 // A map and its routes at one moment. A node that doesn't exist yet has no edges and no route, and

@@ -1,6 +1,6 @@
 // Stores each node's next step in a byte, so that following a path seldom misses the cache.
 import ./lanes { Lane, Lanes, Offsets, lane_count }
-import ./network { max_nodes }
+import ./limits { max_nodes }
 
 // A step's code is the lane that leads to it, or one of these.
 pub const no_step = lane_count

@@ -6,7 +6,10 @@
 part proofs/trials
 
 import ./changes { Change, change_of }
-import ./network { Cost, Edge, Edit, Network, are_cuts, is_allowed, is_edited }
+import ./edits { Edit }
+import ./limits { Cost }
+import ./network { Edge, Network, are_cuts, is_edited }
+import ./problems { is_allowed }
 import ./repair { Repair }
 import ./routes { Route, Routes, are_best, steps_lead_to_nodes }
 import ./snapshots { Snapshot, lists_changes }

@@ -26,7 +26,7 @@ pub spec fn Planner.is_bare(self, node: Int) -> Bool {
 // An edit may have several problems. This says which one a refusal names.
 pub spec fn Planner.is_refusal(self, batch: [Edit], index: Int, problem: Problem) -> Bool {
   is_first_problem(batch, @node_count(), index, problem)
-    and @network.problem_with(batch[index]) == problem
+    and problem_with(batch[index], @node_count()) == problem
 }
 
 // The map and its routes as they are now.
