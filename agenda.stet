@@ -5,8 +5,8 @@
 // are a ring, and tasks beyond those wait in a heap.
 part proofs/agenda
 
+import ./cost_range { CostRange }
 import ./distances { Distances }
-import ./limits { max_cost }
 
 // A step that may bring a node closer, once the distance at its far end can be trusted.
 pub data Probe { node: u32, step: u32, cost: u32 }
@@ -76,21 +76,16 @@ pub fn Agenda.new() -> Agenda {
 }
 
 // Readies an empty agenda for a sweep over edges whose costs are in this range.
-pub fn Agenda.start(
-  edit self,
-  lowest_cost: Int,
-  highest_cost: Int,
-  old_distances: ProofOnly<Distances>,
-) {
-  proved require @is_empty() and 1 <= lowest_cost <= max_cost and 1 <= highest_cost <= max_cost
-  claim @is_empty() and @is_started() and @front() == 0 and @width() <= lowest_cost
+pub fn Agenda.start(edit self, cost_range: CostRange, old_distances: ProofOnly<Distances>) {
+  proved require @is_empty()
+  claim @is_empty() and @is_started() and @front() == 0 and @width() <= cost_range.lowest
   claim @old_distances == old_distances and not @is_past_current()
 
   @old_distances = old_distances
   @has_taken = proof_only(false)
-  @shift = lowest_cost.bit_width() - 1
+  @shift = cost_range.lowest.bit_width() - 1
   @current = 0
-  farthest = (highest_cost >> @shift) + 1
+  farthest = (cost_range.highest >> @shift) + 1
   @ring.grow_to(min(1 << farthest.bit_width(), max_ring_size), Bucket {})
 }
 

@@ -2,7 +2,7 @@ test "tasks come out once each, in order of their buckets" (gaps: List<u16>, wid
   lowest_cost = Int(width) + 1
   var agenda = Agenda(), bucket = Bucket {}, times = List<Int>(), taken = 0, reached = 0
   highest_cost = each(lowest_cost, 5 * lowest_cost, 1 << 16)
-  agenda.start(lowest_cost, highest_cost, proof_only(Distances(0)))
+  agenda.start(CostRange { lowest: lowest_cost, highest: highest_cost }, proof_only(Distances(0)))
   loop {
     // Tasks are added as the sweep goes, and each is numbered by its place in `times`.
     for gap in gaps[times.size..].first_items(3) {

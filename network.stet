@@ -1,9 +1,10 @@
 // The map itself: its nodes, its one-way edges and its goals. It knows nothing about routes.
 part proofs/isolating
 
+import ./cost_range { CostRange }
 import ./edits { Edit, cost_after, edits_ahead, is_goal_after, names_edge }
 import ./lanes { Lane, Lanes, Offset, lane_count, max_lane_cost, no_edge }
-import ./limits { Cost, max_cost, max_nodes }
+import ./limits { max_cost, max_nodes }
 import ./loose { LooseEdges }
 import ./problems { is_allowed }
 
@@ -15,15 +16,14 @@ pub data Edge { from: Int, to: Int, cost: Int }
 pub type Network {
   pub readonly lanes: Lanes,
   pub readonly loose: LooseEdges = LooseEdges(),
-  // No edge costs less or more than these. Edits only widen the range, and an undo narrows it.
-  pub readonly lowest_cost: Cost = max_cost,
-  pub readonly highest_cost: Cost = 1,
+  // No edge's cost is outside this. Edits only widen it, and an undo narrows it.
+  pub readonly cost_range: CostRange = CostRange {},
   pub readonly goals: Set<Int> = Set(),
 }
   claim every goal in @goals { 0 <= goal < @lanes.node_count() }
   claim every from: Int {
     every to: Int {
-      @lanes.edge(from, to) == no_edge or @lowest_cost <= @lanes.edge(from, to)
+      @lanes.edge(from, to) == no_edge or @cost_range.lowest <= @lanes.edge(from, to)
     }
   }
   // A loose edge joins two nodes on the map, and isn't in a lane too.
@@ -32,7 +32,7 @@ pub type Network {
       if @loose.edge(from, to) is some(cost) {
         0 <= from < @lanes.node_count()
           and 0 <= to < @lanes.node_count()
-          and @lowest_cost <= cost
+          and @cost_range.lowest <= cost
           and @lanes.edge(from, to) == no_edge
       }
     }
@@ -88,11 +88,11 @@ pub inline fn Network.slots_out(self, node: Int) -> Int {
 
 // The lanes' slots can be skipped unless one of them is open, and some edge may fit there.
 pub inline fn Network.first_slot(self) -> Int {
-  if @lanes.reach == 0 or @lowest_cost > max_lane_cost { lane_count } else { 0 }
+  if @lanes.reach == 0 or @cost_range.lowest > max_lane_cost { lane_count } else { 0 }
 }
 
 pub inline fn Network.suits_vectors(self) -> Bool {
-  @lanes.suit_vectors() and @lowest_cost <= max_lane_cost
+  @lanes.suit_vectors() and @cost_range.lowest <= max_lane_cost
 }
 
 // Returns the node at the far end of the edge in a slot, and its cost, or none for an empty lane.
@@ -200,7 +200,7 @@ inline fn Network.try_to_set_in_lane(edit self, from: Int, to: Int, cost: Int) -
 
   claim if not result { identical(self, old self) }
 
-  if not @lowest_cost <= cost <= min(@highest_cost, max_lane_cost) { return false }
+  if not @cost_range.lowest <= cost <= min(@cost_range.highest, max_lane_cost) { return false }
   if @loose.of(to) is not none { return false }
   lane = @lanes.between(from, to) else return false
   @lanes.set_cost(to, lane, u8(cost))
@@ -225,8 +225,7 @@ fn Network.set_edge(edit self, from: Int, to: Int, cost: Int) {
   proved require @has(from) and @has(to) and 1 <= cost <= max_cost
   claim @has_only_changed(old self, from, to) and @edge(from, to) == cost
 
-  @lowest_cost = min(@lowest_cost, cost)
-  @highest_cost = max(@highest_cost, cost)
+  @cost_range.widen(cost)
   lane = @lanes.between(from, to) else {
     if @has_voted(from, to) { @lanes.withdraw_vote(from, to) }
     @loose.set(from, to, cost)
@@ -257,17 +256,16 @@ fn Network.remove_edge(edit self, from: Int, to: Int) {
 }
 
 // Goes back to an earlier range of costs, once the edges that widened it are gone.
-pub fn Network.restore_cost_range(edit self, lowest_cost: Cost, highest_cost: Cost) {
+pub fn Network.restore_cost_range(edit self, earlier: CostRange) {
   proved require every from: Int {
     every to: Int {
-      if @edge(from, to) is some(cost) { lowest_cost <= cost }
+      if @edge(from, to) is some(cost) { earlier.lowest <= cost }
     }
   }
 
-  claim @has_map_of(old self) and @lowest_cost == lowest_cost and @highest_cost == highest_cost
+  claim @has_map_of(old self) and @cost_range == earlier
 
-  @lowest_cost = lowest_cost
-  @highest_cost = highest_cost
+  @cost_range = earlier
 }
 
 // Removes every edge into or out of a node, and returns them.
@@ -366,7 +364,7 @@ pub spec fn Network.edge(self, from: Int, to: Int) -> Int? {
   opaque
 
   claim if result is some(cost) {
-    0 <= from < @node_count() and 0 <= to < @node_count() and @lowest_cost <= cost <= max_cost
+    0 <= from < @node_count() and 0 <= to < @node_count() and @cost_range.lowest <= cost <= max_cost
   }
 
   if @lanes.edge(from, to) == no_edge { @loose.edge(from, to) } else { @lanes.edge(from, to) }

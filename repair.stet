@@ -154,7 +154,7 @@ inline fn Repair.start(edit self, network: Network, routes: Routes, batch: [Edit
 
   @network = proof_only(network)
   @old_routes = proof_only(routes)
-  @agenda.start(network.lowest_cost, network.highest_cost, proof_only(routes.distances))
+  @agenda.start(network.cost_range, proof_only(routes.distances))
   spec at_first = @state()
   proof a_sweep_starts_sound(at_first, batch, cuts)
   if @had_goals {

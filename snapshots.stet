@@ -27,8 +27,7 @@ pub spec fn Snapshot.is_like(self, other: Snapshot) -> Bool {
 
 // Whether a repair would group its work by the same range of costs. That only matters for speed.
 pub spec fn Snapshot.has_cost_range_of(self, other: Snapshot) -> Bool {
-  @network.lowest_cost == other.network.lowest_cost
-    and @network.highest_cost == other.network.highest_cost
+  @network.cost_range == other.network.cost_range
 }
 
 // Whether this names just the nodes whose routes differ, once each and in order, with the right

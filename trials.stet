@@ -6,8 +6,8 @@
 part proofs/trials
 
 import ./changes { Change, change_of }
+import ./cost_range { CostRange }
 import ./edits { Edit }
-import ./limits { Cost }
 import ./network { Edge, Network, are_cuts, is_edited }
 import ./problems { is_allowed }
 import ./repair { Repair }
@@ -18,8 +18,7 @@ pub type Trial {
   costs: Map<(Int, Int), Int?> = Map(),
   goals: Map<Int, Bool> = Map(),
   routes: Map<Int, Route?> = Map(),
-  lowest_cost: Cost,
-  highest_cost: Cost,
+  cost_range: CostRange,
   pub readonly start: ProofOnly<Snapshot>,
 }
   // Every note is true of the map as it was when the trial began.
@@ -27,13 +26,13 @@ pub type Trial {
   claim every edge, cost in @costs { cost == @start.cost(edge.0, edge.1) }
   claim every node, was_goal in @goals { was_goal == @start.is_goal(node) }
   claim every node, route in @routes { route == @start.route(node) }
-  claim @lowest_cost == @start.network.lowest_cost and @highest_cost == @start.network.highest_cost
+  claim @cost_range == @start.network.cost_range
 
 pub fn Trial.new(network: Network, start: ProofOnly<Snapshot>) -> Trial {
   proved require start.is_sound() and identical(start.network, network)
   claim identical(result.start, start) and result.covers(start)
 
-  Trial { lowest_cost: network.lowest_cost, highest_cost: network.highest_cost, start }
+  Trial { cost_range: network.cost_range, start }
 }
 
 // Once the last trial is gone, the list doesn't keep the room that a deep stack needed.
@@ -184,7 +183,7 @@ pub fn Trial.put_back(self, edit network: Network, edit routes: Routes, edit rep
   proof steps_lead_to_nodes(network, routes)
   offsets = network.lanes.offsets
   @put_back_map(edit network)
-  network.restore_cost_range(@lowest_cost, @highest_cost)
+  network.restore_cost_range(@cost_range)
   routes.steps.recode(offsets, network.lanes)
   prove every node: Int {
     routes.step(network, node) == (old routes).step(old network, node)

@@ -53,7 +53,7 @@ spec fn Sweep.is_set_up(self) -> Bool {
     and (if @estimates.are_short() { @routes.distances.are_short() })
     and @agenda.is_started()
     and @agenda.old_distances == @routes.distances
-    and @agenda.width() <= @network.lowest_cost
+    and @agenda.width() <= @network.cost_range.lowest
 }
 
 // An estimate is either the old distance, or a fair one for a node whose route has to change.
