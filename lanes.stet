@@ -3,7 +3,7 @@
 // On a grid, nearly every edge joins two nodes whose numbers differ by one of a few offsets, such
 // as 1 or the grid's width. Each such offset gets a pair of lanes, one for each direction. A lane
 // holds just a cost for each node, for the edge into it, since the offset says where that comes
-// from.
+// from. votes.stet decides which offsets get lanes.
 import ./limits { max_nodes }
 import ./rows { Row, mask_where, row_of, row_size }
 
@@ -27,14 +27,11 @@ pub type Lanes {
   pub readonly reach: Offset = 0,
   // For each node, the cost of the edge from its neighbor in each lane.
   pub readonly from_neighbors: List<LaneCosts>,
-  candidates: [Candidate; candidate_count] = [Candidate {}; candidate_count],
 }
   claim @from_neighbors.size <= max_nodes
   claim @reach == 0 or 0 < @reach < @from_neighbors.size
   claim @offsets.has(@reach) and every offset in @offsets { offset <= @reach }
   claim are_paired(@offsets)
-  // Fewer votes than this earn lanes on the largest map.
-  claim every candidate in @candidates { candidate.votes <= max_nodes }
   // Each edge comes from another node on the map.
   claim every node in 0..@from_neighbors.size {
     every lane in 0..lane_count {
@@ -42,11 +39,6 @@ pub type Lanes {
         or (@offsets[lane] != 0 and 0 <= node + @offsets[lane] < @from_neighbors.size)
     }
   }
-
-// An offset that might deserve a pair of lanes.
-type Candidate { offset: i32 = 0, votes: u32 = 0 }
-
-const candidate_count = 16
 
 pub fn Lanes.new(node_count: Size) -> Lanes {
   proved require node_count <= max_nodes
@@ -148,75 +140,18 @@ pub inline fn Lanes.set_cost(edit self, to: Int, lane: Lane, cost: u8) {
   @from_neighbors[to][lane ^ 1] = cost
 }
 
-// Counts an edge that has no lane, and returns its offset if that has now earned a pair. It takes
-// as many edges as the square root of the number of nodes, so that a few doors or stairs can't take
-// the lanes from a floor.
-pub fn Lanes.vote(edit self, from: Int, to: Int) -> Offset? {
-  proved require 0 <= from < @node_count() and 0 <= to < @node_count()
-  claim @node_count() == (old self).node_count()
-  claim @offsets == old @offsets and @reach == old @reach
-  claim if result is some(offset) { offset > 0 and offset == (to - from).abs() }
-  claim every a: Int {
-    every b: Int { @edge(a, b) == (old self).edge(a, b) }
-  }
-
-  if from == to { return none }
-  offset = try Offset.of((to - from).abs())
-  to_match = try @votes_to_match(offset)
-
-  // This is the Misra-Gries count, which never loses an offset that's common.
-  slot = @candidates.find_where(candidate => candidate.offset == offset)
-    else @candidates.find_where(candidate => candidate.votes == 0) else {
-      for edit candidate in @candidates { candidate.votes -= 1 }
-      return none
-    }
-
-  edit candidate = @candidates[slot]
-  candidate.offset = offset
-  candidate.votes += 1
-  votes = Int(candidate.votes)
-  if votes * votes < @from_neighbors.size or votes < to_match { return none }
-  candidate = Candidate {}
-  offset
-}
-
-// Once every lane is open, only a pair that spans over half of the map can be taken, like those of
-// a first row that wraps round to the last. It goes to a shorter offset that has as many edges as
-// the pair could ever hold. That one keeps it, so each pair changes hands once at most.
-inline fn Lanes.votes_to_match(self, offset: Offset) -> Int? {
-  if not @are_all_open() { return 0 }
-  if offset <= @node_count() / 2 < @reach { 2 * (@node_count() - @reach) } else { none }
-}
-
-pub inline fn Lanes.are_all_open(self) -> Bool { not @offsets.has(0) }
-
-// Gives an offset a pair of lanes. If none is free it takes the longest, which has to be empty.
-pub fn Lanes.open(edit self, offset: Offset) {
+// Gives an offset this lane and its opposite, which have to be empty.
+pub fn Lanes.open(edit self, lane: Lane, offset: Offset) {
   proved require 0 < offset < @node_count() and not @offsets.has(offset)
-  proved require if @are_all_open() { @has_no_longest_edge_below(@node_count()) }
+  proved require @offsets[lane] >= 0 and @is_pair_empty_below(lane, @node_count())
   claim @node_count() == (old self).node_count()
   claim every a: Int {
     every b: Int { @edge(a, b) == (old self).edge(a, b) }
   }
 
-  lane = @offsets.find(0) else @offsets.find(@reach) else never
   @offsets[lane] = offset
   @offsets[lane ^ 1] = -offset
   @reach = @offsets.max() else never
-}
-
-// Stops counting an edge, so that one that's set again and again only counts once.
-pub fn Lanes.withdraw_vote(edit self, from: Int, to: Int) {
-  proved require 0 <= from < @node_count() and 0 <= to < @node_count()
-  claim @node_count() == (old self).node_count() and @offsets == old @offsets
-  claim every a: Int {
-    every b: Int { @edge(a, b) == (old self).edge(a, b) }
-  }
-
-  // The count may already have let this vote go, to make room for other offsets.
-  offset = (to - from).abs()
-  slot = @candidates.find_where(candidate => candidate.offset == offset) else return
-  if @candidates[slot].votes > 0 { @candidates[slot].votes -= 1 }
 }
 
 // The rest is only for claims.
@@ -254,9 +189,9 @@ pub spec fn Lanes.has_lane(self, node: Int, other: Int) -> Bool {
   any lane in 0..lane_count { node + @offsets[lane] == other }
 }
 
-// Whether no edge in the longest pair of lanes has an end below this node.
-pub spec fn Lanes.has_no_longest_edge_below(self, limit: Int) -> Bool {
+// Whether no edge in this lane or its opposite has its lower end below the limit.
+pub spec fn Lanes.is_pair_empty_below(self, lane: Lane, limit: Int) -> Bool {
   every low in 0..limit {
-    @edge(low, low + @reach) == no_edge and @edge(low + @reach, low) == no_edge
+    @edge(low, low + @offsets[lane]) == no_edge and @edge(low + @offsets[lane], low) == no_edge
   }
 }

@@ -7,6 +7,7 @@ import ./lanes { Lane, Lanes, Offset, lane_count, max_lane_cost, no_edge }
 import ./limits { max_cost, max_nodes }
 import ./loose { LooseEdges }
 import ./problems { is_allowed }
+import ./votes { Votes }
 
 pub data Edge { from: Int, to: Int, cost: Int }
 
@@ -16,6 +17,7 @@ pub data Edge { from: Int, to: Int, cost: Int }
 pub type Network {
   pub readonly lanes: Lanes,
   pub readonly loose: LooseEdges = LooseEdges(),
+  votes: Votes = Votes(),
   // No edge's cost is outside this. Edits only widen it, and an undo narrows it.
   pub readonly cost_range: CostRange = CostRange {},
   pub readonly goals: Set<Int> = Set(),
@@ -227,9 +229,9 @@ fn Network.set_edge(edit self, from: Int, to: Int, cost: Int) {
 
   @cost_range.widen(cost)
   lane = @lanes.between(from, to) else {
-    if @has_voted(from, to) { @lanes.withdraw_vote(from, to) }
+    if @loose.cost(from, to) is some(was) { @votes.withdraw(from, to, was) }
     @loose.set(from, to, cost)
-    if cost <= max_lane_cost and @lanes.vote(from, to) is some(offset) { @open_lanes(offset) }
+    if @votes.add(@lanes, from, to, cost) is some(win) { @open_lanes(win.lane, win.offset) }
     return
   }
 
@@ -248,8 +250,8 @@ fn Network.remove_edge(edit self, from: Int, to: Int) {
 
   if @lanes.between(from, to) is some(lane) {
     @lanes.set_cost(to, lane, no_edge)
-  } else if @has_voted(from, to) {
-    @lanes.withdraw_vote(from, to)
+  } else if @loose.cost(from, to) is some(was) {
+    @votes.withdraw(from, to, was)
   }
 
   @loose.remove(from, to)
@@ -288,33 +290,30 @@ fn Network.isolate(edit self, node: Int) -> List<Edge> {
   cuts
 }
 
-// An edge that has no lane votes for one, for as long as its cost would fit there.
-inline fn Network.has_voted(self, from: Int, to: Int) -> Bool {
-  proved require @has(to)
-
-  @loose.cost(from, to) is some(cost) and cost <= max_lane_cost
-}
-
-// This visits every loose edge, but it happens eight times at most in a map's life.
-fn Network.open_lanes(edit self, offset: Offset) {
+// Gives an offset the pair of lanes that it has won. This visits every loose edge, but it happens
+// eight times at most in a map's life.
+fn Network.open_lanes(edit self, lane: Lane, offset: Offset) {
   proved require 0 < offset < @node_count() and not @lanes.offsets.has(offset)
+  proved require @lanes.offsets[lane] >= 0
   claim @has_map_of(old self)
 
-  if @lanes.are_all_open() { @empty_longest_lanes() }
-  @lanes.open(offset)
+  if @lanes.offsets[lane] != 0 { @empty_lanes(lane) }
+  @lanes.open(lane, offset)
   @move_edges_into_lanes()
 }
 
-fn Network.empty_longest_lanes(edit self) {
+// Makes the edges in this lane and its opposite loose.
+fn Network.empty_lanes(edit self, lane: Lane) {
+  proved require @lanes.offsets[lane] > 0
   claim @has_map_of(old self) and @lanes.offsets == old @lanes.offsets
-  claim @lanes.has_no_longest_edge_below(@node_count())
+  claim @lanes.is_pair_empty_below(lane, @node_count())
 
-  reach = Int(@lanes.reach)
-  for low in 0..@node_count() - reach {
-    invariant @lanes.reach == reach and @lanes.has_no_longest_edge_below(low)
+  offset = Int(@lanes.offsets[lane])
+  for low in 0..@node_count() - offset {
+    invariant @lanes.offsets == old @lanes.offsets and @lanes.is_pair_empty_below(lane, low)
 
-    @move_out_of_lane(low, low + reach)
-    @move_out_of_lane(low + reach, low)
+    @move_out_of_lane(low, low + offset)
+    @move_out_of_lane(low + offset, low)
   }
 }
 

@@ -132,7 +132,8 @@ test "isolating a node cuts each of its edges once, and withdraws their votes" (
 
   cuts = network.apply_all([:isolate_node(node), :isolate_node(node)])
   expect cuts.map(cut => (cut.from, cut.to, cut.cost)).sorted() == removed
-  expect network.lanes == by_name.lanes and network.loose.of(node) is none
+  expect network.lanes == by_name.lanes and network.votes == by_name.votes
+  expect network.loose.of(node) is none
   for other in 0..9 {
     expect network.edges_out_of(other) == by_name.edges_out_of(other)
   }
