@@ -56,9 +56,7 @@ pub fn Lanes.add_node(edit self) {
   proved require @node_count() < max_nodes
   claim @node_count() == (old self).node_count() + 1
   claim @offsets == old @offsets and @reach == old @reach
-  claim every from: Int {
-    every to: Int { @edge(from, to) == (old self).edge(from, to) }
-  }
+  claim @has_edges_of(old self)
 
   @from_neighbors.push([no_edge; lane_count])
 }
@@ -75,8 +73,6 @@ pub inline fn Lanes.between(self, from: Int, to: Int) -> Lane? {
   offset = i32(to - from)
   Lane.of(mask_where(lane => @offsets[lane] == offset).trailing_zeros())
 }
-
-pub inline fn Lanes.suit_vectors(self) -> Bool { @reach > 0 and @node_count() <= max_vector_nodes }
 
 // Returns a node's neighbor in each lane. A lane that leads off the map has no edge, and gives 0.
 pub inline fn Lanes.neighbors_of(self, node: Int) -> Row {
@@ -144,10 +140,7 @@ pub inline fn Lanes.set_cost(edit self, to: Int, lane: Lane, cost: u8) {
 pub fn Lanes.open(edit self, lane: Lane, offset: Offset) {
   proved require 0 < offset < @node_count() and not @offsets.has(offset)
   proved require @offsets[lane] >= 0 and @is_pair_empty_below(lane, @node_count())
-  claim @node_count() == (old self).node_count()
-  claim every a: Int {
-    every b: Int { @edge(a, b) == (old self).edge(a, b) }
-  }
+  claim @node_count() == (old self).node_count() and @has_edges_of(old self)
 
   @offsets[lane] = offset
   @offsets[lane ^ 1] = -offset
@@ -176,6 +169,12 @@ pub spec fn Lanes.edge(self, from: Int, to: Int) -> Int {
   if not 0 <= to < @node_count() { return no_edge }
   lane = @offsets.find_where(offset => to + offset == from) else return no_edge
   @from_neighbors[to][lane]
+}
+
+pub spec fn Lanes.has_edges_of(self, other: Lanes) -> Bool {
+  every from: Int {
+    every to: Int { @edge(from, to) == other.edge(from, to) }
+  }
 }
 
 spec fn Lanes.are_neighbors_of(self, node: Int, neighbors: Row) -> Bool {

@@ -3,7 +3,7 @@ part proofs/isolating
 
 import ./cost_range { CostRange }
 import ./edits { Edit, cost_after, edits_ahead, is_goal_after, names_edge }
-import ./lanes { Lane, Lanes, Offset, lane_count, max_lane_cost, no_edge }
+import ./lanes { Lane, Lanes, Offset, lane_count, max_lane_cost, max_vector_nodes, no_edge }
 import ./limits { max_cost, max_nodes }
 import ./loose { LooseEdges }
 import ./problems { is_allowed }
@@ -53,10 +53,7 @@ pub fn Network.new(node_count: Int) -> Network {
 pub fn Network.add_node(edit self) {
   require @node_count() < max_nodes
   claim @node_count() == (old self).node_count() + 1 and @lanes.offsets == old @lanes.offsets
-  claim identical(@goals, old @goals)
-  claim every from: Int {
-    every to: Int { @edge(from, to) == (old self).edge(from, to) }
-  }
+  claim identical(@goals, old @goals) and @has_edges_of(old self)
 
   @lanes.add_node()
 }
@@ -88,13 +85,20 @@ pub inline fn Network.slots_out(self, node: Int) -> Int {
   lane_count + (@loose.of(node)?.outgoing.size else 0)
 }
 
-// The lanes' slots can be skipped unless one of them is open, and some edge may fit there.
-pub inline fn Network.first_slot(self) -> Int {
-  if @lanes.reach == 0 or @cost_range.lowest > max_lane_cost { lane_count } else { 0 }
+// Whether any edge could be in a lane. Lanes stay open after an undo, even if every edge that's
+// left is too dear for them.
+inline fn Network.uses_lanes(self) -> Bool {
+  @lanes.reach > 0 and @cost_range.lowest <= max_lane_cost
 }
 
+// The first slot that may have an edge, in either direction.
+pub inline fn Network.first_slot(self) -> Int {
+  if @uses_lanes() { 0 } else { lane_count }
+}
+
+// Whether the repair's vector code, which only looks along lanes, can be used on this map.
 pub inline fn Network.suits_vectors(self) -> Bool {
-  @lanes.suit_vectors() and @cost_range.lowest <= max_lane_cost
+  @uses_lanes() and @node_count() <= max_vector_nodes
 }
 
 // Returns the node at the far end of the edge in a slot, and its cost, or none for an empty lane.
@@ -348,9 +352,7 @@ fn Network.move_edges_into_lanes(edit self) {
   }
 
   for (from, to, lane, cost) in fitting {
-    invariant every a: Int {
-      every b: Int { @edge(a, b) == (old self).edge(a, b) }
-    }
+    invariant @has_edges_of(old self)
 
     @lanes.set_cost(to, lane, cost)
     @loose.remove(from, to)
@@ -420,11 +422,16 @@ spec fn Network.is_edge_at(self, node: Int, found: Edge) -> Bool {
   (found.from == node or found.to == node) and @edge(found.from, found.to) == found.cost
 }
 
-// Whether the nodes, goals and edges are the same, however they're stored.
-pub spec fn Network.has_map_of(self, other: Network) -> Bool {
-  @node_count() == other.node_count() and identical(@goals, other.goals) and every from: Int {
+// Whether the edges are the same, however they're stored. One may have more nodes.
+pub spec fn Network.has_edges_of(self, other: Network) -> Bool {
+  every from: Int {
     every to: Int { @edge(from, to) == other.edge(from, to) }
   }
+}
+
+// Whether the nodes, goals and edges are all the same.
+pub spec fn Network.has_map_of(self, other: Network) -> Bool {
+  @node_count() == other.node_count() and identical(@goals, other.goals) and @has_edges_of(other)
 }
 
 // Whether the nodes and goals are the same, and so is every edge but perhaps this one.

@@ -22,7 +22,7 @@ pub spec fn Snapshot.is_sound(self) -> Bool { are_best(@network, @routes) }
 
 // Whether every edge, goal and route is the same, however it's stored. One may have more nodes.
 pub spec fn Snapshot.is_like(self, other: Snapshot) -> Bool {
-  @has_map_of(other) and every node: Int { @route(node) == other.route(node) }
+  @has_edges_and_goals_of(other) and every node: Int { @route(node) == other.route(node) }
 }
 
 // Whether a repair would group its work by the same range of costs. That only matters for speed.
@@ -67,7 +67,8 @@ pub spec fn is_answer(before: Snapshot, batch: [Edit], changes: [Change]) -> Boo
 
 spec fn Snapshot.step(self, node: Int) -> Int? { @routes.step(@network, node) }
 
-spec fn Snapshot.has_map_of(self, other: Snapshot) -> Bool {
+// One may have more nodes.
+spec fn Snapshot.has_edges_and_goals_of(self, other: Snapshot) -> Bool {
   every node: Int {
     @is_goal(node) == other.is_goal(node)
       and every to: Int { @cost(node, to) == other.cost(node, to) }

@@ -160,10 +160,7 @@ pub proof fn a_bare_node_spoils_nothing(
   require are_best(old_network, old_routes), routes.has_size(network.node_count())
   require network.lanes.offsets == old_network.lanes.offsets,
     identical(network.goals, old_network.goals)
-  require every from: Int {
-    every to: Int { network.edge(from, to) == old_network.edge(from, to) }
-  }
-
+  require network.has_edges_of(old_network)
   require every node: Int { routes.distances.at(node) == old_routes.distances.at(node) }
   require every node: Int { routes.steps.way(node) == old_routes.steps.way(node) }
   claim are_best(network, routes)

@@ -28,7 +28,7 @@ pub proof fn outcomes_agree(
   require is_outcome(a, batch, after_a), is_outcome(b, batch, after_b)
   claim after_a.is_like(after_b)
 
-  prove after_a.has_map_of(after_b)
+  prove after_a.has_edges_and_goals_of(after_b)
   prove every node: Int {
     after_a.routes.distances.at(node) == after_b.routes.distances.at(node)
   } by {
@@ -44,7 +44,7 @@ pub proof fn outcomes_agree(
 }
 
 proof fn no_distance_is_greater(a: Snapshot, b: Snapshot, node: Int) {
-  require a.is_sound(), b.is_sound(), a.has_map_of(b)
+  require a.is_sound(), b.is_sound(), a.has_edges_and_goals_of(b)
   decreases a.routes.distances.at(node)
   claim b.routes.distances.at(node) <= a.routes.distances.at(node)
 
@@ -52,7 +52,7 @@ proof fn no_distance_is_greater(a: Snapshot, b: Snapshot, node: Int) {
 }
 
 proof fn steady_steps_agree(a: Snapshot, b: Snapshot, node: Int, old_step: Int?) {
-  require a.has_map_of(b),
+  require a.has_edges_and_goals_of(b),
     every other: Int { a.routes.distances.at(other) == b.routes.distances.at(other) }
   require is_steady(a.network, a.routes.distances, node, old_step, a.step(node))
   require is_steady(b.network, b.routes.distances, node, old_step, b.step(node))
