@@ -141,6 +141,9 @@ pub fn Lanes.open(edit self, lane: Lane, offset: Offset) {
   proved require 0 < offset < @node_count() and not @offsets.has(offset)
   proved require @offsets[lane] >= 0 and @is_pair_empty_below(lane, @node_count())
   claim @node_count() == (old self).node_count() and @has_edges_of(old self)
+  claim every other in 0..lane_count {
+    other == lane or other == lane ^ 1 or @offsets[other] == (old @offsets)[other]
+  }
 
   @offsets[lane] = offset
   @offsets[lane ^ 1] = -offset

@@ -4,11 +4,12 @@ part network_edits, network_moves, proofs/isolating
 
 import ./cost_range { CostRange }
 import ./edits { Edit, cost_after, edits_ahead, is_goal_after, names_edge }
-import ./lanes { Lane, Lanes, Offset, lane_count, max_lane_cost, max_vector_nodes, no_edge }
+import ./lanes { Lane, Lanes, lane_count, max_lane_cost, max_vector_nodes, no_edge }
 import ./limits { max_cost, max_nodes }
 import ./loose { LooseEdges }
 import ./problems { is_allowed }
-import ./votes { Votes }
+import ./steps { Steps }
+import ./votes { Votes, Win }
 
 // An edge is in its lane if it has one and its cost fits there, and is otherwise loose. Either way
 // it can be found from both ends, since a node's distance depends on the nodes after it and

@@ -1,5 +1,13 @@
 import random
 
+// Edits a network on which no node has a next step.
+fn Network.apply_batch(edit self, batch: [Edit]) -> ignorable List<Edge> {
+  var steps = Steps(@node_count())
+  @apply_all(edit steps, batch)
+}
+
+fn Network.apply(edit self, change: Edit) { @apply_batch([change]) }
+
 fn Network.edges_into(self, node: Int) -> List<(Int, Int)> {
   List.filled_by(@slots_in(node), slot => slot).filter_map(slot => @edge_in(node, slot)).sorted()
 }
@@ -50,7 +58,7 @@ test "a grid's edges all end up in lanes, though a door was laid first" {
 test "a door that's busy before the grid is laid doesn't take its lanes" {
   shut: Edit = each(:remove_edge(0, 40), :set_edge(0, 40, 2), :set_edge(0, 40, max_cost))
   var network = Network(100)
-  for _ in 0..100 { network.apply_all([shut, :set_edge(0, 40, 1)]) }
+  for _ in 0..100 { network.apply_batch([shut, :set_edge(0, 40, 1)]) }
   network.lay_grid(10)
   expect network.loose.links.map(links => links.node).sorted() == [0, 40]
 }
@@ -78,7 +86,7 @@ test "lanes go by the edges that a map has, and not by the edits that it's had" 
       :set_edge(from, to, cost)
     }
 
-    network.apply_all([change])
+    network.apply(change)
 
     // With 16 nodes, it takes four edges.
     deserves_lanes = offset > 0 and network.count_fitting(offset) >= 4
@@ -96,7 +104,7 @@ test "each edge is found once from each end, as it moves in and out of lanes" (s
       costs.swap_remove((from, to))
     } else {
       cost = [1, 7, max_lane_cost, max_lane_cost + 1, max_cost][rng.below(5)]
-      network.apply_all([:set_edge(from, to, cost)])
+      network.apply(:set_edge(from, to, cost))
       costs[(from, to)] = cost
     }
   }
@@ -130,13 +138,27 @@ test "isolating a node cuts each of its edges once, and withdraws their votes" (
     }
   }
 
-  cuts = network.apply_all([:isolate_node(node), :isolate_node(node)])
+  cuts = network.apply_batch([:isolate_node(node), :isolate_node(node)])
   expect cuts.map(cut => (cut.from, cut.to, cut.cost)).sorted() == removed
   expect network.lanes == by_name.lanes and network.votes == by_name.votes
   expect network.loose.of(node) is none
   for other in 0..9 {
     expect network.edges_out_of(other) == by_name.edges_out_of(other)
   }
+}
+
+test "a step leads to the same node after an edit has handed its lane to another offset" {
+  var network = Network(16), steps = Steps(16)
+  for offset in [1, 2, 3, 14] {
+    for low in 0..2 {
+      network.apply_batch([:set_edge(low, low + offset, 1), :set_edge(low + offset, low, 1)])
+    }
+  }
+
+  steps.set(network.lanes, 15, 1)
+  expect steps.codes[15] < lane_count
+  network.apply_all(edit steps, List.filled_by(4, low => Edit.set_edge(low, low + 4, 1)))
+  expect not network.lanes.offsets.has(14) and steps.get(network.lanes, 15) == 1
 }
 
 // Which edges a cell is laid with: all that leave it, all that enter it, or both directions of the

@@ -1,23 +1,35 @@
 // Makes edits to a network.
+//
+// Setting an edge can hand a pair of lanes to another offset, and next steps are stored by lane. So
+// each edit that may do that is given the steps, and leaves them leading to the same nodes.
 part of network
 
 pub data Edge { from: Int, to: Int, cost: Int }
 
 // Makes edits that have no problems. Returns the *cuts*, which are the edges that it removed to
 // isolate nodes, since the batch doesn't name those and the map no longer has them.
-pub simd fn Network.apply_all(edit self, batch: [Edit]) -> ignorable List<Edge> {
+pub simd fn Network.apply_all(edit self, edit steps: Steps, batch: [Edit]) -> ignorable List<Edge> {
+  proved require steps.lead_to_nodes(@lanes.offsets)
   proved require every change in batch { is_allowed(change, @node_count()) }
   claim is_edited(old self, batch, self)
   claim are_cuts(old self, batch, self, result)
+  claim @keeps_steps(steps, old self, old steps)
 
   var cuts = List<Edge>()
   for index, change in batch {
     invariant is_edited(old self, batch[..index], self)
     invariant are_cuts(old self, batch[..index], self, cuts)
+    invariant @keeps_steps(steps, old self, old steps)
 
     batch.prefetch(index + edits_ahead)
     if change is :set_edge(from, to, cost) and @try_to_set_in_lane(from, to, cost) { continue }
-    if change is :isolate_node(node) { cuts.append(@isolate(node)) } else { @apply(change) }
+    match change {
+      :set_edge(from, to, cost) => @set_edge(edit steps, from, to, cost)
+      :remove_edge(from, to) => @remove_edge(from, to)
+      :add_goal(node) => @set_goal(node, true)
+      :remove_goal(node) => @set_goal(node, false)
+      :isolate_node(node) => cuts.append(@isolate(node))
+    }
   }
 
   cuts
@@ -31,6 +43,7 @@ inline fn Network.try_to_set_in_lane(edit self, from: Int, to: Int, cost: Int) -
   }
 
   claim if not result { identical(self, old self) }
+  claim @lanes.offsets == old @lanes.offsets
 
   if not @cost_range.lowest <= cost <= min(@cost_range.highest, max_lane_cost) { return false }
   if @loose.of(to) is not none { return false }
@@ -39,29 +52,18 @@ inline fn Network.try_to_set_in_lane(edit self, from: Int, to: Int, cost: Int) -
   true
 }
 
-// Makes any one of those.
-pub fn Network.apply(edit self, change: Edit) {
-  proved require is_allowed(change, @node_count())
-  claim is_edited(old self, [change], self)
-
-  match change {
-    :set_edge(from, to, cost) => @set_edge(from, to, cost)
-    :remove_edge(from, to) => @remove_edge(from, to)
-    :add_goal(node) => _ = @goals.add(node)
-    :remove_goal(node) => _ = @goals.swap_remove(node)
-    :isolate_node(node) => _ = @isolate(node)
-  }
-}
-
-fn Network.set_edge(edit self, from: Int, to: Int, cost: Int) {
+// Adds an edge, or reprices it.
+pub fn Network.set_edge(edit self, edit steps: Steps, from: Int, to: Int, cost: Int) {
+  proved require steps.lead_to_nodes(@lanes.offsets)
   proved require @has(from) and @has(to) and 1 <= cost <= max_cost
   claim @has_only_changed(old self, from, to) and @edge(from, to) == cost
+  claim @keeps_steps(steps, old self, old steps)
 
   @cost_range.widen(cost)
   lane = @lanes.between(from, to) else {
     if @loose.cost(from, to) is some(was) { @votes.withdraw(from, to, was) }
     @loose.set(from, to, cost)
-    if @votes.add(@lanes, from, to, cost) is some(win) { @open_lanes(win.lane, win.offset) }
+    if @votes.add(@lanes, from, to, cost) is some(win) { @open_lanes(edit steps, win) }
     return
   }
 
@@ -74,9 +76,10 @@ fn Network.set_edge(edit self, from: Int, to: Int, cost: Int) {
   }
 }
 
-fn Network.remove_edge(edit self, from: Int, to: Int) {
+pub fn Network.remove_edge(edit self, from: Int, to: Int) {
   proved require @has(from) and @has(to)
   claim @has_only_changed(old self, from, to) and @edge(from, to) is none
+  claim @lanes.offsets == old @lanes.offsets
 
   if @lanes.between(from, to) is some(lane) {
     @lanes.set_cost(to, lane, no_edge)
@@ -85,6 +88,16 @@ fn Network.remove_edge(edit self, from: Int, to: Int) {
   }
 
   @loose.remove(from, to)
+}
+
+pub fn Network.set_goal(edit self, node: Int, is_goal: Bool) {
+  proved require @has(node)
+  claim @has_edges_of(old self) and identical(@lanes, old @lanes)
+  claim every other: Int {
+    @is_goal(other) == if other == node { is_goal } else { (old self).is_goal(other) }
+  }
+
+  if is_goal { _ = @goals.add(node) } else { _ = @goals.swap_remove(node) }
 }
 
 // Goes back to an earlier range of costs, once the edges that widened it are gone.
@@ -105,6 +118,7 @@ fn Network.isolate(edit self, node: Int) -> List<Edge> {
   proved require @has(node)
   claim is_edited(old self, [:isolate_node(node)], self)
   claim are_cuts(old self, [:isolate_node(node)], self, result)
+  claim @lanes.offsets == old @lanes.offsets
 
   cuts = @edges_at(node)
   for index, cut in cuts {
@@ -164,6 +178,18 @@ spec fn Network.is_edge_at(self, node: Int, found: Edge) -> Bool {
 spec fn Network.has_only_changed(self, earlier: Network, from: Int, to: Int) -> Bool {
   @node_count() == earlier.node_count() and identical(@goals, earlier.goals) and every a: Int {
     every b: Int { (a == from and b == to) or @edge(a, b) == earlier.edge(a, b) }
+  }
+}
+
+// Whether these steps lead to the same nodes on this network as the earlier ones did on theirs.
+pub spec fn Network.keeps_steps(
+  self,
+  steps: Steps,
+  earlier: Network,
+  earlier_steps: Steps,
+) -> Bool {
+  steps.codes.size == earlier_steps.codes.size and every node: Int {
+    steps.at(@lanes.offsets, node) == earlier_steps.at(earlier.lanes.offsets, node)
   }
 }
 

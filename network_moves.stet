@@ -3,13 +3,18 @@ part of network
 
 // Gives an offset the pair of lanes that it has won. This visits every loose edge, but it happens
 // eight times at most in a map's life.
-fn Network.open_lanes(edit self, lane: Lane, offset: Offset) {
-  proved require 0 < offset < @node_count() and not @lanes.offsets.has(offset)
-  proved require @lanes.offsets[lane] >= 0
-  claim @has_map_of(old self)
+fn Network.open_lanes(edit self, edit steps: Steps, win: Win) {
+  proved require 0 < win.offset < @node_count() and not @lanes.offsets.has(win.offset)
+  proved require @lanes.offsets[win.lane] >= 0 and steps.lead_to_nodes(@lanes.offsets)
+  claim @has_map_of(old self) and @keeps_steps(steps, old self, old steps)
 
-  if @lanes.offsets[lane] != 0 { @empty_lanes(lane) }
-  @lanes.open(lane, offset)
+  earlier = @lanes.offsets
+  changes_hands = earlier[win.lane] != 0
+  if changes_hands { @empty_lanes(win.lane) }
+  @lanes.open(win.lane, win.offset)
+
+  // A step that went along this pair would now lead to another node. None goes along a free pair.
+  if changes_hands { steps.recode(earlier, @lanes) }
   @move_edges_into_lanes()
 }
 
@@ -46,7 +51,7 @@ fn Network.move_out_of_lane(edit self, from: Int, to: Int) {
 }
 
 fn Network.move_edges_into_lanes(edit self) {
-  claim @has_map_of(old self)
+  claim @has_map_of(old self) and @lanes.offsets == old @lanes.offsets
 
   var fitting = List<(u32, u32, Lane, u8)>()
   for links in @loose.links {

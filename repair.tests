@@ -15,9 +15,7 @@ fn Bench.new(node_count: Int) -> Bench {
 // tasks for each edit, one for each cut, one for each such node, one for each edge out of it and
 // two for each edge in. Isolating a node costs only its cuts.
 fn Bench.apply(edit self, batch: [Edit]) -> ignorable Work {
-  offsets = @network.lanes.offsets
-  cuts = @network.apply_all(batch)
-  @routes.steps.recode(offsets, @network.lanes)
+  cuts = @network.apply_all(edit @routes.steps, batch)
   old_routes = copy @routes
   tasks = @repair.sweep(@network, @routes, batch, cuts)
   is_written =

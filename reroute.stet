@@ -14,7 +14,7 @@ import ./problems { first_problem, is_allowed, is_first_problem, problem_with }
 import ./repair { Repair }
 import ./routes {
   Routes, a_bare_node_spoils_nothing, are_best, best_routes_leave_room,
-  edits_spoil_only_what_they_name, is_exact, is_steady, no_route_is_too_long, steps_lead_to_nodes,
+  edits_spoil_only_what_they_name, is_exact, is_steady, no_route_is_too_long,
 }
 import ./snapshots { a_repair_is_an_outcome, is_answer, is_outcome, lists_changes }
 import ./trials { Trial, a_like_map_leads_back, lead_back, noted_edits_are_covered, take_newest }
@@ -162,10 +162,7 @@ pub fn Planner.apply(edit self, batch: [Edit]) -> ignorable List<Change> fails B
 
   spec before = @snapshot()
   if edit @trials.last() is some(trial) { trial.note_edits(@network, batch) }
-  proof steps_lead_to_nodes(@network, @routes)
-  offsets = @network.lanes.offsets
-  cuts = @network.apply_all(batch)
-  @routes.steps.recode(offsets, @network.lanes)
+  cuts = @network.apply_all(edit @routes.steps, batch)
   spec recoded = @routes
   proof edits_spoil_only_what_they_name(old @network, @network, old @routes, recoded, batch, cuts)
   @repair.sweep(@network, @routes, batch, cuts)

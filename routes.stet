@@ -147,6 +147,7 @@ pub spec fn are_best(network: Network, routes: Routes) -> Bool {
   opaque
 
   claim if result { routes.has_size(network.node_count()) }
+  claim if result { routes.steps.lead_to_nodes(network.lanes.offsets) }
 
   routes.has_size(network.node_count())
     and are_least(network, routes.distances)

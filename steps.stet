@@ -64,17 +64,12 @@ pub inline fn Steps.set_lane(edit self, node: Int, lane: Lane) {
   @codes[node] = u8(lane)
 }
 
-// Keeps each step leading to the same node, now that lanes may have been given other offsets.
+// Keeps each step leading to the same node, now that lanes have been given other offsets.
 pub fn Steps.recode(edit self, earlier: Offsets, lanes: Lanes) {
-  proved require @codes.size <= max_nodes
-  proved require every node: Int {
-    if @at(earlier, node) is some(next) { 0 <= next < max_nodes }
-  }
-
+  proved require @lead_to_nodes(earlier)
   claim @codes.size == old @codes.size
   claim every node: Int { @at(lanes.offsets, node) == (old self).at(earlier, node) }
 
-  if lanes.offsets == earlier { return }
   for node in 0..@codes.size {
     invariant every other: Int {
       if 0 <= other < node {
@@ -107,6 +102,15 @@ pub spec fn Steps.at(self, offsets: Offsets, node: Int) -> Int? {
     :nowhere => none
     :along(lane) => node + offsets[lane]
     :to(next) => next
+  }
+}
+
+// Whether each step leads to some other node, given where the lanes lead.
+pub spec fn Steps.lead_to_nodes(self, offsets: Offsets) -> Bool {
+  opaque
+
+  @codes.size <= max_nodes and every node: Int {
+    if @at(offsets, node) is some(next) { 0 <= next < max_nodes and next != node }
   }
 }
 

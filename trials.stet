@@ -11,8 +11,9 @@ import ./edits { Edit }
 import ./network { Edge, Network, are_cuts, is_edited }
 import ./problems { is_allowed }
 import ./repair { Repair }
-import ./routes { Route, Routes, are_best, steps_lead_to_nodes }
+import ./routes { Route, Routes, are_best }
 import ./snapshots { Snapshot, lists_changes }
+import ./steps { Steps }
 
 pub type Trial {
   costs: Map<(Int, Int), Int?> = Map(),
@@ -180,11 +181,8 @@ pub fn Trial.put_back(self, edit network: Network, edit routes: Routes, edit rep
   claim Snapshot { network, routes }.has_cost_range_of(@start)
   claim network.node_count() == (old network).node_count()
 
-  proof steps_lead_to_nodes(network, routes)
-  offsets = network.lanes.offsets
-  @put_back_map(edit network)
+  @put_back_map(edit network, edit routes.steps)
   network.restore_cost_range(@cost_range)
-  routes.steps.recode(offsets, network.lanes)
   prove every node: Int {
     routes.step(network, node) == (old routes).step(old network, node)
   }
@@ -193,8 +191,9 @@ pub fn Trial.put_back(self, edit network: Network, edit routes: Routes, edit rep
   proof the_same_routes_are_best(@start, Snapshot { network, routes })
 }
 
-fn Trial.put_back_map(self, edit network: Network) {
-  proved require @covers_map(network)
+fn Trial.put_back_map(self, edit network: Network, edit steps: Steps) {
+  proved require @covers_map(network) and steps.lead_to_nodes(network.lanes.offsets)
+  claim network.keeps_steps(steps, old network, old steps)
   claim network.node_count() == (old network).node_count()
   claim every node: Int {
     network.is_goal(node) == @start.is_goal(node)
@@ -202,22 +201,28 @@ fn Trial.put_back_map(self, edit network: Network) {
   }
 
   for (from, to), cost in @costs {
+    invariant network.keeps_steps(steps, old network, old steps)
     invariant @covers_map(network) and network.node_count() == (old network).node_count()
     invariant every a: Int {
       every b: Int { _rest.has((a, b)) or network.edge(a, b) == @start.cost(a, b) }
     }
 
-    network.apply(if cost is some(was) { :set_edge(from, to, was) } else { :remove_edge(from, to) })
+    if cost is some(was) {
+      network.set_edge(edit steps, from, to, was)
+    } else {
+      network.remove_edge(from, to)
+    }
   }
 
   for node, was_goal in @goals {
+    invariant network.keeps_steps(steps, old network, old steps)
     invariant network.node_count() == (old network).node_count()
     invariant every a: Int {
       (_rest.has(a) or network.is_goal(a) == @start.is_goal(a))
         and every b: Int { network.edge(a, b) == @start.cost(a, b) }
     }
 
-    network.apply(if was_goal { :add_goal(node) } else { :remove_goal(node) })
+    network.set_goal(node, was_goal)
   }
 }
 

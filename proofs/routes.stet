@@ -79,13 +79,6 @@ proof fn a_node_counts(distances: Distances, node: Int, limit: Int) {
   )
 }
 
-pub proof fn steps_lead_to_nodes(network: Network, routes: Routes) {
-  require are_best(network, routes)
-  claim every node: Int {
-    if routes.steps.at(network.lanes.offsets, node) is some(next) { 0 <= next < max_nodes }
-  }
-}
-
 // What's still true of routes that were the best before the network was edited.
 pub spec fn were_routes(network: Network, routes: Routes) -> Bool {
   leave_room(routes.distances) and every node: Int {
