@@ -205,7 +205,7 @@ package.counts is a profile that makes the game map 4% faster. After changing th
 
 ## What's proved
 These hold for every map and every series of calls, however the map is stored. The claims are in
-reroute.stet, walks.stet, changes.stet and proved.stet.
+reroute.stet, guarantees.stet, changes.stet and laws.stet.
 - **Distances are the shortest.** No walk along the edges reaches a goal for less than a node's
   distance, and a node is cut off only if no walk reaches one.
 - **Next steps never loop.** Following them reaches a goal, for exactly the node's distance, and

@@ -101,7 +101,7 @@ pub inline fn Agenda.add_doubt(edit self, distance: Int, node: u32) {
   claim @has_added(old self, :doubt(node))
   claim if number_of(distance, @shift) == @current { identical(@far, old @far) }
 
-  slot = @claim_slot(distance) else return @add_far(distance, :doubt(node))
+  slot = @reserve_slot(distance) else return @add_far(distance, :doubt(node))
   @ring[slot].doubts.push(node)
 }
 
@@ -110,7 +110,7 @@ pub inline fn Agenda.add_probe(edit self, distance: Int, probe: Probe) {
   claim @has_added(old self, probe.job())
   claim if number_of(distance, @shift) == @current { identical(@far, old @far) }
 
-  slot = @claim_slot(distance) else return @add_far(distance, :probe(probe))
+  slot = @reserve_slot(distance) else return @add_far(distance, :probe(probe))
   @ring[slot].probes.push(probe)
 }
 
@@ -119,7 +119,7 @@ pub inline fn Agenda.add_spread(edit self, distance: Int, node: u32) {
   claim @has_added(old self, :spread(node, distance))
   claim if number_of(distance, @shift) == @current { identical(@far, old @far) }
 
-  slot = @claim_slot(distance) else return @add_far(distance, :spread(node))
+  slot = @reserve_slot(distance) else return @add_far(distance, :spread(node))
   @ring[slot].spreads.push(Spread { node, distance })
 }
 
@@ -167,8 +167,9 @@ inline fn Agenda.move_to(edit self, number: Int) {
   @current = number
 }
 
-// Returns the place in the ring for a task at this distance, unless that's too far ahead.
-inline fn Agenda.claim_slot(edit self, distance: Int) -> Int? {
+// Returns the place in the ring for a task at this distance, and marks its bucket as busy, unless
+// that is too far ahead.
+inline fn Agenda.reserve_slot(edit self, distance: Int) -> Int? {
   proved require @is_started() and @front() <= distance
   claim identical(self, Agenda { ..old self, busy: @busy })
   claim if result is some(slot) {

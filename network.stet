@@ -116,7 +116,7 @@ pub inline fn Network.edge_out(self, node: Int, slot: Int) -> (Int, Int)? {
   if cost == no_edge { none } else { (node + @lanes.offsets[lane], cost) }
 }
 
-// These two do the same for the edges into a node.
+// The edges into a node are numbered and read in the same way as the edges out of it.
 pub inline fn Network.slots_in(self, node: Int) -> Int {
   claim every previous: Int {
     if @edge(previous, node) is not none { @first_slot() <= @slot_in(node, previous) < result }

@@ -4,7 +4,7 @@ pub module
 
 must only panic explicitly
 
-part walks
+part terms, guarantees, proofs/reroute
 
 import ./changes
 import ./edits { cost_after, is_goal_after }
@@ -13,8 +13,8 @@ import ./network { Network }
 import ./problems { first_problem, is_allowed, is_first_problem, problem_with }
 import ./repair { Repair }
 import ./routes {
-  Routes, a_bare_node_spoils_nothing, are_best, best_routes_leave_room,
-  edits_spoil_only_what_they_name, is_exact, is_steady, no_route_is_too_long,
+  Routes, a_bare_node_spoils_nothing, are_best, best_routes_leave_room, is_exact, is_steady,
+  no_route_is_too_long, only_edits_and_cuts_spoil_routes,
 }
 import ./snapshots { a_repair_is_an_outcome, is_answer, is_outcome, lists_changes }
 import ./trials { Trial, a_like_map_leads_back, lead_back, noted_edits_are_covered, take_newest }
@@ -54,7 +54,7 @@ pub type Planner {
   trials: List<Trial> = [],
 }
   claim @repair.is_idle(@routes)
-  // walks.stet proves from this that the distances are the shortest.
+  // guarantees.stet proves from this that the distances are the shortest.
   claim are_best(@network, @routes)
   claim lead_back(@trials, @snapshot())
 
@@ -147,7 +147,7 @@ pub fn Planner.apply(edit self, batch: [Edit]) -> ignorable List<Change> fails B
     every i in 1..result.size { result[i - 1].node < result[i].node }
   }
 
-  // proved.stet shows from these that the answer doesn't depend on any trial, open or past.
+  // laws.stet shows from these that the answer doesn't depend on any trial, open or past.
   claim if fails BadEdit { index, problem } { (old self).is_refusal(batch, index, problem) }
   claim if succeeds {
     is_outcome((old self).snapshot(), batch, @snapshot())
@@ -164,7 +164,7 @@ pub fn Planner.apply(edit self, batch: [Edit]) -> ignorable List<Change> fails B
   if edit @trials.last() is some(trial) { trial.note_edits(@network, batch) }
   cuts = @network.apply_all(edit @routes.steps, batch)
   spec recoded = @routes
-  proof edits_spoil_only_what_they_name(old @network, @network, old @routes, recoded, batch, cuts)
+  proof only_edits_and_cuts_spoil_routes(old @network, @network, old @routes, recoded, batch, cuts)
   @repair.sweep(@network, @routes, batch, cuts)
   listed = @repair.publish(@network, edit @routes)
   spec after = Snapshot { network: @network, routes: @routes }
@@ -184,7 +184,7 @@ pub fn Planner.apply(edit self, batch: [Edit]) -> ignorable List<Change> fails B
 pub fn Planner.preview(edit self, batch: [Edit]) -> List<Change> fails BadEdit {
   claim terminates
 
-  // proved.stet shows from these that the answer is just the one that `apply` gives.
+  // laws.stet shows from these that the answer is just the one that `apply` gives.
   claim fails == batch.any(change => not is_allowed(change, (old self).node_count()))
   claim if fails BadEdit { index, problem } { (old self).is_refusal(batch, index, problem) }
   claim if succeeds { is_answer((old self).snapshot(), batch, result) }

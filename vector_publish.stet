@@ -113,7 +113,7 @@ inline fn Repair.publish_if_in_lanes(
   change_of(node, before, Route { distance, next_step: step })
 }
 
-// Returns it with the lane that leads to it.
+// Returns the lowest-numbered of a node's best steps, and the lane that leads to it.
 inline fn lowest_best_step(
   network: Network,
   estimates: Distances,

@@ -168,7 +168,7 @@ simd fn Repair.doubt_group(edit self, network: Network, doubts: [u32]) {
   @queue_found_doubts(network.lanes)
 }
 
-// Does one of those, but only lists the doubts that follow from it.
+// Settles one doubt or puts it off. The doubts that follow from it are listed, and not yet queued.
 inline fn Repair.try_doubt(edit self, network: Network, reached: i32, task: Member, node: u32) {
   proved require identical(@network, network) and @is_vectored(network.lanes)
   proved require reached == @agenda.front() and @state().is_ripe(:doubt(node))

@@ -56,12 +56,10 @@ pub proof fn isolating_is_removing(
     is_goal_after(earlier + isolation + later, other, before.is_goal(other))
       == is_goal_after(earlier + removals + later, other, before.is_goal(other))
   } by {
+    // Both batches come to `later` with the goals that `earlier` left, since neither isolating a
+    // node nor removing an edge touches one.
     goals_follow_on(earlier + isolation, later, other, before.is_goal(other))
-
-    // The other batch splits up in the same way.
     goals_follow_on(earlier + removals, later, other, before.is_goal(other))
-
-    // Its removals touch no goal.
     goals_follow_on(earlier, removals, other, before.is_goal(other))
   }
 }

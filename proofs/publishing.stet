@@ -202,7 +202,7 @@ spec fn Repair.has_pending(self, blocks: [Block], index: Int) -> Bool {
     and every node: Int { (@estimates.at(node) < 0) == is_in(blocks, index, node) }
 }
 
-// The same, when only some of that block is left.
+// Whether the pending nodes are those left of the block at this index, and those of the later ones.
 spec fn Repair.is_partway(self, blocks: [Block], index: Int, left: Block) -> Bool {
   0 <= index < blocks.size and left.first == blocks[index].first and every node: Int {
     (@estimates.at(node) < 0) == (left.has(node) or is_in(blocks, index + 1, node))

@@ -125,7 +125,8 @@ pub spec fn are_best_but_for(
     }
 }
 
-pub proof fn edits_spoil_only_what_they_name(
+// A batch leaves the routes wrong only at its edits and its cuts, so a repair can start from those.
+pub proof fn only_edits_and_cuts_spoil_routes(
   before: Network,
   after: Network,
   routes: Routes,

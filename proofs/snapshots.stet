@@ -17,6 +17,8 @@ pub proof fn a_repair_is_an_outcome(
   claim is_outcome(before, batch, after) and lists_changes(before, after, changes)
 }
 
+// A batch has only one outcome, since the map fixes the distances, and with the old steps those fix
+// the new ones.
 pub proof fn outcomes_agree(
   a: Snapshot,
   b: Snapshot,
@@ -32,7 +34,7 @@ pub proof fn outcomes_agree(
   prove every node: Int {
     after_a.routes.distances.at(node) == after_b.routes.distances.at(node)
   } by {
-    // Neither is greater than the other.
+    // Each one's routes are walks on the other's map, so neither can have a greater distance.
     no_distance_is_greater(after_a, after_b, node)
     no_distance_is_greater(after_b, after_a, node)
   }
@@ -43,6 +45,7 @@ pub proof fn outcomes_agree(
   }
 }
 
+// This goes by induction along a's next steps, whose edges are on b's map too.
 proof fn no_distance_is_greater(a: Snapshot, b: Snapshot, node: Int) {
   require a.is_sound(), b.is_sound(), a.has_edges_and_goals_of(b)
   decreases a.routes.distances.at(node)
@@ -59,6 +62,7 @@ proof fn steady_steps_agree(a: Snapshot, b: Snapshot, node: Int, old_step: Int?)
   claim a.step(node) == b.step(node)
 }
 
+// A batch has only one change list, since it has only one outcome.
 pub proof fn answers_agree(
   a: Snapshot,
   b: Snapshot,
@@ -89,11 +93,13 @@ proof fn lists_agree(before: Snapshot, after: Snapshot, first: [Change], second:
   require lists_changes(before, after, first), lists_changes(before, after, second)
   claim first == second
 
+  // Both lists name just the nodes whose routes differ, and a node has only one true change.
   prove every change in first { second.has(change) }
-  prove every change in second { first.has(change) }  // And the other way round.
+  prove every change in second { first.has(change) }
 
-  nodes_rise(first)   // The first list is in order.
-  nodes_rise(second)  // So is the second.
+  // Each list is in order as a whole, since each of its nodes is above the one before.
+  nodes_rise(first)
+  nodes_rise(second)
 
   // Lists that are in order and have the same items are equal.
   same_members_sorted(first, second, (a, b) => a.node < b.node)

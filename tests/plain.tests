@@ -1,5 +1,6 @@
-// The package as it was before it was tuned, with a Map of edges for each node and one binary heap
-// of tasks. It's quick enough to check maps that are too large for the model.
+// A plain planner, with a Map of edges for each node and one binary heap of tasks. It's quick
+// enough to check maps that are too large for model.tests, and shares no code with that model or
+// with the package.
 import reroute { Change, ChangeKind, Edit, Route }
 
 data Task { distance: Int, node: Int, kind: TaskKind }

@@ -1,4 +1,5 @@
-// Laws that compare calls. This file is only here for its proofs, and callers can't import it.
+// Laws that compare several calls. Each is a claim on a function that makes those calls, and that
+// nothing runs. Callers can't import this file.
 import ./network { are_removals_at, isolating_is_removing }
 import ./problems { is_allowed }
 import ./reroute { BadEdit, Change, Edit, Planner }
