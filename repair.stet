@@ -26,14 +26,15 @@ import ./edits { Edit }
 import ./findings { Findings, Member, group_size }
 import ./lanes { Lane, Lanes, lane_count, max_lane_cost, max_vector_nodes, no_edge }
 import ./limits { max_nodes }
-import ./network { Edge, Network, lanes_are_edges }
+import ./network { Edge, Network, are_cuts, is_edited, lanes_are_edges }
 import ./node_set { Block, NodeSet, are_in_order, block_size, is_in }
 import ./problems { is_allowed }
 import ./routes {
   Route, Routes, a_route_is_bounded, are_best, are_best_but_for, are_least, can_be_stored, is_exact,
-  is_route, is_steady, route_of, were_routes,
+  is_route, is_steady, only_edits_and_cuts_spoil_routes, route_of, were_routes,
 }
 import ./rows { Row, least_in, mask_where, row_of, take_column }
+import ./snapshots { Snapshot, a_repair_is_an_outcome, is_outcome, lists_changes }
 import ./steps { loose_step }
 
 pub type Repair {
@@ -116,10 +117,38 @@ pub fn Repair.restore(edit self, network: Network, edit routes: Routes, earlier:
   }
 }
 
+// Brings the routes up to date with a batch that the network has had, and lists how they changed.
+pub inline fn Repair.mend(
+  edit self,
+  network: Network,
+  edit routes: Routes,
+  batch: [Edit],
+  cuts: [Edge],
+  before: ProofOnly<Snapshot>,
+) -> List<Change> {
+  proved require @is_idle(routes) and before.is_sound()
+  proved require every change in batch { is_allowed(change, network.node_count()) }
+  proved require is_edited(before.network, batch, network)
+    and are_cuts(before.network, batch, network, cuts)
+  proved require identical(routes.distances, before.routes.distances)
+  proved require network.keeps_steps(routes.steps, before.network, before.routes.steps)
+  claim terminates
+  claim @is_idle(routes) and is_outcome(before, batch, Snapshot { network, routes })
+  claim lists_changes(before, Snapshot { network, routes }, result)
+
+  proof only_edits_and_cuts_spoil_routes(
+    before.network, network, before.routes, routes, batch, cuts,
+  )
+  @sweep(network, routes, batch, cuts)
+  changes = @publish(network, edit routes)
+  proof a_repair_is_an_outcome(before, batch, old routes, Snapshot { network, routes }, changes)
+  changes
+}
+
 // Makes every estimate final after the network has had a batch of edits, and returns how many tasks
 // that took. Tasks aren't withdrawn when they go out of date, so each is checked again when it
 // comes up.
-pub fn Repair.sweep(
+fn Repair.sweep(
   edit self,
   network: Network,
   routes: Routes,
@@ -220,7 +249,7 @@ inline fn Repair.try_probes(edit self, probes: [Probe]) {
 }
 
 // Stores the new routes, and lists them beside the old ones.
-pub fn Repair.publish(edit self, network: Network, edit routes: Routes) -> List<Change> {
+fn Repair.publish(edit self, network: Network, edit routes: Routes) -> List<Change> {
   proved require @has_swept(network, routes)
   claim terminates
   claim are_repaired(network, old routes, routes, result) and @is_idle(routes)
@@ -560,7 +589,7 @@ spec fn Repair.is_clear(self) -> Bool { @is_tidy() and @spare.is_empty() and @ag
 spec fn Repair.is_tidy(self) -> Bool { @findings.count == 0 and @put_off.is_empty() }
 
 // Whether the routes are the best but for a batch of edits, which the network has had.
-pub spec fn Repair.is_ready_for(
+spec fn Repair.is_ready_for(
   self,
   network: Network,
   routes: Routes,
@@ -586,7 +615,7 @@ spec fn Repair.is_sweeping(self, network: Network, routes: Routes) -> Bool {
 
 spec fn Repair.advances(self, earlier: Repair) -> Bool { @state().advances(earlier.state()) }
 
-pub spec fn Repair.has_swept(self, network: Network, routes: Routes) -> Bool {
+spec fn Repair.has_swept(self, network: Network, routes: Routes) -> Bool {
   @is_sweeping(network, routes)
     and @state().has_no_gaps()
     and @is_clear()

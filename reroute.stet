@@ -9,15 +9,15 @@ part terms, guarantees, proofs/reroute
 import ./changes
 import ./edits { cost_after, is_goal_after }
 import ./limits
-import ./network { Network }
+import ./network { Network, is_edited }
 import ./problems { first_problem, is_allowed, is_first_problem, problem_with }
 import ./repair { Repair }
 import ./routes {
-  Routes, a_bare_node_spoils_nothing, are_best, best_routes_leave_room, is_exact, is_steady,
-  no_route_is_too_long, only_edits_and_cuts_spoil_routes,
+  Routes, a_bare_node_spoils_nothing, are_best, best_routes_leave_room, is_exact,
+  no_route_is_too_long,
 }
-import ./snapshots { a_repair_is_an_outcome, is_answer, is_outcome, lists_changes }
-import ./trials { Trial, a_like_map_leads_back, lead_back, noted_edits_are_covered, take_newest }
+import ./snapshots { are_steady, is_answer, lists_changes }
+import ./trials { Trial, a_like_map_leads_back, lead_back, take_newest }
 
 pub const max_cost = limits.max_cost
 pub const max_nodes = limits.max_nodes
@@ -97,64 +97,17 @@ pub fn Planner.add_node(edit self) -> Int {
 // next step is now different, lowest-numbered first. If any edit is bad, none is made.
 pub fn Planner.apply(edit self, batch: [Edit]) -> ignorable List<Change> fails BadEdit {
   claim terminates
+  claim @node_count() == (old self).node_count() and @has_trials_of(old self, 0)
 
   // Only a bad batch is refused, and then nothing changes.
   claim fails == batch.any(change => not is_allowed(change, (old self).node_count()))
-  claim if fails { identical(self, old self) }
-  claim if fails BadEdit { index, problem } {
-    is_first_problem(batch, @node_count(), index, problem)
-  }
-
-  // The map that's read back is what the edits say.
-  claim @node_count() == (old self).node_count()
-  claim if succeeds {
-    every node in 0..@node_count() {
-      @is_goal(node) == is_goal_after(batch, node, (old self).is_goal(node))
-        and every to in 0..@node_count() {
-          @cost(node, to) == cost_after(batch, node, to, (old self).cost(node, to))
-        }
-    }
-  }
-
-  // A node keeps its next step if that's still among the best, or else takes the lowest-numbered.
-  claim every node in 0..@node_count() {
-    if (old self).next_step(node) is some(step) and @is_best_step(node, step) {
-      @next_step(node) == step
-    } else {
-      every step in 0..@node_count() {
-        if @is_best_step(node, step) { @next_step(node) is some(chosen) and chosen <= step }
-      }
-    }
-  }
-
-  // The list names each node that changed, once, with how it changed, and names no other.
-  claim if succeeds {
-    every node in 0..@node_count() {
-      (@route(node) != (old self).route(node)) == any change in result { change.node == node }
-    }
-  }
-
-  claim if succeeds {
-    every change in result {
-      0 <= change.node < @node_count()
-        and change.before == (old self).route(change.node)
-        and change.after == @route(change.node)
-        and change.is_true_to_kind()
-    }
-  }
-
-  claim if succeeds {
-    every i in 1..result.size { result[i - 1].node < result[i].node }
-  }
-
-  // laws.stet shows from these that the answer doesn't depend on any trial, open or past.
   claim if fails BadEdit { index, problem } { (old self).is_refusal(batch, index, problem) }
-  claim if succeeds {
-    is_outcome((old self).snapshot(), batch, @snapshot())
-      and lists_changes((old self).snapshot(), @snapshot(), result)
-  }
+  claim if fails { identical(self, old self) }
 
-  claim @has_trials_of(old self, 0)
+  // The map is what the edits say, no route flickers, and the list is exact. See terms.stet.
+  claim if succeeds { @has_made_edits(old self, batch) }
+  claim @has_steady_steps(old self)
+  claim if succeeds { @has_changed_by(old self, result) }
 
   if first_problem(batch, @node_count()) is some((index, problem)) {
     fail BadEdit { index, problem }
@@ -163,19 +116,12 @@ pub fn Planner.apply(edit self, batch: [Edit]) -> ignorable List<Change> fails B
   spec before = @snapshot()
   if edit @trials.last() is some(trial) { trial.note_edits(@network, batch) }
   cuts = @network.apply_all(edit @routes.steps, batch)
-  spec recoded = @routes
-  proof only_edits_and_cuts_spoil_routes(old @network, @network, old @routes, recoded, batch, cuts)
-  @repair.sweep(@network, @routes, batch, cuts)
-  listed = @repair.publish(@network, edit @routes)
+  listed = @repair.mend(@network, edit @routes, batch, cuts, proof_only(before))
   spec after = Snapshot { network: @network, routes: @routes }
-  proof a_repair_is_an_outcome(before, batch, recoded, after, listed)
   if edit @trials.last() is some(trial) {
-    trial.note_cuts(cuts, proof_only(before.network))
-    proof noted_edits_are_covered(trial, old @network, batch, @network, cuts)
-    trial.note_changes(listed, proof_only(before), proof_only(after))
+    trial.note_results(batch, cuts, listed, proof_only(before), proof_only(after))
   }
 
-  proof steady_steps_dont_flicker(old self, self)
   listed
 }
 

@@ -53,9 +53,15 @@ pub spec fn is_outcome(before: Snapshot, batch: [Edit], after: Snapshot) -> Bool
   before.is_sound()
     and after.is_sound()
     and is_edited(before.network, batch, after.network)
-    and every node: Int {
-      is_steady(after.network, after.routes.distances, node, before.step(node), after.step(node))
-    }
+    and are_steady(before, after)
+}
+
+// Whether each node has its old step if that's among the best, and else the lowest-numbered that
+// is.
+pub spec fn are_steady(before: Snapshot, after: Snapshot) -> Bool {
+  every node: Int {
+    is_steady(after.network, after.routes.distances, node, before.step(node), after.step(node))
+  }
 }
 
 // Whether this is the list that a batch gives on this map.

@@ -69,8 +69,28 @@ pub fn Trial.note_edits(edit self, network: Network, batch: [Edit]) {
   }
 }
 
+// Notes the rest of what a batch did, which wasn't known until it was made.
+pub inline fn Trial.note_results(
+  edit self,
+  batch: [Edit],
+  cuts: [Edge],
+  changes: [Change],
+  before: ProofOnly<Snapshot>,
+  after: ProofOnly<Snapshot>,
+) {
+  proved require @covers(before) and lists_changes(before, after, changes)
+  proved require every change in batch { @has_noted(change) }
+  proved require is_edited(before.network, batch, after.network)
+  proved require are_cuts(before.network, batch, after.network, cuts)
+  claim identical(@start, old @start) and @covers(after)
+
+  @note_cuts(cuts, proof_only(before.network))
+  proof noted_edits_are_covered(self, before.network, batch, after.network, cuts)
+  @note_changes(changes, before, after)
+}
+
 // Notes the edges that a batch has just cut. One that the batch had set already has its older note.
-pub fn Trial.note_cuts(edit self, cuts: [Edge], before: ProofOnly<Network>) {
+fn Trial.note_cuts(edit self, cuts: [Edge], before: ProofOnly<Network>) {
   proved require @covers_map(before)
   proved require every cut in cuts {
     @costs.has((cut.from, cut.to)) or before.edge(cut.from, cut.to) == cut.cost
@@ -89,7 +109,7 @@ pub fn Trial.note_cuts(edit self, cuts: [Edge], before: ProofOnly<Network>) {
 }
 
 // Notes the routes that a batch has just replaced.
-pub fn Trial.note_changes(
+fn Trial.note_changes(
   edit self,
   changes: [Change],
   before: ProofOnly<Snapshot>,

@@ -11,35 +11,6 @@ proof fn best_steps_are_exact(planner: Planner) {
   }
 }
 
-proof fn steady_steps_dont_flicker(earlier: Planner, planner: Planner) {
-  require earlier.node_count() == planner.node_count()
-  require every node in 0..planner.node_count() {
-    is_steady(
-      planner.network,
-      planner.routes.distances,
-      node,
-      earlier.routes.step(earlier.network, node),
-      planner.routes.step(planner.network, node),
-    )
-  }
-
-  claim every node in 0..planner.node_count() {
-    if earlier.next_step(node) is some(step) and planner.is_best_step(node, step) {
-      planner.next_step(node) == step
-    } else {
-      every step in 0..planner.node_count() {
-        if planner.is_best_step(node, step) {
-          planner.next_step(node) is some(chosen) and chosen <= step
-        }
-      }
-    }
-  }
-
-  best_steps_are_exact(planner)
-  steps_are_read(earlier)
-  steps_are_read(planner)
-}
-
 proof fn steps_are_read(planner: Planner) {
   claim every node in 0..planner.node_count() {
     planner.next_step(node) == planner.routes.step(planner.network, node)

@@ -21,7 +21,7 @@ pub proof fn a_like_map_leads_back(trials: [Trial], earlier: Snapshot, later: Sn
   claim lead_back(trials, later)
 }
 
-pub proof fn noted_edits_are_covered(
+proof fn noted_edits_are_covered(
   trial: Trial,
   before: Network,
   batch: [Edit],
