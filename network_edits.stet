@@ -23,13 +23,8 @@ pub simd fn Network.apply_all(edit self, edit steps: Steps, batch: [Edit]) -> ig
 
     batch.prefetch(index + edits_ahead)
     if change is :set_edge(from, to, cost) and @try_to_set_in_lane(from, to, cost) { continue }
-    match change {
-      :set_edge(from, to, cost) => @set_edge(edit steps, from, to, cost)
-      :remove_edge(from, to) => @remove_edge(from, to)
-      :add_goal(node) => @set_goal(node, true)
-      :remove_goal(node) => @set_goal(node, false)
-      :isolate_node(node) => cuts.append(@isolate(node))
-    }
+    found = @make_edit(edit steps, change)
+    if not found.is_empty() { cuts.append(found) }
   }
 
   cuts
@@ -50,6 +45,24 @@ inline fn Network.try_to_set_in_lane(edit self, from: Int, to: Int, cost: Int) -
   lane = @lanes.between(from, to) else return false
   @lanes.set_cost(to, lane, u8(cost))
   true
+}
+
+// Makes one edit of any kind, and returns its cuts.
+fn Network.make_edit(edit self, edit steps: Steps, change: Edit) -> List<Edge> {
+  proved require steps.lead_to_nodes(@lanes.offsets) and is_allowed(change, @node_count())
+  claim is_edited(old self, [change], self) and are_cuts(old self, [change], self, result)
+  claim @keeps_steps(steps, old self, old steps)
+
+  hint.no_inline()  // In the loop of `apply_all`, this would slow the common case.
+  match change {
+    :set_edge(from, to, cost) => @set_edge(edit steps, from, to, cost)
+    :remove_edge(from, to) => @remove_edge(from, to)
+    :add_goal(node) => @set_goal(node, true)
+    :remove_goal(node) => @set_goal(node, false)
+    :isolate_node(node) => return @isolate(node)
+  }
+
+  []
 }
 
 // Adds an edge, or reprices it.
