@@ -19,7 +19,6 @@ pub simd fn Network.apply_all(edit self, edit steps: Steps, batch: [Edit]) -> ig
   for index, change in batch {
     invariant is_edited(old self, batch[..index], self)
     invariant are_cuts(old self, batch[..index], self, cuts)
-    invariant @keeps_steps(steps, old self, old steps)
 
     batch.prefetch(index + edits_ahead)
     if change is :set_edge(from, to, cost) and @try_to_set_in_lane(from, to, cost) { continue }

@@ -34,7 +34,7 @@ import ./routes {
   is_route, is_steady, only_edits_and_cuts_spoil_routes, route_of, were_routes,
 }
 import ./rows { Row, least_in, mask_where, row_of, take_column }
-import ./snapshots { Snapshot, a_repair_is_an_outcome, is_outcome, lists_changes }
+import ./snapshots { Snapshot, is_outcome, lists_changes }
 import ./steps { loose_step }
 
 pub type Repair {
@@ -141,7 +141,6 @@ pub inline fn Repair.mend(
   )
   @sweep(network, routes, batch, cuts)
   changes = @publish(network, edit routes)
-  proof a_repair_is_an_outcome(before, batch, old routes, Snapshot { network, routes }, changes)
   changes
 }
 

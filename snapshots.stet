@@ -1,7 +1,7 @@
 // The terms for claims that compare a map at two moments. None of this is built.
 part proofs/snapshots
 
-import ./changes { Change, are_repaired }
+import ./changes { Change }
 import ./edits { Edit }
 import ./network { Network, is_edited }
 import ./routes { Route, Routes, are_best, is_steady }

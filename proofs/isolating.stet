@@ -56,10 +56,11 @@ pub proof fn isolating_is_removing(
     is_goal_after(earlier + isolation + later, other, before.is_goal(other))
       == is_goal_after(earlier + removals + later, other, before.is_goal(other))
   } by {
-    // Both batches come to `later` with the goals that `earlier` left, since neither isolating a
-    // node nor removing an edge touches one.
+    // Each batch makes `later` on the goals that its first part left.
     goals_follow_on(earlier + isolation, later, other, before.is_goal(other))
     goals_follow_on(earlier + removals, later, other, before.is_goal(other))
+
+    // Those are the goals that `earlier` left, since removing an edge touches none.
     goals_follow_on(earlier, removals, other, before.is_goal(other))
   }
 }

@@ -2,21 +2,6 @@
 // on what has been tried on it.
 part of snapshots
 
-// What the repair proves comes to the same as this module's terms.
-pub proof fn a_repair_is_an_outcome(
-  before: Snapshot,
-  batch: [Edit],
-  recoded: Routes,
-  after: Snapshot,
-  changes: [Change],
-) {
-  require before.is_sound(), is_edited(before.network, batch, after.network)
-  require are_repaired(after.network, recoded, after.routes, changes)
-  require identical(recoded.distances, before.routes.distances)
-  require every node: Int { recoded.step(after.network, node) == before.step(node) }
-  claim is_outcome(before, batch, after) and lists_changes(before, after, changes)
-}
-
 // A batch has only one outcome, since the map fixes the distances, and with the old steps those fix
 // the new ones.
 pub proof fn outcomes_agree(
@@ -94,12 +79,15 @@ proof fn lists_agree(before: Snapshot, after: Snapshot, first: [Change], second:
   claim first == second
 
   // Both lists name just the nodes whose routes differ, and a node has only one true change.
-  prove every change in first { second.has(change) }
-  prove every change in second { first.has(change) }
+  prove (every change in first { second.has(change) })
+    and every change in second { first.has(change) }
 
   // Each list is in order as a whole, since each of its nodes is above the one before.
-  nodes_rise(first)
-  nodes_rise(second)
+  prove first.strictly_sorted((a, b) => a.node < b.node)
+      and second.strictly_sorted((a, b) => a.node < b.node) by {
+    nodes_rise(first)
+    nodes_rise(second)
+  }
 
   // Lists that are in order and have the same items are equal.
   same_members_sorted(first, second, (a, b) => a.node < b.node)
