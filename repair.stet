@@ -434,6 +434,9 @@ inline fn Repair.spread_all(edit self, network: Network, spreads: [Spread]) {
 
     if not uses_vectors or network.loose.of(spread.node) is not none {
       @spread(network, spread.node, spread.distance)
+    } else {
+      // A caller's proof doesn't have proofs/found, and can't find this step without help.
+      proof lanes_finish_a_spread(after_lanes, @state(), spread)
     }
   }
 }

@@ -18,6 +18,18 @@ spec fn Sweep.has_spread_in_lanes(self, spread: Spread) -> Bool {
   }
 }
 
+// For a node that has no loose edges, that's the whole spread, and it stays done.
+proof fn lanes_finish_a_spread(earlier: Sweep, sweep: Sweep, spread: Spread) {
+  require earlier.is_ripe(spread.job()),
+    earlier.has_spread_in_lanes(spread),
+    sweep.advances(earlier)
+  require earlier.network.is_all_in_lanes(spread.node)
+  claim sweep.is_done(spread.job())
+
+  lanes_are_edges(earlier.network, spread.node)
+  prove earlier.is_done(spread.job())
+}
+
 spec fn Sweep.is_fair_offer(self, node: Int, distance: Int) -> Bool {
   @network.has(node) and 0 <= distance < short_unreachable and @is_supported(node, distance)
 }
