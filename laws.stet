@@ -1,14 +1,11 @@
 // Laws that compare several calls. Each is a claim on a function that makes those calls, and that
-// nothing runs. Callers can't import this file.
-import ./network { are_removals_at, isolating_is_removing }
-import ./problems { is_allowed }
-import ./reroute { BadEdit, Change, Edit, Planner }
-import ./snapshots { answers_agree, outcomes_agree }
+// nothing runs. Callers can't call them.
+part of reroute
 
 type Answer = listed(List<Change>) | refused(BadEdit)
 
 // A preview gives just the list or the refusal that the batch would.
-pub fn preview_matches_batch(take planner: Planner, batch: [Edit]) -> Bool {
+internal fn preview_matches_batch(take planner: Planner, batch: [Edit]) -> Bool {
   claim result
 
   spec before = planner.snapshot()
@@ -24,7 +21,7 @@ pub fn preview_matches_batch(take planner: Planner, batch: [Edit]) -> Bool {
 // Planners that read the same give a batch the same answer, and then still read the same, whatever
 // trials they've had or have open. An undo or a preview leaves a planner reading as it did, so no
 // later batch can tell that there was one.
-pub fn like_planners_stay_alike(edit a: Planner, edit b: Planner, batch: [Edit]) -> Bool {
+internal fn like_planners_stay_alike(edit a: Planner, edit b: Planner, batch: [Edit]) -> Bool {
   proved require a.snapshot().is_like(b.snapshot()) and a.node_count() == b.node_count()
   claim result
   claim a.snapshot().is_like(b.snapshot()) and a.node_count() == b.node_count()
@@ -40,8 +37,11 @@ pub fn like_planners_stay_alike(edit a: Planner, edit b: Planner, batch: [Edit])
 
 // Right after a node is isolated, it has no edges, and every other edge and goal is as the earlier
 // edits left it. This returns the planner that had only those.
-pub fn isolating_takes_just_its_edges(edit planner: Planner, earlier: [Edit], node: Int) -> Planner
-    fails BadEdit {
+internal fn isolating_takes_just_its_edges(
+  edit planner: Planner,
+  earlier: [Edit],
+  node: Int,
+) -> Planner fails BadEdit {
   spec count = (old planner).node_count()
 
   claim succeeds == (0 <= node < count and every change in earlier { is_allowed(change, count) })
@@ -62,7 +62,7 @@ pub fn isolating_takes_just_its_edges(edit planner: Planner, earlier: [Edit], no
 
 // A batch that isolates a node gives the same list, edges, goals and routes as one that removes the
 // node's edges by name at that place. If either is refused, both are.
-pub fn isolating_matches_removing(
+internal fn isolating_matches_removing(
   edit a: Planner,
   edit b: Planner,
   earlier: [Edit],

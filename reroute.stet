@@ -4,19 +4,19 @@ pub module
 
 must only panic explicitly
 
-part terms, guarantees, proofs/reroute
+part terms, guarantees, laws, proofs/reroute
 
 import ./changes
 import ./edits { cost_after, is_goal_after }
 import ./limits
-import ./network { Network, is_edited }
+import ./network { Network, are_removals_at, is_edited, isolating_is_removing }
 import ./problems { first_problem, is_allowed, is_first_problem, problem_with }
 import ./repair { Repair }
 import ./routes {
   Routes, a_bare_node_spoils_nothing, are_best, best_routes_leave_room, is_exact,
   no_route_is_too_long,
 }
-import ./snapshots { are_steady, is_answer, lists_changes }
+import ./snapshots { answers_agree, are_steady, is_answer, lists_changes, outcomes_agree }
 import ./trials { Trial, a_like_map_leads_back, lead_back, take_newest }
 
 pub const max_cost = limits.max_cost
