@@ -1,10 +1,21 @@
 # reroute
-A Stet package that keeps each node's distance and next step toward the nearest goal, as a map
-changes. You submit a batch of edits, it repairs just the region that they affect, and it tells you
-which nodes got closer, got farther, were rerouted or were cut off. You can also try changes, and
-take them back.
+This Stet package keeps each node's distance and next step toward the nearest goal while a map
+changes. It's for game maps, floor plans and other graphs that change a little at a time, where
+planning again from scratch would waste most of the work. You submit a batch of edits, it repairs
+just the region that they affect, and it tells you which nodes got closer, got farther, were
+rerouted or were cut off. You can also try changes, and take them back.
 
-Add it to a program with `stet add PATH_TO_THIS_FOLDER local/reroute`.
+## Getting started
+Make a program, and add the package to it. That takes two or three minutes, since Stet proves the
+package's guards again.
+
+```sh
+stet new app tool empty
+cd app
+stet add PATH_TO_THIS_FOLDER local/reroute
+```
+
+Put this in src/main.stet, and then `stet run` prints the three lines below it.
 
 ```stet
 import local/reroute { Planner }
@@ -33,7 +44,8 @@ fn main() {
 3 was rerouted
 from 3, go [3, 2, 0]
 ```
-For a floor plan on a grid, start from demo/main.stet.
+For a floor plan on a grid, start from demo/main.stet. To see it work, run `stet run demo/main.stet`
+in this folder.
 
 ## Calls
 | Call | What it does |
@@ -86,7 +98,7 @@ since neither has a next step.
 
 ## Trying changes
 To ask what one batch would do, preview it. To try several, begin a trial, and then undo or keep it.
-This is demo/wall.stet, which refuses a wall that would cut someone off:
+This program, which is also in demo/wall.stet, refuses a wall that would cut someone off.
 
 ```stet
 import local/reroute { Edit, Planner }
@@ -133,79 +145,69 @@ no wall between 1 and 2: it would cut off 1
   In a change list, a node that didn't exist yet counts as having had no route.
 - With no trial open, `undo_trial` and `keep_trial` fail with a `NoTrial`, and change nothing.
 - `preview` needs a planner that it can edit, since it makes the batch and then takes it back.
-- Asking about a cheap edge leaves later batches as fast as they were.
-- **An undo or a preview doesn't take back a change in how the map is stored.** That never affects
-  an answer, but a route that's dear enough moves a planner to wider numbers for good. So to try
-  blocking an edge, remove it, and don't give it `max_cost`. The next section has the details.
 
-## Speed
+## Speed and memory
 A batch's work depends on its edits and on the edges of the nodes that change, and not on the size
-of the map. The exceptions are a few batches in a map's life that also change how it's stored. On a
-million nodes, one of those takes a few milliseconds, or up to about 60 if millions of edges are in
-the hash maps described below. Isolating a node takes about as long as removing its edges by name,
-and counts as an edit for each of them.
+of the map. Isolating a node counts as an edit for each of its edges. Beginning a trial takes the
+same short time on any map. A preview, an undo or a keep takes time for the edges, goals and nodes
+that it touched, and an open trial holds one note for each of those.
 
-A node that changes pays for all of its edges. If it has a million, repricing its next step takes
-about 20 milliseconds, even if no other node changes.
+The figures below come from one core of a shared machine, whose times vary by a third.
+test/game_map.stet plays a 1000 by 1000 map with 8 goals and 6.4 million edges.
 
-test/game_map.stet plays a 1000 by 1000 map with 8 goals and 6.4 million edges. On one core of a
-shared machine, whose times vary by a third, it took:
+| Part | Time |
+|-|-|
+| Laying the map in one batch | 0.1 s |
+| 5,000 batches of 1 to 10 cells, and 20 goal moves | 0.45 s |
+| 20,000 paths | 0.035 s |
+| In all, with the caller's own work | 0.65 s |
 
-| Part | Before tuning | Now |
-|-|-|-|
-| Laying the map in one batch | 1.6 s | 0.09 s |
-| 5,000 batches of 1 to 10 cells, which change 6.7 million nodes | 5.5 s | 0.25 s |
-| 20 goal moves, which change 2.5 million | 3.2 s | 0.11 s |
-| 20,000 paths | 0.33 s | 0.03 s |
-| In all, with the caller's own work | 10.8 s | 0.53 s |
-| Peak memory | 764 MB | 226 MB |
+Its memory peaks at 226 MB. A planner of that size holds 17 MB, and the rest is the first batch and
+its change list. On a map of the same size, test/trials.stet previews a wall that changes about 130
+nodes in 12 microseconds, and takes 11 to build it and put the edges back by hand.
 
-The planner holds 17 MB of that peak. The rest is the first batch and its change list.
+In bench/odd_maps.stet, a batch on a map of four nodes takes about 0.2 microseconds, and making that
+map and giving it two batches takes 1.5. test/large_maps.stet isolates a hub that has two million
+edges in about 0.7 s, inside a trial, and peaks at about 610 MB.
 
-Any map gets the same answers, but it's fastest if:
-- **Its nodes are numbered row by row,** or in any way that has most edges join numbers that differ
-  by one of four amounts. Those edges take a byte each, and others are kept in hash maps.
-- **It's one rectangular grid that's laid row by row, or its common edges are laid first.** The
-  grid may be four-way or eight-way, wrap one way or both, and come in any number of batches. On
-  other maps, the four amounts are the first to have about as many edges as the square root of the
-  number of nodes. An amount only gives up its place if it's over half the number of nodes, once a
-  smaller one has as many edges as it could ever have. So if a map has several floors that wrap, or
-  many spare nodes beside its grid, lay the edges that wrap last, or it may be several times slower.
-- **Its costs are at most 255.** A dearer edge goes in the hash maps too.
-- **No edge is far cheaper than the rest.** The repair groups its work by the lowest cost that was
-  ever set, outside previews and undone trials. Among steps of 100 and 141, one edge that costs 1
-  makes goal moves about three times slower, even after it's been removed.
-- **No route costs 2^30 - 1 or more,** even one that the repair only tries. Once one has, that
-  planner uses 64-bit code for good, which is about five times slower on a grid. A single edge of
-  `max_cost` can do it, so to block an edge, remove it.
+### Limits
+None of these affects an answer. bench/speed_limits.stet measures them on maps of a million nodes,
+where five moves of the only goal on a plain eight-way grid take about 0.7 s.
 
-Two of those outlast a preview or an undo: a move to 64 bits, and any of the four amounts that its
-edges were numerous enough to win.
-
-A node gives back its room in the hash maps when it loses most of its edges. The lists that the
-whole map shares keep the room that its largest batch needed, so memory levels off there.
-
-Beginning a trial takes the same short time on any map. A preview, an undo or a keep takes time for
-the edges, goals and nodes that it touched, and an open trial holds one note for each of those. On a
-1000 by 1000 map, test/trials.stet previews a wall that changes about 130 nodes in 12 microseconds,
-and takes 10 to build it and put the edges back by hand. Large batches pay more for their notes:
-laying that map's 8 million edges inside a trial takes about a second and 440 MB more.
-
-Each keep takes time for its whole list, even if you ignore that, so a deep stack of keeps pays for
-a change at each level. Keeping 20,000 nested trials that each changed a route takes about 8 s.
-
-bench/odd_maps.stet times maps that break those rules, and they take about two thirds of the time
-that they did before tuning. It also times a map of four nodes, whose batches take about 0.2
-microseconds as before. Making that map and giving it two batches now takes 1.5, and took 0.7.
-test/large_maps.stet checks a chain and a hub of a million nodes. It isolates the hub's two million
-edges inside a trial in about half a second, and peaks at about 600 MB.
-
-package.counts is a profile that makes the game map 4% faster. After changing the busiest code, run
-`stet build test/game_map.stet --profile --for-package -o tmp/game -- tmp/game` to take it again.
+- **Edges are fastest in lanes.** A *lane* stores an edge in one byte, and there are lanes for the
+  edges whose ends' numbers differ by one of four amounts. So number a grid row by row. Other edges
+  are kept in hash maps, and so is any edge that costs more than 255. With every edge there, the
+  five moves take about 4 s.
+- **The first amounts to be common win the lanes.** It takes about as many edges as the square root
+  of the number of nodes, and edges in a preview or an undone trial count too. An amount only gives
+  up its lanes if it's over half the number of nodes, once a smaller one has as many edges as it
+  could ever have. That works for one rectangular grid that's laid row by row, which may be four-way
+  or eight-way, wrap one way or both, and come in any number of batches. On other maps, such as one
+  with several floors that wrap or many spare nodes, lay the common edges first and those that wrap
+  last, or the moves may take four times as long.
+- **One edge that's far cheaper than the rest slows the map for good.** The repair groups its work
+  by the lowest cost that was ever set, even if that edge has since gone. Among steps of 100 and
+  141, one that costs 1 makes the moves take over three times as long. An edge that was only
+  previewed, or was undone, doesn't count.
+- **One very dear route slows the map for good.** Once a route costs 2^30 - 1 or more, the planner
+  uses 64-bit code, and the moves take about twice as long. That goes even for a route that the
+  repair only tries, or one in a preview or an undone trial. A single edge of `max_cost` can do it,
+  so to block an edge, remove it.
+- **A few batches in a map's life take longer,** because they open lanes or move to 64 bits. That
+  takes a few milliseconds, but opening lanes takes about 0.4 s if 8 million edges are in hash maps.
+- **A node that changes pays for all of its edges.** If it has a million, repricing its next step
+  takes about 20 milliseconds, even if no other node changes.
+- **A large batch pays for its notes in a trial.** Laying the grid's 8 million edges inside one
+  takes about a second and 450 MB more.
+- **Each keep takes time for its whole list,** even if you ignore that, so a deep stack of keeps
+  pays for a change at each level. Keeping 20,000 nested trials that each changed a route takes
+  about 7 s.
+- **Memory levels off at what the largest batch needed,** since the lists that the whole map shares
+  keep their room. A node gives back its room in the hash maps when it loses most of its edges.
 
 ## What's proved
 These hold for every map and every series of calls, however the map is stored. The claims are in
-reroute.stet, guarantees.stet, changes.stet and laws.stet.
+reroute.stet, guarantees.stet, laws.stet and changes.stet, and terms.stet defines their terms.
 - **Distances are the shortest.** No walk along the edges reaches a goal for less than a node's
   distance, and a node is cut off only if no walk reaches one.
 - **Next steps never loop.** Following them reaches a goal, for exactly the node's distance, and
@@ -248,19 +250,17 @@ The proofs stop here:
   are checked at run time, and panic.
 - They assume the claims of Stet's standard library, such as those on its heap and its sort.
 
-`stet add` proves the package's guards again, which takes about two minutes on four cores, and your
-first `stet prove` takes about one more. `stet add` also counts three loops that may not end, since
-it doesn't try the claims that they do. `stet prove deps` proves those.
+Your program's first `stet prove` takes about a minute on four cores. `stet add` counts three loops
+that may not end, since it doesn't try the claims that they do. `stet prove deps` proves those.
 
-Stet doesn't use the package's proofs for a caller's `must not panic` or `must terminate`, so it
-refuses to release a program that has either line and submits a batch. `must only panic explicitly`
-works, and so does `claim terminates` on a function of yours.
+**A program that says `must not panic` or `must terminate` isn't covered.** Stet doesn't use the
+package's proofs for those lines, so it refuses to release such a program if it submits a batch.
+`must only panic explicitly` works, and so does `claim terminates` on a function of yours.
 
 ## What's only tested
 - **A program that uses the package can be proved and released.** slow/callers.sh adds the package
   to a new project, and ships both examples above, a program for each call, one that makes them all,
-  and one with claims of its own. It takes about three minutes, so `stet test` doesn't run it. Run
-  it after changing a claim or a proof, since the package's own checks can pass when it doesn't.
+  and two with claims of their own.
 - **A small change is cheap on a large map.** repair.tests counts the sweep's tasks and writes, and
   allows just so many for each node that changed. test/small_changes.stet times batches and trials
   on maps of 64 nodes and of a million, and fails if the large one is three times slower. It takes
@@ -273,12 +273,36 @@ works, and so does `claim terminates` on a function of yours.
   a road, within an allowance that's a few times what one of them needs.
 - **Asking doesn't slow later batches.** tests/asking.tests counts their steps after generated
   previews and undos, and test/shortcut.stet times them on a million nodes.
-- **A grid's edges end up in lanes,** the store that takes a byte for each, and a door that keeps
-  changing doesn't. That only matters for speed. network.tests compares generated grids that are
-  laid row by row with ones whose wrapping edges come last, and test/wrapping.stet times a pair.
-- **The words that a `BadEdit` or a `NoTrial` prints.**
+- **A grid's edges end up in lanes,** and a door that keeps changing doesn't. network.tests compares
+  generated grids that are laid row by row with ones whose wrapping edges come last, and
+  test/wrapping.stet times a pair.
+- **A `BadEdit` or a `NoTrial` prints the right words.** reroute.tests and tests/trials.tests check
+  those.
 
-On generated maps, the tests also compare every batch with a fresh calculation (tests/model.tests),
-and with the package as it was before tuning (tests/plain.tests). Neither uses the claims' terms, so
-they could catch a claim that says the wrong thing. tests/model.tests also compares previews, undos
-and keeps with a model whose trials are whole copies.
+On generated maps, the tests also compare every batch with two models: a fresh calculation in
+tests/model.tests, and a plain, slower planner in tests/plain.tests. Neither uses the claims' terms,
+so they could catch a claim that says the wrong thing. The first also checks previews, undos and
+keeps, by treating each trial as a whole copy.
+
+## Working on the package
+Start with `Planner.apply` in reroute.stet. It checks a batch (problems.stet), edits the map
+(network.stet), mends the routes (repair.stet), and notes all that for an open trial (trials.stet).
+NOTES.md has the rules that must always hold.
+
+| Where | What's there | What runs it |
+|-|-|-|
+| NAME.tests | These test the module beside them, and can see its private parts. | `stet test` |
+| tests/ | These test the package as a caller sees it, by cases and against the models. | `stet test` |
+| test/ | These are built programs that check answers, times and memory on large maps. | `stet test --scripts` |
+| slow/ | This ships programs that use the package, which takes about five minutes. | `sh slow/callers.sh` |
+| bench/ | These print times, and check nothing. | `stet build bench/NAME.stet -o tmp/bench && tmp/bench` |
+| support/ | These are the maps and checks that the tests and benchmarks share. | Whatever imports it |
+| proofs/ | These are the lemmas behind the claims. Stet saves long searches in proofs/found. | `stet prove` |
+
+- A change has to pass `stet prove --thorough` and `stet test --thorough --scripts`.
+- Run slow/callers.sh too after changing a claim or the code under one. A caller doesn't get
+  proofs/found, so the package's own checks can pass when a caller's don't.
+- Keep the two models independent. They share no code with the package's workings, with support/ or
+  with each other.
+- package.counts is a profile that Stet builds the package by. After changing the busiest code, take
+  it again with `stet build test/game_map.stet --profile --for-package -o tmp/game -- tmp/game`.
