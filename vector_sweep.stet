@@ -314,11 +314,19 @@ inline fn Repair.probe_lanes(edit self, lanes: Lanes, node: u32, mask: u8) {
       }
     }
 
-    lane = take_column(edit left)
-    step = Int(node) + lanes.offsets[lane]
-    cost = lanes.cost_out(node, lane)
-    @queue_probe(Int(@estimates.short[step]) + cost, Probe { node, step: u32(step), cost })
+    @probe_lane(lanes, node, take_column(edit left))
   }
+}
+
+// With this written out in that loop, a caller's proof may not find that the loop ends.
+inline fn Repair.probe_lane(edit self, lanes: Lanes, node: u32, lane: Lane) {
+  proved require @is_vectored(lanes) and @network.has(node) and @state().can_probe(node, lane)
+  claim @advances(old self) and identical(@estimates, old @estimates)
+  claim not @state().is_overlooked(node, node + lanes.offsets[lane])
+
+  step = Int(node) + lanes.offsets[lane]
+  cost = lanes.cost_out(node, lane)
+  @queue_probe(Int(@estimates.short[step]) + cost, Probe { node, step: u32(step), cost })
 }
 
 inline fn Repair.queue_found_doubts(edit self, lanes: Lanes) {
