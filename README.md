@@ -294,7 +294,7 @@ NOTES.md has the rules that must always hold.
 | NAME.tests | These test the module beside them, and can see its private parts. | `stet test` |
 | tests/ | These test the package as a caller sees it, by cases and against the models. | `stet test` |
 | test/ | These are built programs that check answers, times and memory on large maps. | `stet test --scripts` |
-| slow/ | This ships programs that use the package, which takes about five minutes. | `sh slow/callers.sh` |
+| slow/ | This ships programs that use the package, which takes about four minutes. | `sh slow/callers.sh` |
 | bench/ | These print times, and check nothing. | `stet build bench/NAME.stet -o tmp/bench && tmp/bench` |
 | support/ | These are the maps and checks that the tests and benchmarks share. | Whatever imports it |
 | proofs/ | These are the lemmas behind the claims. Stet saves long searches in proofs/found. | `stet prove` |

@@ -2,7 +2,6 @@
 // edit it and move its edges between the two stores.
 part network_edits, network_moves, proofs/isolating
 
-import hint
 import ./cost_range { CostRange }
 import ./edits { Edit, cost_after, edits_ahead, is_goal_after, names_edge }
 import ./lanes { Lane, Lanes, lane_count, max_lane_cost, max_vector_nodes, no_edge }

@@ -15,15 +15,31 @@ pub simd fn Network.apply_all(edit self, edit steps: Steps, batch: [Edit]) -> ig
   claim are_cuts(old self, batch, self, result)
   claim @keeps_steps(steps, old self, old steps)
 
-  var cuts = List<Edge>()
-  for index, change in batch {
-    invariant is_edited(old self, batch[..index], self)
-    invariant are_cuts(old self, batch[..index], self, cuts)
+  var cuts = List<Edge>(), done = 0
+  while done < batch.size {
+    decreases batch.size - done
+    invariant 0 <= done <= batch.size and is_edited(old self, batch[..done], self)
+    invariant are_cuts(old self, batch[..done], self, cuts)
+    invariant @keeps_steps(steps, old self, old steps)
 
-    batch.prefetch(index + edits_ahead)
-    if change is :set_edge(from, to, cost) and @try_to_set_in_lane(from, to, cost) { continue }
-    found = @make_edit(edit steps, change)
+    // Most of a long batch only writes to lanes. That's quickest in a loop that makes no calls.
+    spec first = done
+    loop {
+      decreases batch.size - done
+      invariant first <= done < batch.size and is_edited(old self, batch[..done], self)
+      invariant are_cuts(old self, batch[..done], self, cuts)
+      invariant @keeps_steps(steps, old self, old steps)
+
+      batch.prefetch(done + edits_ahead)
+      :set_edge(from, to, cost) = batch[done] else break
+      if not @try_to_set_in_lane(from, to, cost) { break }
+      done += 1
+      if done == batch.size { return cuts }
+    }
+
+    found = @make_edit(edit steps, batch[done])
     if not found.is_empty() { cuts.append(found) }
+    done += 1
   }
 
   cuts
@@ -52,7 +68,6 @@ fn Network.make_edit(edit self, edit steps: Steps, change: Edit) -> List<Edge> {
   claim is_edited(old self, [change], self) and are_cuts(old self, [change], self, result)
   claim @keeps_steps(steps, old self, old steps)
 
-  hint.no_inline()  // In the loop of `apply_all`, this would slow the common case.
   match change {
     :set_edge(from, to, cost) => @set_edge(edit steps, from, to, cost)
     :remove_edge(from, to) => @remove_edge(from, to)

@@ -18,10 +18,10 @@
 =LooseEdges_remove#2fca02bc 59965b5e 32768 cb10801b748010dd7900016e93707900018010dd80cb10791b747910dd7900010193707900010110dd79532c79000001000080
 =LooseEdges_set#2ec5d947 3ab2203b 2048 d26480
 @./network
-=Network_apply_all#c027b10d 35e07416 4096 0001801b749512e395cb10959a5595cb10951b749510dd8200018193707f00019510dd95988c7f00019510dd9500017f10dd95000101b241951b749b10dd9bd0e395e0409b30309500019500017900019510dd956c6d9500017900016c000295abc387000187000101000187bb3495000080
+=Network_apply_all#c027b10d d5c3a187 4096 0001801b748712e395cb10959a5595cb10951b749510dd8200018193707f00019510dd95988c7f00019510dd9500017f10dd95000101b241951b749b10dd9bd0e395e0409b30309500019500017900019510dd956c6d9500017900016c00029546ba9500007fabc387000187000101bb348700007b
 =Network_cost#9bc4203a 6d31a130 32768 10dd800001018d62801b748610dd86d0e380e0408630308000018000010100018010dd80e126801b7480747980000101a3b8803f52802a3275
 =Network_has#bea845ba 08ce3547 65536 cb1080136280000001
-=Network_make_edit#93dc6a11 3bac3e35 32768 146480585b79585b80585b6a585b6a0000802a3201000001
+=Network_make_edit#93dc6a11 f1d48f71 32768 000680585b79585b80585b6a585b6a0000802a3201000001
 =Network_move_edges_into_lanes#283a9595 8d70d4c2 4 0001801b74950001951b7498ea07960001018d62961b749c10dd9cd0e394e0409c30309600019400019400019610dd96cb1094c93b94000194bb3496bb34950001801b749438fd94000080
 =Network_node_count#d4f57945 00000000 1048576 000080
 =Network_remove_edge#1d7a6362 cafbfa6c 32768 10dd80000101b241801b748610dd86d0e380e0408630308000018000010100018010dd80a8a780abc3011b740110dd0100010154c801f08001000101cb1001cb100100010100010110dd01c93b0100010110dd013e800100010100010100010100010100010110dd010001011b740110dd01000101bb340100010110dd011b7401f080010001010001010001010001010001012a3280
