@@ -20,7 +20,6 @@ pub simd fn Network.apply_all(edit self, edit steps: Steps, batch: [Edit]) -> ig
     decreases batch.size - done
     invariant 0 <= done <= batch.size and is_edited(old self, batch[..done], self)
     invariant are_cuts(old self, batch[..done], self, cuts)
-    invariant @keeps_steps(steps, old self, old steps)
 
     // Most of a long batch only writes to lanes. That's quickest in a loop that makes no calls.
     spec first = done
@@ -28,7 +27,6 @@ pub simd fn Network.apply_all(edit self, edit steps: Steps, batch: [Edit]) -> ig
       decreases batch.size - done
       invariant first <= done < batch.size and is_edited(old self, batch[..done], self)
       invariant are_cuts(old self, batch[..done], self, cuts)
-      invariant @keeps_steps(steps, old self, old steps)
 
       batch.prefetch(done + edits_ahead)
       :set_edge(from, to, cost) = batch[done] else break

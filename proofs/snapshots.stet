@@ -84,18 +84,8 @@ proof fn lists_agree(before: Snapshot, after: Snapshot, first: [Change], second:
 
   // Each list is in order as a whole, since each of its nodes is above the one before.
   prove first.strictly_sorted((a, b) => a.node < b.node)
-      and second.strictly_sorted((a, b) => a.node < b.node) by {
-    nodes_rise(first)
-    nodes_rise(second)
-  }
+    and second.strictly_sorted((a, b) => a.node < b.node)
 
   // Lists that are in order and have the same items are equal.
   same_members_sorted(first, second, (a, b) => a.node < b.node)
-}
-
-proof fn nodes_rise(changes: [Change]) {
-  require every i in 1..changes.size { changes[i - 1].node < changes[i].node }
-  claim changes.strictly_sorted((a, b) => a.node < b.node)
-
-  if changes.size > 1 { nodes_rise(changes[..changes.size - 1]) }
 }

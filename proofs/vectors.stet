@@ -26,8 +26,8 @@ proof fn lanes_finish_a_spread(earlier: Sweep, sweep: Sweep, spread: Spread) {
   require earlier.network.is_all_in_lanes(spread.node)
   claim sweep.is_done(spread.job())
 
-  lanes_are_edges(earlier.network, spread.node)
-  prove earlier.is_done(spread.job())
+  // Every edge into the node is in a lane, so none was overlooked then, and none has been since.
+  prove earlier.is_done(spread.job()) by { lanes_are_edges(earlier.network, spread.node) }
 }
 
 spec fn Sweep.is_fair_offer(self, node: Int, distance: Int) -> Bool {
