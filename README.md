@@ -158,9 +158,10 @@ test/game_map.stet plays a 1000 by 1000 map with 8 goals and 6.4 million edges.
 | Part | Time |
 |-|-|
 | Laying the map in one batch | 0.1 s |
-| 5,000 batches of 1 to 10 cells, and 20 goal moves | 0.45 s |
-| 20,000 paths | 0.035 s |
-| In all, with the caller's own work | 0.65 s |
+| 5,000 batches of 1 to 10 cells | 0.3 s |
+| 20 goal moves | 0.12 s |
+| 20,000 paths | 0.03 s |
+| In all, with the caller's own work | 0.6 s |
 
 Its memory peaks at 226 MB. A planner of that size holds 17 MB, and the rest is the first batch and
 its change list. On a map of the same size, test/trials.stet previews a wall that changes about 130
@@ -187,21 +188,21 @@ where five moves of the only goal on a plain eight-way grid take about 0.7 s.
   last, or the moves may take four times as long.
 - **One edge that's far cheaper than the rest slows the map for good.** The repair groups its work
   by the lowest cost that was ever set, even if that edge has since gone. Among steps of 100 and
-  141, one that costs 1 makes the moves take over three times as long. An edge that was only
+  141, one that costs 1 makes the moves take about three times as long. An edge that was only
   previewed, or was undone, doesn't count.
 - **One very dear route slows the map for good.** Once a route costs 2^30 - 1 or more, the planner
-  uses 64-bit code, and the moves take about twice as long. That goes even for a route that the
-  repair only tries, or one in a preview or an undone trial. A single edge of `max_cost` can do it,
-  so to block an edge, remove it.
+  uses 64-bit code, and the moves take 1 to 1.6 s. That goes even for a route that the repair only
+  tries, or one in a preview or an undone trial. A single edge of `max_cost` can do it, so to
+  block an edge, remove it.
 - **A few batches in a map's life take longer,** because they open lanes or move to 64 bits. That
   takes a few milliseconds, but opening lanes takes about 0.4 s if 8 million edges are in hash maps.
 - **A node that changes pays for all of its edges.** If it has a million, repricing its next step
-  takes about 20 milliseconds, even if no other node changes.
+  takes 10 to 20 milliseconds, even if no other node changes.
 - **A large batch pays for its notes in a trial.** Laying the grid's 8 million edges inside one
   takes about a second and 450 MB more.
 - **Each keep takes time for its whole list,** even if you ignore that, so a deep stack of keeps
   pays for a change at each level. Keeping 20,000 nested trials that each changed a route takes
-  about 7 s.
+  6 or 7 s.
 - **Memory levels off at what the largest batch needed,** since the lists that the whole map shares
   keep their room. A node gives back its room in the hash maps when it loses most of its edges.
 
@@ -250,8 +251,8 @@ The proofs stop here:
   are checked at run time, and panic.
 - They assume the claims of Stet's standard library, such as those on its heap and its sort.
 
-Your program's first `stet prove` takes about a minute on four cores. `stet add` counts three loops
-that may not end, since it doesn't try the claims that they do. `stet prove deps` proves those.
+Your program's first `stet prove` takes about 40 seconds on four cores. `stet add` counts three
+loops that may not end, since it doesn't try the claims that they do. `stet prove deps` proves them.
 
 **A program that says `must not panic` or `must terminate` isn't covered.** Stet doesn't use the
 package's proofs for those lines, so it refuses to release such a program if it submits a batch.
@@ -276,8 +277,8 @@ package's proofs for those lines, so it refuses to release such a program if it 
 - **A grid's edges end up in lanes,** and a door that keeps changing doesn't. network.tests compares
   generated grids that are laid row by row with ones whose wrapping edges come last, and
   test/wrapping.stet times a pair.
-- **A `BadEdit` or a `NoTrial` prints the right words.** reroute.tests and tests/trials.tests check
-  those.
+- **A `BadEdit` or a `NoTrial` prints the right words.** reroute.tests and tests/trials.tests
+  check those.
 
 On generated maps, the tests also compare every batch with two models: a fresh calculation in
 tests/model.tests, and a plain, slower planner in tests/plain.tests. Neither uses the claims' terms,
